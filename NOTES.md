@@ -1,0 +1,28 @@
+# Notes
+
+## Open questions
+SPEC.md is a brief, so these were decided here. The owner may want another answer.
+
+1. **How much does a laboratory learn before an introduction?** It learns that an overlap exists,
+   one coarse grade, and which of its own targets are in it, since it can't agree to disclose them
+   without knowing which they are. That does tell it that some unnamed member works there, and the
+   top grade tells it that the trait and the method are the same as its own.
+2. **What is territory?** A stretch counts as its length. A gene counts as a fixed size that the
+   curator sets for the round, since names aren't resolved until closing. A shorter stretch counts
+   as that size too, or single positions could probe the whole genome for almost nothing. Targets
+   that cover the same ground each count, since each probes another trait or method.
+3. **Does an introduction disclose the whole entry?** No, only the targets that are in the overlap.
+4. **Who is a member?** Whoever the curator admits. The limit on territory is for each account, so
+   it only stops fishing if the curator admits one account for each laboratory, and none of their own.
+
+## Rules that must always hold
+1. No other laboratory learns my name or my plans unless we have both agreed, and then only the
+   targets that overlap. The curator can't read my plans at all.
+2. Nobody agrees on my behalf, and nobody can look at my name and then take back their own.
+3. Two stretches overlap only if they share at least one position on the same chromosome of the
+   same reference.
+4. An entry that exceeds the round's limit on total territory is refused.
+5. Nobody but me can change my entry, and once the deadline has passed nobody can. No overlap is
+   shown before then.
+6. If another member plans my gene, under any of its names or as its equivalent in another crop, or
+   shares a position with me, we are both told, once.

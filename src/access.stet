@@ -1,7 +1,7 @@
 // Who may see what. Handlers look inside private rows only through these functions.
 import error
-import server/http { SignedIn }
-import server/private_rows
+import server/http { SignedIn, Staff }
+import server/private_rows { Private }
 import ./state { Lab, State }
 
 pub fn own_lab(state: State, caller: SignedIn<Text>) -> Lab {
@@ -9,4 +9,9 @@ pub fn own_lab(state: State, caller: SignedIn<Text>) -> Lab {
 
   stored = error.found(state.labs.get(caller.id))
   error.found(stored.read(private_rows.read_as(caller.id)))
+}
+
+// The curator has to know who a laboratory is in order to admit it.
+pub fn lab_for_curator(_curator: Staff<Text>, stored: Private<Lab>) -> Lab {
+  stored.read(private_rows.read_as(stored.owner)) else panic("an owner can read their row")
 }

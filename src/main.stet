@@ -13,14 +13,16 @@ import server/members
 import server/private_rows
 import server/saved_state
 import ./access
-import ./accounts
-import ./state { database }
+import ./routes/accounts
+import ./routes/membership
+import ./state { curator_role, database }
 
-// These are the only ways to look inside a private row, and each has a claim about whose it reads.
-claim never uses private_rows.read_as except [access.own_lab]
+// These are the only ways to look inside a private row.
+claim never uses private_rows.read_as except [access.own_lab, access.lab_for_curator]
 
 fn add_routes(edit router: http.Router<Text>) {
   accounts.add_routes(edit router)
+  membership.add_routes(edit router)
   router.health("/healthz", () => true)
 }
 
@@ -34,11 +36,12 @@ fn main() {
   host = settings.host("HOST") else "127.0.0.1"
   port = settings.port("PORT") else 8080
 
-  http_config = http.Config { max_body: 65_536 }
+  http_config = http.Config { max_body: 65_536, staff_role: curator_role }
 
   // Check the settings first, since opening the data may upgrade it, and that can't be undone.
   http_config.validate(host)
   with saved_state.Store = database.open() {
+    members.add_admin_from_env("CURATOR_NAME", "CURATOR_PASSWORD", database, curator_role)
     cores.each(config.core_count(port), _ => {
       http.serve(
         host,

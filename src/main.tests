@@ -6,7 +6,10 @@ import server/scenarios { TestClient, anonymous, as_user, kill, start }
 
 with scenarios
 
-fn with_server(scenario: fn()) { scenarios.run(main, scenario) }
+fn with_server(scenario: fn()) {
+  curator_login = ["CURATOR_NAME=curator", "CURATOR_PASSWORD=curator password"]
+  scenarios.run(main, settings: curator_login, scenario)
+}
 
 // ## Accounts
 
@@ -34,11 +37,43 @@ test "a laboratory's account survives a crash" {
   })
 }
 
+// ## Membership
+
+fn membership_path(lab: TestClient) -> Text { "/labs/{lab.get("/me").text_at("id")}/membership" }
+
+fn member(curator: TestClient, name: Str) -> TestClient {
+  lab = join(name)
+  expect curator.put(membership_path(lab), "").status() == 204
+  lab
+}
+
+test "the curator admits and dismisses a laboratory, and nobody else can" {
+  with_server(() => {
+    (curator, ann) = (log_in("curator"), join("ann"))
+    path = membership_path(ann)
+    expect ann.put(path, "").status() == 403 and ann.get("/labs").status() == 403
+    expect curator.get("/labs").text_at("items.0.lab") == "The ann laboratory"
+    expect curator.get("/labs").json_at("items.0.is_member") == "false"
+
+    expect curator.put(path, "").status() == 204
+    expect ann.get("/me").json_at("is_member") == "true"
+    expect curator.delete(path).status() == 204
+    expect ann.get("/me").json_at("is_member") == "false"
+    expect curator.put("/labs/nobody/membership", "").status() == 404
+  })
+}
+
 // ## Every route
 
 fn set_up_customer(name: Str) -> Customer {
-  (owner, spare) = (join(name), log_in(name))
-  Customer { people: [owner], leavers: [(spare, spare.new_request("POST", "/logout", ""))] }
+  curator = log_in("curator")
+  (owner, spare) = (member(curator, name), log_in(name))
+  Customer {
+    people: [owner],
+    staff: [curator],
+    staff_only: ["/labs/*"],
+    leavers: [(spare, spare.new_request("POST", "/logout", ""))],
+  }
 }
 
 test "each route keeps laboratories apart" {

@@ -11,8 +11,14 @@ pub type Contact = Text
 pub data Lab { name: Name, contact: Contact }
 
 // A laboratory's id is that of its account. A `Private` row can only be read through access.stet.
-pub type State { pub labs: store.Table<Text, Private<Lab>> = store.Table() }
+pub type State {
+  pub labs: store.Table<Text, Private<Lab>> = store.Table(),
+  pub members: store.Table<Text, Moment> = store.Table(),  // when each member was admitted
+}
+
 pub State is store.Tables
+
+pub const curator_role = 1
 
 pub const database = saved_state.Database<State>.new()
 
@@ -20,12 +26,17 @@ pub State is saved_state.Stored {
   keeps_members = true
 
   fn rules(before: State, after: State, edit tx: Tx) {
-    State { labs } = after  // A new table won't compile until it's listed here.
+    // A new table won't compile until it's listed here.
+    State { labs, members } = after
+    is_curator = tx.role >= curator_role
 
     only_own_details = labs.all_changes(before.labs, (id, _, lab) => {
       id == tx.user_id and lab is some(stored) and stored.owner == id
     })
 
     tx.guard_rule("only a laboratory can set its name and contact", only_own_details)
+
+    curator_admits = members.all_changes(before.members, (_, _, _) => is_curator)
+    tx.guard_rule("only the curator decides who is a member", curator_admits)
   }
 }

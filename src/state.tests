@@ -3,7 +3,8 @@
 
 // Returns whether the rules let `user_id` make this edit to `before`.
 fn is_allowed(before: State, user_id: Str, make_edit: fn(edit State)) -> Bool {
-  var after = copy before, tx = saved_state.fake_tx(user_id, Moment.epoch())
+  role = if user_id == "curator" { curator_role } else { 0 }
+  var after = copy before, tx = saved_state.fake_tx(user_id, Moment.epoch(), role)
   make_edit(edit after)
   saved_state.run_rules(before, after, edit tx)
   tx.broken_rule is none
@@ -14,4 +15,9 @@ test "only a laboratory can set its name and contact" {
   expect is_allowed(State {}, "ann", state => state.labs.put("ann", Private("ann", lab)))
   expect not is_allowed(State {}, "bo", state => state.labs.put("ann", Private("ann", lab)))
   expect not is_allowed(State {}, "ann", state => state.labs.put("ann", Private("bo", lab)))
+}
+
+test "only the curator decides who is a member" {
+  expect is_allowed(State {}, "curator", state => state.members.put("ann", Moment.epoch()))
+  expect not is_allowed(State {}, "ann", state => state.members.put("ann", Moment.epoch()))
 }

@@ -6,9 +6,9 @@ import server/members
 import server/private_rows { Private }
 import server/saved_state { Draft }
 import server/verbs { Verbs }
-import ./access
-import ./names { Name }
-import ./state { Contact, Lab, database }
+import /src/access
+import /src/names { Name }
+import /src/state { Contact, Lab, database }
 
 pub fn add_routes(edit router: http.Router<Text>) {
   router.read("GET /me", show_own_lab)
@@ -21,7 +21,7 @@ pub fn add_routes(edit router: http.Router<Text>) {
   })
 }
 
-data LabReply is Json { id: Text, lab: Text, contact: Text }
+data LabReply is Json { id: Text, lab: Text, contact: Text, is_member: Bool }
 
 // `name` is only for logging in, and `lab` is the name that an introduction gives.
 data Application is Json { name: Text, password: account.Password, lab: Name, contact: Contact }
@@ -31,7 +31,8 @@ fn join(_: Anyone<NoLimit>, request: Request, form: Application) -> Response {
   login = members.Login(form.name, form.password)
   members.sign_up_and_log_in(request, login, database, (Draft { state, tx }, _) => {
     state.labs.put(tx.user_id, Private(tx.user_id, Lab { name: form.lab, contact: form.contact }))
-    http.json_of(201, LabReply { id: tx.user_id, lab: form.lab, contact: form.contact })
+    reply = LabReply { id: tx.user_id, lab: form.lab, contact: form.contact, is_member: false }
+    http.json_of(201, reply)
   })
 }
 
@@ -44,6 +45,12 @@ fn log_out(caller: SignedIn<Text>, request: Request) -> Response {
 }
 
 fn show_own_lab(caller: SignedIn<Text>) -> LabReply {
-  lab = access.own_lab(database.state(), caller)
-  LabReply { id: caller.id, lab: lab.name, contact: lab.contact }
+  state = database.state()
+  lab = access.own_lab(state, caller)
+  LabReply {
+    id: caller.id,
+    lab: lab.name,
+    contact: lab.contact,
+    is_member: state.members.has(caller.id),
+  }
 }

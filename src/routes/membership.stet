@@ -1,0 +1,44 @@
+// The routes by which the curator decides which laboratories are members of the consortium.
+import error
+import json { Json }
+import server/http { Request, Response, Staff }
+import server/verbs { Verbs }
+import /src/access
+import /src/state { database }
+import ./paging { Listing, Wanted }
+
+pub fn add_routes(edit router: http.Router<Text>) {
+  router.read("GET /labs", list)
+  router.write("PUT /labs/:id/membership", admit)
+  router.write("DELETE /labs/:id/membership", dismiss)
+}
+
+data RosterLine is Json { id: Text, lab: Text, contact: Text, is_member: Bool }
+
+fn list(curator: Staff<Text>, request: Request, wanted: Wanted) -> Listing<RosterLine> {
+  database.read(request, state => {
+    page = state.labs.all().page(wanted.from, wanted.limit, (id, stored) => {
+      lab = access.lab_for_curator(curator, stored)
+      RosterLine { id, lab: lab.name, contact: lab.contact, is_member: state.members.has(id) }
+    })
+
+    Listing { items: page.items, next: page.next }
+  })
+}
+
+fn admit(curator: Staff<Text>, request: Request, id: Str) -> Response {
+  database.write(request, curator, (state, tx) => {
+    if not state.labs.has(id) { fail error.not_found() }
+    if not state.members.has(id) { state.members.insert(id, tx.now) }
+    http.empty(204)
+  })
+}
+
+fn dismiss(curator: Staff<Text>, request: Request, id: Str) -> Response {
+  database.write(request, curator, (state, tx) => {
+    if not state.labs.has(id) { fail error.not_found() }
+    tx.allow_when_full()
+    state.members.remove(id)
+    http.empty(204)
+  })
+}

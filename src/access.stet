@@ -2,7 +2,20 @@
 import error
 import server/http { SignedIn, Staff }
 import server/private_rows { Private }
-import ./state { Lab, State }
+import ./state { Lab, State, curator_role }
+
+pub fn permit_member(state: State, lab_id: Str) {
+  if not state.members.has(lab_id) {
+    fail error.forbidden(
+      "only a laboratory that the curator has admitted may do this",
+      code: "not_a_member",
+    )
+  }
+}
+
+pub fn permit_member_or_curator(state: State, caller: SignedIn<Text>) {
+  if caller.role < curator_role { permit_member(state, caller.id) }
+}
 
 pub fn own_lab(state: State, caller: SignedIn<Text>) -> Lab {
   claim before private_rows.read_as(owner) { owner == caller.id }

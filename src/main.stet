@@ -14,6 +14,7 @@ import server/private_rows
 import server/saved_state
 import ./access
 import ./routes/accounts
+import ./routes/curation
 import ./routes/membership
 import ./state { curator_role, database }
 
@@ -23,6 +24,7 @@ claim never uses private_rows.read_as except [access.own_lab, access.lab_for_cur
 fn add_routes(edit router: http.Router<Text>) {
   accounts.add_routes(edit router)
   membership.add_routes(edit router)
+  curation.add_routes(edit router)
   router.health("/healthz", () => true)
 }
 

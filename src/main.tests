@@ -63,22 +63,51 @@ test "the curator admits and dismisses a laboratory, and nobody else can" {
   })
 }
 
+// ## The curator's tables
+
+const chromosomes = """
+  \{"chromosomes": [
+    \{"reference": "IWGSC-2.1", "name": "4B", "length": 673810255},
+    \{"reference": "IWGSC-2.1", "name": "4D", "length": 518332611},
+    \{"reference": "IWGSC-1.0", "name": "4B", "length": 673617499}
+  ]}
+  """
+
+fn load_tables(curator: TestClient) {
+  expect curator.post("/chromosomes", chromosomes).status() == 204
+}
+
+test "members can read the chromosomes in pages, and applicants can't" {
+  with_server(() => {
+    curator = log_in("curator")
+    load_tables(curator)
+    ann = member(curator, "ann")
+    first = ann.get("/chromosomes?limit=2")
+    expect first.int_at("items.size") == 2
+    second = ann.get("/chromosomes?limit=2&from={first.text_at("next")}")
+    expect second.text_at("items.0.name") == "4D" and second.json_at("next") == "null"
+    expect join("bo").get("/chromosomes").status() == 403
+    expect ann.post("/chromosomes", chromosomes).status() == 403
+  })
+}
+
 // ## Every route
 
 fn set_up_customer(name: Str) -> Customer {
   curator = log_in("curator")
+  load_tables(curator)
   (owner, spare) = (member(curator, name), log_in(name))
   Customer {
     people: [owner],
     staff: [curator],
-    staff_only: ["/labs/*"],
+    staff_only: ["/labs/*", "POST /chromosomes"],
     leavers: [(spare, spare.new_request("POST", "/logout", ""))],
   }
 }
 
 test "each route keeps laboratories apart" {
   set_time_limit(5m)
-  access_test.run(with_server, set_up_customer)
+  access_test.run(with_server, set_up_customer, [:shared("/chromosomes")])
 }
 
 // This fails if a generated request breaks a rule in state.stet, causes a panic or gets a 500.

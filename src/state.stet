@@ -2,6 +2,7 @@
 import server/private_rows { Private }
 import server/saved_state { Tx }
 import server/store
+import ./catalog { Catalog }
 import ./names { Name }
 
 pub type Contact = Text
@@ -14,6 +15,7 @@ pub data Lab { name: Name, contact: Contact }
 pub type State {
   pub labs: store.Table<Text, Private<Lab>> = store.Table(),
   pub members: store.Table<Text, Moment> = store.Table(),  // when each member was admitted
+  pub catalog: Catalog = Catalog(),
 }
 
 pub State is store.Tables
@@ -27,7 +29,7 @@ pub State is saved_state.Stored {
 
   fn rules(before: State, after: State, edit tx: Tx) {
     // A new table won't compile until it's listed here.
-    State { labs, members } = after
+    State { labs, members, catalog } = after
     is_curator = tx.role >= curator_role
 
     only_own_details = labs.all_changes(before.labs, (id, _, lab) => {
@@ -38,5 +40,8 @@ pub State is saved_state.Stored {
 
     curator_admits = members.all_changes(before.members, (_, _, _) => is_curator)
     tx.guard_rule("only the curator decides who is a member", curator_admits)
+
+    same_tables = catalog.chromosomes.all_changes(before.catalog.chromosomes, (_, _, _) => false)
+    tx.guard_rule("only the curator changes the tables", is_curator or same_tables)
   }
 }

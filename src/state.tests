@@ -21,3 +21,9 @@ test "only the curator decides who is a member" {
   expect is_allowed(State {}, "curator", state => state.members.put("ann", Moment.epoch()))
   expect not is_allowed(State {}, "ann", state => state.members.put("ann", Moment.epoch()))
 }
+
+test "only the curator changes the tables" {
+  chromosome = catalog.Chromosome { reference: "IWGSC-2.1", name: "4B", length: 500 }
+  expect is_allowed(State {}, "curator", state => state.catalog.put_chromosome(chromosome))
+  expect not is_allowed(State {}, "ann", state => state.catalog.put_chromosome(chromosome))
+}

@@ -1,14 +1,49 @@
 // The curator's tables.
 import json { Json }
+import unicode
 import server/store
 import ./names { Name }
 import ./stretches { Position, Stretch }
 
 pub data Chromosome is Json { reference: Name, name: Name, length: Position }
 
+// A gene as a laboratory names it. Different crops may use one name for unrelated genes.
+pub data GeneName is Json { crop: Name, name: Name }
+
+// A crop and a name, in a form that ignores case and any spaces at their ends.
+pub type GeneKey = (Text, Text)
+
+pub fn GeneName.key(self) -> GeneKey { (unicode.name_key(@crop), unicode.name_key(@name)) }
+
+pub type Synonyms = List<Name> where it.size <= 50
+pub type Locations = List<Stretch> where it.size <= 20
+
+// Genes that have the same `group` are equivalent. `locations` says where the gene lies on each
+// reference.
+pub data Gene is Json {
+  crop: Name,
+  name: Name,
+  synonyms: Synonyms = [],
+  group: Name? = none,
+  locations: Locations = [],
+}
+
+pub fn Gene.key(self) -> GeneKey { GeneName { crop: @crop, name: @name }.key() }
+
+pub data GeneIndexes { any_name: store.Index<GeneKey> }
+
+pub GeneIndexes is store.Indexes<GeneKey, Gene> {
+  fn add_keys(edit self, key: GeneKey, gene: Gene) {
+    var keys = Set.of([key])
+    for name in gene.synonyms { keys.add(GeneName { crop: gene.crop, name }.key()) }
+    for each_key in keys { @any_name.add_unique(each_key) }
+  }
+}
+
 pub type Catalog {
   // Each chromosome's length, by its reference and its name.
   pub readonly chromosomes: store.Table<(Text, Text), Position> = store.Table(),
+  pub readonly genes: store.Table<GeneKey, Gene, store.InMemory, GeneIndexes> = store.Table(),
 }
 
 pub Catalog is store.Tables
@@ -25,3 +60,33 @@ pub fn Catalog.has_stretch(self, stretch: Stretch) -> Bool {
   @chromosomes.get((stretch.reference, stretch.chromosome)) is some(length)
     and stretch.end <= length
 }
+
+// `at` is the gene's position in its batch.
+pub type BadGene = unlisted_location(at: Int) | listed_twice(at: Int) | name_taken(at: Int)
+
+// Adds each gene, or replaces the one that has its crop and name. One batch may move a synonym from
+// one gene to another. If this fails, the change that it's in has to be given up.
+pub fn Catalog.put_genes(edit self, genes: [Gene]) {
+  var keys = Set<GeneKey>()
+  for at, gene in genes {
+    if not gene.locations.all(location => @has_stretch(location)) {
+      fail BadGene.unlisted_location(at)
+    }
+
+    if not keys.add(gene.key()) { fail BadGene.listed_twice(at) }
+    @genes.remove(gene.key())
+  }
+
+  for at, gene in genes {
+    if @genes.has_conflict(gene.key(), gene) { fail BadGene.name_taken(at) }
+    @genes.put(gene.key(), gene)
+  }
+}
+
+// Finds a gene by its name or by any of its synonyms.
+pub fn Catalog.find_gene(self, name: GeneName) -> Gene? {
+  (_, gene) = try @genes.find(it => it.any_name, name.key())
+  gene
+}
+
+pub fn Catalog.remove_gene(edit self, gene: Gene) { @genes.remove(gene.key()) }

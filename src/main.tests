@@ -73,8 +73,19 @@ const chromosomes = """
   ]}
   """
 
+const genes = """
+  \{"genes": [
+    \{"crop": "wheat", "name": "Rht-B1", "synonyms": ["Rht1"], "group": "DELLA", "locations": [
+      \{"reference": "IWGSC-2.1", "chromosome": "4B", "start": 33614435, "end": 33616890}
+    ]},
+    \{"crop": "rice", "name": "SLR1", "group": "DELLA"},
+    \{"crop": "wheat", "name": "Vrn-A1"}
+  ]}
+  """
+
 fn load_tables(curator: TestClient) {
   expect curator.post("/chromosomes", chromosomes).status() == 204
+  expect curator.post("/genes", genes).status() == 204
 }
 
 test "members can read the chromosomes in pages, and applicants can't" {
@@ -91,23 +102,53 @@ test "members can read the chromosomes in pages, and applicants can't" {
   })
 }
 
+test "a member looks a gene up by a synonym, until the curator removes it" {
+  with_server(() => {
+    curator = log_in("curator")
+    load_tables(curator)
+    (ann, path) = (member(curator, "ann"), "/genes?crop=wheat&name=rht1")
+    expect ann.get(path).text_at("name") == "Rht-B1"
+    expect ann.delete(path).status() == 403 and join("bo").get(path).status() == 403
+    expect curator.delete(path).status() == 204
+    expect ann.get(path).status() == 404
+  })
+}
+
+test "a batch of genes with a bad one in it changes nothing" {
+  with_server(() => {
+    curator = log_in("curator")
+    load_tables(curator)
+    location = `{"reference":"IWGSC-2.1","chromosome":"9Z","start":1,"end":2}`
+    (bad, code) = each(
+      (`{"crop":"wheat","name":"Q","synonyms":["Vrn-A1"]}`, "name_taken"),
+      (`{"crop":"wheat","name":"RHT-B1"}`, "listed_twice"),
+      (`{"crop":"wheat","name":"Q","locations":[` + location + "]}", "unlisted_stretch"),
+    )
+    reply = curator.post("/genes", `{"genes":[{"crop":"wheat","name":"Rht-B1"},` + bad + "]}")
+    expect reply.text_at("error") == code and reply.contains("genes[1]")
+    expect curator.get("/genes?crop=wheat&name=Rht1").text_at("group") == "DELLA"
+  })
+}
+
 // ## Every route
 
 fn set_up_customer(name: Str) -> Customer {
   curator = log_in("curator")
   load_tables(curator)
+  expect curator.delete("/genes?crop=wheat&name=Vrn-A1").status() == 204
   (owner, spare) = (member(curator, name), log_in(name))
+  expect owner.get("/genes?crop=wheat&name=Rht1").status() == 200
   Customer {
     people: [owner],
     staff: [curator],
-    staff_only: ["/labs/*", "POST /chromosomes"],
+    staff_only: ["/labs/*", "POST /chromosomes", "POST DELETE /genes"],
     leavers: [(spare, spare.new_request("POST", "/logout", ""))],
   }
 }
 
 test "each route keeps laboratories apart" {
   set_time_limit(5m)
-  access_test.run(with_server, set_up_customer, [:shared("/chromosomes")])
+  access_test.run(with_server, set_up_customer, [:shared("/chromosomes"), :shared("/genes")])
 }
 
 // This fails if a generated request breaks a rule in state.stet, causes a panic or gets a 500.

@@ -42,6 +42,7 @@ pub State is saved_state.Stored {
     tx.guard_rule("only the curator decides who is a member", curator_admits)
 
     same_tables = catalog.chromosomes.all_changes(before.catalog.chromosomes, (_, _, _) => false)
+      and catalog.genes.all_changes(before.catalog.genes, (_, _, _) => false)
     tx.guard_rule("only the curator changes the tables", is_curator or same_tables)
   }
 }

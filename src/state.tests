@@ -26,4 +26,9 @@ test "only the curator changes the tables" {
   chromosome = catalog.Chromosome { reference: "IWGSC-2.1", name: "4B", length: 500 }
   expect is_allowed(State {}, "curator", state => state.catalog.put_chromosome(chromosome))
   expect not is_allowed(State {}, "ann", state => state.catalog.put_chromosome(chromosome))
+
+  var listed = State {}
+  gene = catalog.Gene { crop: "wheat", name: "Q" }
+  listed.catalog.put_genes([gene])
+  expect not is_allowed(listed, "ann", state => state.catalog.remove_gene(gene))
 }

@@ -1,16 +1,23 @@
 // The routes by which the curator keeps the tables, and members read them.
+import error
 import json { Json }
 import server/http { Request, Response, SignedIn, Staff }
 import server/verbs { Verbs }
 import /src/access
-import /src/catalog { Chromosome }
+import /src/catalog { BadGene, Chromosome, Gene, GeneName }
+import /src/names { Name }
 import /src/state { database }
 import ./paging { Listing, Wanted }
 
 pub fn add_routes(edit router: http.Router<Text>) {
   router.read("GET /chromosomes", list_chromosomes)
-  router.with(http.Options { max_body: 2 << 20 }, group => {
+  router.read("GET /genes", show_gene)
+  router.write("DELETE /genes", remove_gene)
+  router.with(http.Options { max_body: 2 << 20, cpu: 1s }, group => {
     group.write("POST /chromosomes", put_chromosomes)
+
+    // allow(mass-assignment): the curator sets every field of a gene.
+    group.write("POST /genes", put_genes)
   })
 }
 
@@ -42,5 +49,46 @@ fn list_chromosomes(
       })
 
     Listing { items: page.items, next: page.next }
+  })
+}
+
+type GeneList = List<Gene> where it.size <= max_batch
+data GeneBatch is Json { genes: GeneList }
+
+fn put_genes(curator: Staff<Text>, request: Request, batch: GeneBatch) -> Response {
+  database.write(request, curator, (state, _) => {
+    state.catalog.put_genes(batch.genes) catch problem { fail refusal_of(problem) }
+    http.empty(204)
+  })
+}
+
+fn refusal_of(problem: BadGene) -> error.Error {
+  match problem {
+    :unlisted_location(at) => error.new(
+      422,
+      "genes[{at}] has a location that isn't on a listed chromosome",
+      code: "unlisted_stretch",
+    )
+    :listed_twice(at) => error.new(422, "genes[{at}] is in the batch twice", code: "listed_twice")
+    :name_taken(at) =>
+      error.conflict("genes[{at}] shares a name with another gene of its crop", code: "name_taken")
+  }
+}
+
+// Names go in the query, since they may have slashes, and since the log leaves a query out.
+data WantedGene is http.Query { crop: Name, name: Name }
+
+fn WantedGene.gene_name(self) -> GeneName { GeneName { crop: @crop, name: @name } }
+
+fn show_gene(caller: SignedIn<Text>, wanted: WantedGene) -> Gene {
+  state = database.state()
+  access.permit_member_or_curator(state, caller)
+  error.found(state.catalog.find_gene(wanted.gene_name()))
+}
+
+fn remove_gene(curator: Staff<Text>, request: Request, wanted: WantedGene) -> Response {
+  database.write(request, curator, (state, _) => {
+    state.catalog.remove_gene(error.found(state.catalog.find_gene(wanted.gene_name())))
+    http.empty(204)
   })
 }

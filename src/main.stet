@@ -16,6 +16,7 @@ import ./access
 import ./routes/accounts
 import ./routes/curation
 import ./routes/membership
+import ./routes/schedule
 import ./state { curator_role, database }
 
 // These are the only ways to look inside a private row.
@@ -25,6 +26,7 @@ fn add_routes(edit router: http.Router<Text>) {
   accounts.add_routes(edit router)
   membership.add_routes(edit router)
   curation.add_routes(edit router)
+  schedule.add_routes(edit router)
   router.health("/healthz", () => true)
 }
 

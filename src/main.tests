@@ -2,7 +2,7 @@
 import json
 import server/access_test { Customer }
 import server/request_search
-import server/scenarios { TestClient, anonymous, as_user, kill, start }
+import server/scenarios { Reply, TestClient, anonymous, as_user, kill, start, wait }
 
 with scenarios
 
@@ -130,25 +130,73 @@ test "a batch of genes with a bad one in it changes nothing" {
   })
 }
 
+// ## Rounds
+
+const round = "/rounds/2027-Q1"
+
+fn put_round(
+  curator: TestClient,
+  time_left: Duration,
+  limit: Int = 1_000_000,
+  path: Str = round,
+) -> Reply {
+  terms = json.object()
+    .put("closes_at", "{Clock.now() + time_left}")
+    .put("territory_limit", limit)
+    .put("gene_territory", 10_000)
+  curator.put(path, terms.finish())
+}
+
+test "a round can be amended until its deadline, and can't be opened again" {
+  with_server(() => {
+    curator = log_in("curator")
+    ann = member(curator, "ann")
+    expect put_round(curator, 1h).status() == 201 and put_round(curator, 2h).status() == 200
+    expect put_round(ann, 3h).status() == 403
+
+    wait(90m)
+    expect ann.get("/rounds").text_at("items.0.status") == "open"
+    wait(1h)
+    expect ann.get(round).text_at("status") == "closed"
+    expect put_round(curator, 1h).text_at("error") == "round_closed"
+  })
+}
+
+test "a round needs a quarter, a deadline to come, and room for a gene" {
+  with_server(() => {
+    curator = log_in("curator")
+    expect put_round(curator, 1h, path: "/rounds/2027-Q5").status() == 404
+    expect put_round(curator, -1s).text_at("error") == "deadline_passed"
+    expect put_round(curator, 1h, limit: 9_999).status() == 400
+    expect curator.get("/rounds").int_at("items.size") == 0
+  })
+}
+
 // ## Every route
 
 fn set_up_customer(name: Str) -> Customer {
   curator = log_in("curator")
   load_tables(curator)
   expect curator.delete("/genes?crop=wheat&name=Vrn-A1").status() == 204
+  _ = put_round(curator, 24h)
   (owner, spare) = (member(curator, name), log_in(name))
   expect owner.get("/genes?crop=wheat&name=Rht1").status() == 200
   Customer {
     people: [owner],
     staff: [curator],
-    staff_only: ["/labs/*", "POST /chromosomes", "POST DELETE /genes"],
+    staff_only: ["/labs/*", "POST /chromosomes", "POST DELETE /genes", "PUT /rounds/:quarter"],
     leavers: [(spare, spare.new_request("POST", "/logout", ""))],
   }
 }
 
 test "each route keeps laboratories apart" {
   set_time_limit(5m)
-  access_test.run(with_server, set_up_customer, [:shared("/chromosomes"), :shared("/genes")])
+  access_test.run(with_server, set_up_customer, [
+    :shared("/chromosomes"),
+    :shared("/genes"),
+    :shared("GET /rounds"),
+    :shared("GET /rounds/:quarter"),
+  ])
 }
 
 // This fails if a generated request breaks a rule in state.stet, causes a panic or gets a 500.

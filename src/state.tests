@@ -32,3 +32,20 @@ test "only the curator changes the tables" {
   listed.catalog.put_genes([gene])
   expect not is_allowed(listed, "ann", state => state.catalog.remove_gene(gene))
 }
+
+const terms = rounds.Terms { territory_limit: 1_000, gene_territory: 100 }
+
+// The tests' changes are made at the epoch.
+fn with_round(time_left: Duration) -> State {
+  var state = State {}
+  state.rounds.put("2027-Q1", Round { closes_at: Moment.epoch() + time_left, terms })
+  state
+}
+
+test "only the curator sets a round's terms, until its deadline" {
+  later = Round { closes_at: Moment.epoch() + 2h, terms }
+  expect is_allowed(with_round(1ms), "curator", state => state.rounds.put("2027-Q1", later))
+  expect not is_allowed(with_round(1ms), "ann", state => state.rounds.put("2027-Q1", later))
+  expect not is_allowed(with_round(0s), "curator", state => state.rounds.put("2027-Q1", later))
+  expect not is_allowed(with_round(1ms), "curator", state => state.rounds.remove("2027-Q1"))
+}

@@ -11,6 +11,8 @@ pub data Stretch { reference: Name, chromosome: Name, start: Position, end: Posi
 
 pub Stretch is Json
 
+pub fn Stretch.length(self) -> Position { @end - @start + 1 }
+
 pub spec fn Stretch.covers(self, reference: Str, chromosome: Str, position: Int) -> Bool {
   @reference == reference and @chromosome == chromosome and @start <= position <= @end
 }

@@ -2,6 +2,7 @@
 import error
 import server/http { SignedIn, Staff }
 import server/private_rows { Private }
+import ./entries { Entry }
 import ./state { Lab, State, curator_role }
 
 pub fn permit_member(state: State, lab_id: Str) {
@@ -27,4 +28,11 @@ pub fn own_lab(state: State, caller: SignedIn<Text>) -> Lab {
 // The curator has to know who a laboratory is in order to admit it.
 pub fn lab_for_curator(_curator: Staff<Text>, stored: Private<Lab>) -> Lab {
   stored.read(private_rows.read_as(stored.owner)) else panic("an owner can read their row")
+}
+
+pub fn own_entry(state: State, caller: SignedIn<Text>, quarter: Str) -> Entry {
+  claim before private_rows.read_as(owner) { owner == caller.id }
+
+  stored = error.found(state.entries.get((quarter, caller.id)))
+  error.found(stored.read(private_rows.read_as(caller.id)))
 }

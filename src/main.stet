@@ -17,16 +17,23 @@ import ./routes/accounts
 import ./routes/curation
 import ./routes/membership
 import ./routes/schedule
+import ./routes/sealing
 import ./state { curator_role, database }
 
 // These are the only ways to look inside a private row.
-claim never uses private_rows.read_as except [access.own_lab, access.lab_for_curator]
+claim never uses private_rows.read_as except [
+  access.own_lab,
+  access.lab_for_curator,
+  access.own_entry,
+  state.State.rules,
+]
 
 fn add_routes(edit router: http.Router<Text>) {
   accounts.add_routes(edit router)
   membership.add_routes(edit router)
   curation.add_routes(edit router)
   schedule.add_routes(edit router)
+  sealing.add_routes(edit router)
   router.health("/healthz", () => true)
 }
 

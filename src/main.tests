@@ -2,7 +2,7 @@
 import json
 import server/access_test { Customer }
 import server/request_search
-import server/scenarios { Reply, TestClient, anonymous, as_user, kill, start, wait }
+import server/scenarios { Reply, TestClient, anonymous, as_user, checkpoint, kill, start, wait }
 
 with scenarios
 
@@ -172,6 +172,101 @@ test "a round needs a quarter, a deadline to come, and room for a gene" {
   })
 }
 
+// ## Entries
+
+const entry = "{round}/entry"
+
+fn target(locus: Str, trait_name: Str, method: Str) -> Text {
+  "\{\"locus\":{locus},\"trait\":{json.quote(trait_name)},\"method\":{json.quote(method)}}"
+}
+
+fn gene(crop: Str, name: Str, trait_name: Str = "height", method: Str = "editing") -> Text {
+  locus = json.object().put("type", "gene").put("crop", crop).put("name", name)
+  target(locus.finish(), trait_name, method)
+}
+
+fn stretch(first: Int, last: Int, chromosome: Str = "4B", reference: Str = "IWGSC-2.1") -> Text {
+  locus = json.object()
+    .put("type", "stretch")
+    .put("reference", reference)
+    .put("chromosome", chromosome)
+    .put("start", first)
+    .put("end", last)
+  target(locus.finish(), "height", "mapping")
+}
+
+fn try_seal(lab: TestClient, targets: [Text]) -> Reply {
+  lab.put(entry, `{"targets":[` + targets.join(",") + "]}")
+}
+
+fn seal(lab: TestClient, targets: [Text]) { expect try_seal(lab, targets).status() == 200 }
+
+// Returns the curator. The round closes in an hour.
+fn open_consortium() -> TestClient {
+  curator = log_in("curator")
+  load_tables(curator)
+  expect put_round(curator, 1h).status() == 201
+  curator
+}
+
+test "an entry can be replaced or withdrawn until the deadline" {
+  with_server(() => {
+    ann = member(open_consortium(), "ann")
+    seal(ann, [gene("wheat", "Vrn-A1")])
+    expect ann.delete(entry).status() == 204 and ann.get(entry).status() == 404
+    seal(ann, [gene("wheat", "Vrn-A1")])
+    seal(ann, [gene("wheat", "Rht1"), gene("wheat", "Rth1"), stretch(1, 50_000)])
+
+    wait(1h)
+    expect try_seal(ann, [gene("rice", "SLR1")]).text_at("error") == "round_closed"
+    expect ann.delete(entry).text_at("error") == "round_closed"
+    sealed = ann.get(entry)
+    expect sealed.int_at("targets.size") == 3 and sealed.int_at("territory") == 70_000
+    expect sealed.json_at("unlisted_genes") == `[{"crop":"wheat","name":"Rth1"}]`
+  })
+}
+
+test "a refused entry leaves the earlier one in place" {
+  with_server(() => {
+    ann = member(open_consortium(), "ann")
+    seal(ann, [stretch(1, 1_000_000)])
+    expect try_seal(ann, [stretch(1, 1_000_001)]).text_at("error") == "too_much_territory"
+    expect try_seal(ann, [stretch(1, 990_001), gene("wheat", "Q")]).status() == 422
+    expect try_seal(ann, [stretch(1, 5, "chr4B")]).text_at("error") == "unlisted_stretch"
+    expect try_seal(ann, [stretch(673_810_255, 673_810_256)]).status() == 422
+    for bad in [stretch(9, 8), stretch(0, 8), gene("wheat", " "), ""] {
+      expect try_seal(ann, [bad]).status() == 400
+    }
+
+    expect ann.get(entry).int_at("territory") == 1_000_000
+  })
+}
+
+test "only a member can seal an entry, and that fixes the round's limits" {
+  with_server(() => {
+    curator = open_consortium()
+    for outsider in [curator, join("bo")] {
+      expect try_seal(outsider, [gene("wheat", "Q")]).text_at("error") == "not_a_member"
+    }
+
+    seal(member(curator, "ann"), [gene("wheat", "Q")])
+    expect put_round(curator, 1h, limit: 20_000).text_at("error") == "limits_fixed"
+    expect put_round(curator, 2h).status() == 200
+  })
+}
+
+test "the log never has a gene that a laboratory looks up or seals" {
+  with_server(() => {
+    (ann, since) = (member(open_consortium(), "ann"), checkpoint())
+    expect ann.get("/genes?crop=wheat&name=Secret1").status() == 404
+    seal(ann, [gene("wheat", "Secret1")])
+    expect try_seal(ann, [gene("wheat", "Secret1\n")]).status() == 400
+    expect try_seal(ann, [stretch(1, 5, "Secret1")]).status() == 422
+    wait(2h)
+    expect not since.was_logged("Secret1")
+  })
+}
+
 // ## Every route
 
 fn set_up_customer(name: Str) -> Customer {
@@ -181,6 +276,8 @@ fn set_up_customer(name: Str) -> Customer {
   _ = put_round(curator, 24h)
   (owner, spare) = (member(curator, name), log_in(name))
   expect owner.get("/genes?crop=wheat&name=Rht1").status() == 200
+  seal(owner, [stretch(1, 5)])
+  seal(owner, [gene("wheat", "{name}-1")])
   Customer {
     people: [owner],
     staff: [curator],

@@ -3,6 +3,7 @@ import server/private_rows { Private }
 import server/saved_state { Tx }
 import server/store
 import ./catalog { Catalog }
+import ./entries { Entry }
 import ./names { Name }
 import ./rounds { Round }
 
@@ -17,7 +18,8 @@ pub type State {
   pub labs: store.Table<Text, Private<Lab>> = store.Table(),
   pub members: store.Table<Text, Moment> = store.Table(),  // when each member was admitted
   pub catalog: Catalog = Catalog(),
-  pub rounds: store.Table<Text, Round> = store.Table(),  // by quarter
+  pub rounds: store.Table<Text, Round> = store.Table(),                    // by quarter
+  pub entries: store.Table<(Text, Text), Private<Entry>> = store.Table(),  // by quarter and lab
 }
 
 pub State is store.Tables
@@ -31,7 +33,7 @@ pub State is saved_state.Stored {
 
   fn rules(before: State, after: State, edit tx: Tx) {
     // A new table won't compile until it's listed here.
-    State { labs, members, catalog, rounds } = after
+    State { labs, members, catalog, rounds, entries } = after
     is_curator = tx.role >= curator_role
 
     only_own_details = labs.all_changes(before.labs, (id, _, lab) => {
@@ -52,5 +54,29 @@ pub State is saved_state.Stored {
     })
 
     tx.guard_rule("only the curator sets a round's terms, until its deadline", curator_schedules)
+
+    only_own_entry = entries.all_changes(before.entries, ((quarter, lab_id), _, entry) => {
+      lab_id == tx.user_id
+        and (entry is none or entry?.owner == lab_id)
+        and before.rounds.get(quarter) is some(round)
+        and round.is_open(tx.now)
+    })
+
+    tx.guard_rule("only a laboratory can change its entry, until the deadline", only_own_entry)
+
+    // An Entry is within the limit in its own terms, so those have to be the round's, and stay so.
+    on_rounds_terms = entries.all_changes(before.entries, ((quarter, lab_id), _, new_entry) => {
+      stored = new_entry else return true
+      entry = stored.read(private_rows.read_as(lab_id)) else return false
+      members.has(lab_id) and rounds.get(quarter)?.terms == entry.terms
+    })
+
+    tx.guard_rule("only a member can seal an entry, on its round's terms", on_rounds_terms)
+
+    terms_are_fixed = rounds.all_changes(before.rounds, (quarter, old_round, new_round) => {
+      old_round is none or old_round?.terms == new_round?.terms or entries.count_under(quarter) == 0
+    })
+
+    tx.guard_rule("a round's limits are fixed while it has entries", terms_are_fixed)
   }
 }

@@ -49,3 +49,53 @@ test "only the curator sets a round's terms, until its deadline" {
   expect not is_allowed(with_round(0s), "curator", state => state.rounds.put("2027-Q1", later))
   expect not is_allowed(with_round(1ms), "curator", state => state.rounds.remove("2027-Q1"))
 }
+
+fn with_members(time_left: Duration) -> State {
+  var state = with_round(time_left)
+  for lab in ["ann", "bo"] { state.members.put(lab, Moment.epoch()) }
+  state
+}
+
+fn put_entry(edit state: State, lab: Str, owner: Str, on_terms: rounds.Terms = terms) {
+  locus = entries.Locus.gene(catalog.GeneName { crop: "wheat", name: "Q" })
+  target = entries.Target { locus, trait_name: "height", method: "editing" }
+  entry = entries.seal([target], on_terms) catch _ { panic("one gene fits") }
+  state.entries.put(("2027-Q1", lab), Private(owner, entry))
+}
+
+test "only a laboratory can change its entry, until the deadline" {
+  var (open, closed) = (with_members(1ms), with_members(0s))
+  expect is_allowed(open, "ann", state => put_entry(edit state, "ann", "ann"))
+  expect not is_allowed(
+    open,
+    each("bo", "curator", ""),
+    state => put_entry(edit state, "ann", "ann"),
+  )
+  expect not is_allowed(open, "ann", state => put_entry(edit state, "ann", "bo"))
+  expect not is_allowed(closed, "ann", state => put_entry(edit state, "ann", "ann"))
+
+  put_entry(edit open, "ann", "ann")
+  put_entry(edit closed, "ann", "ann")
+  expect is_allowed(open, "ann", state => state.entries.remove(("2027-Q1", "ann")))
+  expect not is_allowed(open, "bo", state => state.entries.remove(("2027-Q1", "ann")))
+  expect not is_allowed(closed, "ann", state => state.entries.remove(("2027-Q1", "ann")))
+}
+
+const wider_terms = rounds.Terms { ..terms, territory_limit: 1_001 }
+
+test "only a member can seal an entry, on its round's terms" {
+  expect not is_allowed(with_members(1h), "cy", state => put_entry(edit state, "cy", "cy"))
+  expect not is_allowed(
+    with_members(1h),
+    "bo",
+    state => put_entry(edit state, "bo", "bo", wider_terms),
+  )
+}
+
+test "a round's limits are fixed while it has entries" {
+  var before = with_members(1h)
+  wider = Round { closes_at: Moment.epoch() + 1h, terms: wider_terms }
+  expect is_allowed(before, "curator", state => state.rounds.put("2027-Q1", wider))
+  put_entry(edit before, "ann", "ann")
+  expect not is_allowed(before, "curator", state => state.rounds.put("2027-Q1", wider))
+}

@@ -59,6 +59,14 @@ fn put(curator: Staff<Text>, request: Request, quarter: Quarter, new: NewRound) 
   database.write(request, curator, (state, tx) => {
     earlier = state.rounds.get(quarter)
     if earlier is some(current) and not current.is_open(tx.now) { fail round_closed() }
+    if earlier is some(current)
+        and current.terms != terms
+        and state.entries.count_under(quarter) > 0 {
+      fail error.conflict(
+        "entries have been sealed under this round's limits",
+        code: "limits_fixed",
+      )
+    }
 
     round = Round { closes_at: new.closes_at, terms }
     if not round.is_open(tx.now) {

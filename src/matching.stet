@@ -1,0 +1,147 @@
+// Resolves an entry's names from the curator's tables, and finds and grades what two entries share.
+import json { Json }
+import unicode
+import ./catalog { Catalog, GeneKey, GeneName }
+import ./entries { Entry, Target, max_targets }
+import ./stretches { Stretch }
+
+// ## Resolving
+
+// `key` is that of the gene's main name, whichever synonym the laboratory used.
+pub data KnownGene { key: GeneKey, group: Text?, locations: List<Stretch> }
+
+pub type Place = gene(KnownGene) | stretch(Stretch)
+
+// A target in the form that's compared.
+pub data Resolved { place: Place, trait_key: Text, method_key: Text }
+
+// In the order of the entry's targets.
+pub type ResolvedPlan = List<Resolved> where it.size <= max_targets
+
+pub fn resolve(entry: Entry, tables: Catalog) -> ResolvedPlan {
+  entry.targets.map(target => resolve_target(target, tables))
+}
+
+fn resolve_target(target: Target, tables: Catalog) -> Resolved {
+  // A stretch is never widened to the genes in it, which could make two meet that share nothing.
+  claim if target.locus is :stretch(stretch) { result.place == :stretch(stretch) }
+
+  place: Place = match target.locus {
+    :gene(name) => :gene(resolve_gene(name, tables))
+    :stretch(stretch) => :stretch(stretch)
+  }
+
+  Resolved {
+    place,
+    trait_key: unicode.name_key(target.trait_name),
+    method_key: unicode.name_key(target.method),
+  }
+}
+
+// A gene that isn't in the tables still meets another of the same crop and name.
+fn resolve_gene(name: GeneName, tables: Catalog) -> KnownGene {
+  gene = tables.find_gene(name)
+    else return KnownGene { key: name.key(), group: none, locations: [] }
+  group = gene.group.map(label => unicode.name_key(label))
+  KnownGene { key: gene.key(), group, locations: gene.locations }
+}
+
+// ## Two targets
+
+pub type Relation = direct | equivalent | apart
+
+pub fn relation(a: Place, b: Place) -> Relation {
+  claim if a is :stretch(one) and b is :stretch(other) {
+    result == if one.overlaps(other) { Relation.direct } else { Relation.apart }
+  }
+
+  match (a, b) {
+    (:gene(one), :gene(other)) if one.key == other.key => :direct
+    (:gene(one), :gene(other)) if one.group is not none and one.group == other.group => :equivalent
+    (:stretch(one), :stretch(other)) if one.overlaps(other) => :direct
+    (:gene(gene), :stretch(stretch)) if gene.lies_in(stretch) => :direct
+    (:stretch(stretch), :gene(gene)) if gene.lies_in(stretch) => :direct
+    else => :apart
+  }
+}
+
+fn KnownGene.lies_in(self, stretch: Stretch) -> Bool {
+  @locations.any(location => location.overlaps(stretch))
+}
+
+pub fn meet(a: Resolved, b: Resolved) -> Bool { relation(a.place, b.place) != :apart }
+
+// It makes no difference which of two laboratories is compared with the other.
+pub proof fn meeting_is_mutual(a: Resolved, b: Resolved) {
+  claim meet(a, b) == meet(b, a)
+  claim grade_of(a, b) == grade_of(b, a)
+}
+
+// There are only three, so that a grade says little about the other laboratory's plan.
+pub type Grade = low | medium | high
+pub Grade is Json
+
+table grade_for(is_direct: Bool, same_trait: Bool, same_method: Bool) -> Grade {
+  true  | true  | true  => :high
+  true  | true  | false => :medium
+  true  | false | true  => :medium
+  false | true  | true  => :medium
+  _     | _     | _     => :low
+}
+
+// The grade of two targets that meet.
+fn grade_of(a: Resolved, b: Resolved) -> Grade {
+  is_direct = relation(a.place, b.place) == :direct
+  grade_for(is_direct, a.trait_key == b.trait_key, a.method_key == b.method_key)
+}
+
+// ## Two plans
+
+// The positions, in each entry, of the targets that overlap, and the best grade of any two.
+pub data Finding { grade: Grade, first: List<u8>, second: List<u8> }
+
+pub fn compare(first: ResolvedPlan, second: ResolvedPlan) -> Finding? {
+  claim (result is not none) == first.any(a => second.any(b => meet(a, b)))
+  claim if result is some(found) {
+    lists_those_that_meet(found.first, first, second)
+      and lists_those_that_meet(found.second, second, first)
+  }
+
+  in_first = those_that_meet(first, second)
+  if in_first.is_empty() { return none }
+  Finding {
+    grade: best_grade(first, second),
+    first: in_first,
+    second: those_that_meet(second, first),
+  }
+}
+
+spec fn lists_those_that_meet(positions: [u8], own: [Resolved], other: [Resolved]) -> Bool {
+  (every at in positions { at < own.size }) and every at in 0..own.size {
+    positions.any(listed => listed == at) == other.any(theirs => meet(own[at], theirs))
+  }
+}
+
+fn those_that_meet(own: ResolvedPlan, other: ResolvedPlan) -> List<u8> {
+  claim lists_those_that_meet(result, own, other)
+
+  var positions = List<u8>()
+  for at, target in own {
+    invariant lists_those_that_meet(positions, own[..at], other)
+
+    if other.any(theirs => meet(target, theirs)) { positions.push(u8(at)) }
+  }
+
+  positions
+}
+
+fn best_grade(first: [Resolved], second: [Resolved]) -> Grade {
+  var best = Grade.low
+  for a in first {
+    for b in second {
+      if meet(a, b) and Int(grade_of(a, b)) > Int(best) { best = grade_of(a, b) }
+    }
+  }
+
+  best
+}

@@ -3,6 +3,7 @@ import error
 import server/http { SignedIn, Staff }
 import server/private_rows { Private }
 import ./entries { Entry }
+import ./overlaps { Overlap, View }
 import ./state { Lab, State, curator_role }
 
 pub fn permit_member(state: State, lab_id: Str) {
@@ -35,4 +36,17 @@ pub fn own_entry(state: State, caller: SignedIn<Text>, quarter: Str) -> Entry {
 
   stored = error.found(state.entries.get((quarter, caller.id)))
   error.found(stored.read(private_rows.read_as(caller.id)))
+}
+
+// package.stet lets only closing.stet call this.
+pub fn unseal_for_closing<T>(stored: Private<T>) -> read T {
+  stored.read(private_rows.read_as(stored.owner)) else panic("an owner can read their row")
+}
+
+// Anyone else's overlap gets 404, as if it didn't exist. So does one whose round is still closing.
+pub fn overlap_view(state: State, lab_id: Str, overlap: Overlap) -> View {
+  claim if succeeds { state.is_closed(overlap.quarter) }
+
+  if not state.is_closed(overlap.quarter) { fail error.not_found() }
+  error.found(overlap.view_for(lab_id))
 }

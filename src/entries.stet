@@ -37,6 +37,8 @@ fn territory_of(target: Target, terms: Terms) -> rounds.Territory {
 
 pub fn Entry.territory(self) -> Int { @targets.sum(target => territory_of(target, @terms)) }
 
+pub fn Entry.targets_at(self, positions: [u8]) -> List<Target> { positions.map(at => @targets[at]) }
+
 pub data OverLimit { territory: Int }
 
 pub fn seal(take targets: Targets, terms: Terms) -> Entry {

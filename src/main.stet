@@ -13,9 +13,11 @@ import server/members
 import server/private_rows
 import server/saved_state
 import ./access
+import ./closing
 import ./routes/accounts
 import ./routes/curation
 import ./routes/membership
+import ./routes/results
 import ./routes/schedule
 import ./routes/sealing
 import ./state { curator_role, database }
@@ -25,6 +27,7 @@ claim never uses private_rows.read_as except [
   access.own_lab,
   access.lab_for_curator,
   access.own_entry,
+  access.unseal_for_closing,
   state.State.rules,
 ]
 
@@ -34,6 +37,8 @@ fn add_routes(edit router: http.Router<Text>) {
   curation.add_routes(edit router)
   schedule.add_routes(edit router)
   sealing.add_routes(edit router)
+  results.add_routes(edit router)
+  closing.run_in_background(edit router)
   router.health("/healthz", () => true)
 }
 

@@ -2,7 +2,9 @@
 import json
 import server/access_test { Customer }
 import server/request_search
-import server/scenarios { Reply, TestClient, anonymous, as_user, checkpoint, kill, start, wait }
+import server/scenarios {
+  Reply, TestClient, anonymous, as_user, becomes_true, checkpoint, kill, start, wait,
+}
 
 with scenarios
 
@@ -195,11 +197,13 @@ fn stretch(first: Int, last: Int, chromosome: Str = "4B", reference: Str = "IWGS
   target(locus.finish(), "height", "mapping")
 }
 
-fn try_seal(lab: TestClient, targets: [Text]) -> Reply {
-  lab.put(entry, `{"targets":[` + targets.join(",") + "]}")
+fn try_seal(lab: TestClient, targets: [Text], path: Str = round) -> Reply {
+  lab.put("{path}/entry", `{"targets":[` + targets.join(",") + "]}")
 }
 
-fn seal(lab: TestClient, targets: [Text]) { expect try_seal(lab, targets).status() == 200 }
+fn seal(lab: TestClient, targets: [Text], path: Str = round) {
+  expect try_seal(lab, targets, path).status() == 200
+}
 
 // Returns the curator. The round closes in an hour.
 fn open_consortium() -> TestClient {
@@ -267,7 +271,75 @@ test "the log never has a gene that a laboratory looks up or seals" {
   })
 }
 
+// ## Closing
+
+const overlaps = "{round}/overlaps"
+
+fn close_round() { wait(61m) }
+
+test "closing tells each laboratory of its own overlaps, and not before" {
+  with_server(() => {
+    curator = open_consortium()
+    (ann, bo, cy) = (member(curator, "ann"), member(curator, "bo"), member(curator, "cy"))
+    seal(ann, [gene("wheat", "Vrn-A1"), gene("wheat", "Rht1"), stretch(1, 100)])
+    seal(bo, [gene("rice", "SLR1")])
+    seal(cy, [stretch(101, 200), stretch(1, 100, "4D"), stretch(1, 100, "4B", "IWGSC-1.0")])
+    expect ann.get(overlaps).text_at("error") == "not_closed"
+
+    close_round()
+    found = ann.get(overlaps)
+    expect found.int_at("items.size") == 1 and found.text_at("items.0.grade") == "medium"
+    expect found.json_at("items.0.own_targets") == "[{gene("wheat", "Rht1")}]"
+    expect cy.get(overlaps).int_at("items.size") == 0
+
+    path = "/overlaps/{found.text_at("items.0.id")}"
+    expect bo.get(path).json_at("own_targets") == "[{gene("rice", "SLR1")}]"
+    expect cy.get(path).status() == 404 and curator.get(path).status() == 404
+  })
+}
+
+test "names are resolved from the tables as they are at closing" {
+  with_server(() => {
+    curator = open_consortium()
+    (ann, bo) = (member(curator, "ann"), member(curator, "bo"))
+    seal(ann, [gene("wheat", "Q")])
+    seal(bo, [gene("wheat", "AP2L5")])
+    expect curator.post("/genes", `{"genes":[{"crop":"wheat","name":"Q","synonyms":["AP2L5"]}]}`)
+        .status()
+      == 204
+
+    close_round()
+    expect curator.delete("/genes?crop=wheat&name=Q").status() == 204
+    expect ann.get(overlaps).text_at("items.0.grade") == "high"
+  })
+}
+
+test "whatever fails during closing, each overlap is found once" {
+  set_time_limit(5m)
+  with_server(() => {
+    curator = open_consortium()
+    labs = ["ann", "bo", "cy"].map(name => member(curator, name))
+    for lab in labs { seal(lab, [gene("wheat", "Q")]) }
+    expect put_round(curator, 1s).status() == 200
+
+    simulate(() => wait(2s))
+    expect becomes_true(5m, () => curator.get(round).text_at("status") == "closed")
+    for lab in labs { expect lab.get(overlaps).int_at("items.size") == 2 }
+  })
+}
+
 // ## Every route
+
+// Gives `lab` an overlap with a partner, in a round that no other customer has used.
+fn overlap_in_past_round(curator: TestClient, lab: TestClient, name: Str) {
+  past_round = "/rounds/{2000 + curator.get("/rounds").int_at("items.size")}-Q1"
+  partner = member(curator, "{name}-partner")
+  expect put_round(curator, 5s, path: past_round).status() == 201
+  for each_lab in [lab, partner] { seal(each_lab, [gene("wheat", "{name}-0")], past_round) }
+  wait(6s)
+  id = lab.get("{past_round}/overlaps").text_at("items.0.id")
+  expect lab.get("/overlaps/{id}").status() == 200
+}
 
 fn set_up_customer(name: Str) -> Customer {
   curator = log_in("curator")
@@ -276,6 +348,7 @@ fn set_up_customer(name: Str) -> Customer {
   _ = put_round(curator, 24h)
   (owner, spare) = (member(curator, name), log_in(name))
   expect owner.get("/genes?crop=wheat&name=Rht1").status() == 200
+  overlap_in_past_round(curator, owner, name)
   seal(owner, [stretch(1, 5)])
   seal(owner, [gene("wheat", "{name}-1")])
   Customer {
@@ -288,11 +361,14 @@ fn set_up_customer(name: Str) -> Customer {
 
 test "each route keeps laboratories apart" {
   set_time_limit(5m)
+
+  // The tables and the rounds are the whole consortium's.
   access_test.run(with_server, set_up_customer, [
     :shared("/chromosomes"),
     :shared("/genes"),
     :shared("GET /rounds"),
     :shared("GET /rounds/:quarter"),
+    :shared_input("/rounds/:quarter/*", "quarter"),
   ])
 }
 

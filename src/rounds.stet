@@ -1,4 +1,5 @@
 // A round is one quarter's sealing and comparing of plans.
+import server/store
 
 pub type Quarter = Text where is_quarter(it), "must look like 2027-Q1"
 
@@ -15,10 +16,27 @@ pub type Territory = Int where 1 <= it <= 1_000_000_000_000
 // An entry may cover `territory_limit` in all, and a gene counts as `gene_territory`.
 pub data Terms { territory_limit: Territory, gene_territory: Territory }
 
-pub data Round { closes_at: Moment, terms: Terms }
+// `lab_id`'s entry has been compared with those of the ids up to `compared_through`.
+pub data Progress { lab_id: Text, compared_through: Text }
 
+pub type Stage = sealing | comparing(Progress) | closed
+
+pub data Round { closes_at: Moment, terms: Terms, stage: Stage = :sealing, steps_taken: Size = 0 }
+
+// The deadline counts even if closing is late, and closing counts even if the clock is set back.
 pub fn Round.is_open(self, now: Moment) -> Bool {
-  claim if result { now < @closes_at }
+  claim if result { now < @closes_at and @stage is :sealing }
 
-  now < @closes_at
+  @stage is :sealing and now < @closes_at
+}
+
+pub fn Round.is_closing(self, now: Moment) -> Bool { not @is_open(now) and @stage is not :closed }
+
+pub data RoundIndexes { next_step: store.Due }
+
+pub RoundIndexes is store.Indexes<Text, Round> {
+  // Each step of closing has to give the round another time.
+  fn add_keys(edit self, _quarter: Text, round: Round) {
+    if round.stage is not :closed { @next_step.add(round.closes_at + 1ms * round.steps_taken) }
+  }
 }

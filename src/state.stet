@@ -4,8 +4,10 @@ import server/saved_state { Tx }
 import server/store
 import ./catalog { Catalog }
 import ./entries { Entry }
+import ./matching { ResolvedPlan }
 import ./names { Name }
-import ./rounds { Round }
+import ./overlaps { Overlap, OverlapIndexes }
+import ./rounds { Round, RoundIndexes }
 
 pub type Contact = Text
   where it.size <= 400 and names.is_one_line(it), "must be one line of 1 to 400 bytes"
@@ -18,11 +20,17 @@ pub type State {
   pub labs: store.Table<Text, Private<Lab>> = store.Table(),
   pub members: store.Table<Text, Moment> = store.Table(),  // when each member was admitted
   pub catalog: Catalog = Catalog(),
-  pub rounds: store.Table<Text, Round> = store.Table(),                    // by quarter
+  pub rounds: store.Table<Text, Round, store.InMemory, RoundIndexes> = store.Table(),  // by quarter
   pub entries: store.Table<(Text, Text), Private<Entry>> = store.Table(),  // by quarter and lab
+  pub resolved: store.Table<(Text, Text), Private<ResolvedPlan>> = store.Table(),  // while closing
+  pub overlaps: store.Table<Text, Overlap, store.InMemory, OverlapIndexes> = store.Table(),
 }
 
 pub State is store.Tables
+
+pub fn State.is_closed(self, quarter: Str) -> Bool {
+  @rounds.get(quarter) is some(round) and round.stage is :closed
+}
 
 pub const curator_role = 1
 
@@ -33,7 +41,7 @@ pub State is saved_state.Stored {
 
   fn rules(before: State, after: State, edit tx: Tx) {
     // A new table won't compile until it's listed here.
-    State { labs, members, catalog, rounds, entries } = after
+    State { labs, members, catalog, rounds, entries, resolved: _, overlaps } = after
     is_curator = tx.role >= curator_role
 
     only_own_details = labs.all_changes(before.labs, (id, _, lab) => {
@@ -50,7 +58,13 @@ pub State is saved_state.Stored {
     tx.guard_rule("only the curator changes the tables", is_curator or same_tables)
 
     curator_schedules = rounds.all_changes(before.rounds, (_, old_round, new_round) => {
-      is_curator and new_round is not none and (old_round?.is_open(tx.now) else true)
+      round = new_round else return false
+      if old_round is some(earlier) and not earlier.is_open(tx.now) {
+        is_step_of_closing = earlier.stage is not :closed and round.stage is not :sealing
+        is_step_of_closing and round.terms == earlier.terms and round.closes_at == earlier.closes_at
+      } else {
+        is_curator and round.stage is :sealing
+      }
     })
 
     tx.guard_rule("only the curator sets a round's terms, until its deadline", curator_schedules)
@@ -78,5 +92,12 @@ pub State is saved_state.Stored {
     })
 
     tx.guard_rule("a round's limits are fixed while it has entries", terms_are_fixed)
+
+    found_at_closing = overlaps.all_changes(before.overlaps, (_, old_overlap, new_overlap) => {
+      overlap = new_overlap else return false
+      old_overlap is none and before.rounds.get(overlap.quarter)?.is_closing(tx.now) == true
+    })
+
+    tx.guard_rule("an overlap is found at closing, and then stays", found_at_closing)
   }
 }

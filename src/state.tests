@@ -99,3 +99,44 @@ test "a round's limits are fixed while it has entries" {
   put_entry(edit before, "ann", "ann")
   expect not is_allowed(before, "curator", state => state.rounds.put("2027-Q1", wider))
 }
+
+fn at_stage(take stage: rounds.Stage, time_left: Duration = 0s) -> State {
+  var state = with_members(time_left)
+  _ = state.rounds.update("2027-Q1", round => { round.stage = stage })
+  state
+}
+
+test "closing begins at the deadline, and can't be undone even if the clock is set back" {
+  expect is_allowed(with_round(0s), "", state => {
+    _ = state.rounds.update("2027-Q1", round => { round.stage = :closed })
+  })
+
+  expect not is_allowed(with_round(1h), each("", "curator"), state => {
+    _ = state.rounds.update("2027-Q1", round => { round.stage = :closed })
+  })
+
+  expect not is_allowed(at_stage(:closed, 1h), "curator", state => {
+    _ = state.rounds.update("2027-Q1", round => { round.stage = :sealing })
+  })
+
+  expect not is_allowed(at_stage(:closed, 1h), "ann", state => put_entry(edit state, "ann", "ann"))
+}
+
+fn put_overlap(edit state: State, other_lab: Str = "bo") {
+  found = matching.Finding { grade: :high, first: [0], second: [0] }
+  state.overlaps.put("1", Overlap("2027-Q1", "ann", other_lab, found))
+}
+
+test "an overlap is found at closing, and then stays" {
+  var closing = with_members(0s)
+  expect is_allowed(closing, "", state => put_overlap(edit state))
+  expect not is_allowed(
+    each(with_members(1ms), at_stage(:closed)),
+    "",
+    state => put_overlap(edit state),
+  )
+
+  put_overlap(edit closing)
+  expect not is_allowed(closing, "", state => put_overlap(edit state, "cy"))
+  expect not is_allowed(closing, "", state => state.overlaps.remove("1"))
+}

@@ -14,7 +14,7 @@ pub fn add_routes(edit router: http.Router<Text>) {
   router.write("PUT /rounds/:quarter", put)
 }
 
-type Status = open | closed
+type Status = open | closing | closed
 
 data RoundReply is Json {
   quarter: Text,
@@ -25,7 +25,14 @@ data RoundReply is Json {
 }
 
 fn reply_for(quarter: Str, round: Round, now: Moment) -> RoundReply {
-  status: Status = if round.is_open(now) { :open } else { :closed }
+  status: Status = if round.is_open(now) {
+    :open
+  } else if round.is_closing(now) {
+    :closing
+  } else {
+    :closed
+  }
+
   Terms { territory_limit, gene_territory } = round.terms
   RoundReply { quarter, status, closes_at: round.closes_at, territory_limit, gene_territory }
 }

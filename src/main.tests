@@ -3,7 +3,8 @@ import json
 import server/access_test { Customer }
 import server/request_search
 import server/scenarios {
-  Reply, TestClient, anonymous, as_user, becomes_true, checkpoint, kill, start, wait,
+  Reply, TestClient, anonymous, as_user, becomes_true, checkpoint, kill, set_disk_fault, start,
+  wait,
 }
 
 with scenarios
@@ -325,6 +326,25 @@ test "whatever fails during closing, each overlap is found once" {
     simulate(() => wait(2s))
     expect becomes_true(5m, () => curator.get(round).text_at("status") == "closed")
     for lab in labs { expect lab.get(overlaps).int_at("items.size") == 2 }
+  })
+}
+
+test "while a round is closing, the tables hold still and no overlap is shown" {
+  with_server(() => {
+    curator = open_consortium()
+    labs = ["ann", "bo", "cy"].map(name => member(curator, name))
+    for lab in labs { seal(lab, [gene("wheat", "Q")]) }
+    expect put_round(curator, 1s).status() == 200
+
+    set_disk_fault(:slow(1s))
+    wait(3s)
+    expect curator.get(round).text_at("status") == "closing"
+    for lab in labs { expect lab.get(overlaps).text_at("error") == "not_closed" }
+    expect curator.post("/genes", genes).text_at("error") == "round_closing"
+
+    set_disk_fault(:ok)
+    wait(1m)
+    expect curator.post("/genes", genes).status() == 204
   })
 }
 

@@ -32,6 +32,11 @@ pub fn State.is_closed(self, quarter: Str) -> Bool {
   @rounds.get(quarter) is some(round) and round.stage is :closed
 }
 
+// The tables hold still meanwhile, so that every entry is resolved from the same ones.
+pub fn State.is_closing_any(self, now: Moment) -> Bool {
+  @rounds.all().values().any(round => round.is_closing(now))
+}
+
 pub const curator_role = 1
 
 pub const database = saved_state.Database<State>.new()
@@ -55,7 +60,11 @@ pub State is saved_state.Stored {
 
     same_tables = catalog.chromosomes.all_changes(before.catalog.chromosomes, (_, _, _) => false)
       and catalog.genes.all_changes(before.catalog.genes, (_, _, _) => false)
-    tx.guard_rule("only the curator changes the tables", is_curator or same_tables)
+    curator_keeps_tables = same_tables or (is_curator and not before.is_closing_any(tx.now))
+    tx.guard_rule(
+      "only the curator changes the tables, and not during a closing",
+      curator_keeps_tables,
+    )
 
     curator_schedules = rounds.all_changes(before.rounds, (_, old_round, new_round) => {
       round = new_round else return false

@@ -22,10 +22,15 @@ test "only the curator decides who is a member" {
   expect not is_allowed(State {}, "ann", state => state.members.put("ann", Moment.epoch()))
 }
 
-test "only the curator changes the tables" {
+test "only the curator changes the tables, and not during a closing" {
   chromosome = catalog.Chromosome { reference: "IWGSC-2.1", name: "4B", length: 500 }
   expect is_allowed(State {}, "curator", state => state.catalog.put_chromosome(chromosome))
   expect not is_allowed(State {}, "ann", state => state.catalog.put_chromosome(chromosome))
+  expect not is_allowed(
+    with_round(0s),
+    "curator",
+    state => state.catalog.put_chromosome(chromosome),
+  )
 
   var listed = State {}
   gene = catalog.Gene { crop: "wheat", name: "Q" }

@@ -6,7 +6,7 @@ import server/verbs { Verbs }
 import /src/access
 import /src/catalog { BadGene, Chromosome, Gene, GeneName }
 import /src/names { Name }
-import /src/state { database }
+import /src/state { State, database }
 import ./paging { Listing, Wanted }
 
 pub fn add_routes(edit router: http.Router<Text>) {
@@ -21,6 +21,12 @@ pub fn add_routes(edit router: http.Router<Text>) {
   })
 }
 
+fn refuse_while_closing(state: State, now: Moment) {
+  if state.is_closing_any(now) {
+    fail error.conflict("the tables can't change while a round is closing", code: "round_closing")
+  }
+}
+
 // Other writers wait for a change, so a large table is sent in batches.
 const max_batch = 1_000
 
@@ -28,7 +34,8 @@ type ChromosomeList = List<Chromosome> where it.size <= max_batch
 data ChromosomeBatch is Json { chromosomes: ChromosomeList }
 
 fn put_chromosomes(curator: Staff<Text>, request: Request, batch: ChromosomeBatch) -> Response {
-  database.write(request, curator, (state, _) => {
+  database.write(request, curator, (state, tx) => {
+    refuse_while_closing(state, tx.now)
     for chromosome in batch.chromosomes { state.catalog.put_chromosome(chromosome) }
     http.empty(204)
   })
@@ -56,7 +63,8 @@ type GeneList = List<Gene> where it.size <= max_batch
 data GeneBatch is Json { genes: GeneList }
 
 fn put_genes(curator: Staff<Text>, request: Request, batch: GeneBatch) -> Response {
-  database.write(request, curator, (state, _) => {
+  database.write(request, curator, (state, tx) => {
+    refuse_while_closing(state, tx.now)
     state.catalog.put_genes(batch.genes) catch problem { fail refusal_of(problem) }
     http.empty(204)
   })
@@ -87,7 +95,8 @@ fn show_gene(caller: SignedIn<Text>, wanted: WantedGene) -> Gene {
 }
 
 fn remove_gene(curator: Staff<Text>, request: Request, wanted: WantedGene) -> Response {
-  database.write(request, curator, (state, _) => {
+  database.write(request, curator, (state, tx) => {
+    refuse_while_closing(state, tx.now)
     state.catalog.remove_gene(error.found(state.catalog.find_gene(wanted.gene_name())))
     http.empty(204)
   })

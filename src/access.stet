@@ -2,7 +2,7 @@
 import error
 import server/http { SignedIn, Staff }
 import server/private_rows { Private }
-import ./entries { Entry }
+import ./entries { Entry, Target }
 import ./overlaps { Overlap, View }
 import ./state { Lab, State, curator_role }
 
@@ -49,4 +49,27 @@ pub fn overlap_view(state: State, lab_id: Str, overlap: Overlap) -> View {
 
   if not state.is_closed(overlap.quarter) { fail error.not_found() }
   error.found(overlap.view_for(lab_id))
+}
+
+pub data Introduction { lab: Lab, targets: List<Target> }
+
+// Returns the other laboratory's details and its overlapping targets, if both have agreed.
+pub fn introduction(state: State, caller: SignedIn<Text>, overlap: Overlap) -> Introduction? {
+  claim before private_rows.read_as(owner) { overlap.partner_of(caller.id)?.lab_id == owner }
+  claim (result is not none) == (overlap.partner_of(caller.id) is not none)
+  claim if result is some(told) and overlap.partner_of(caller.id) is some(partner) {
+    state.entries.row((overlap.quarter, partner.lab_id))?.read(private_rows.read_as(partner.lab_id))
+        is some(entry)
+      and told.targets.size == partner.targets.size
+      and every i, at in partner.targets { entry.targets.get(at) == told.targets[i] }
+  }
+
+  partner = try overlap.partner_of(caller.id)
+  reader = private_rows.read_as(partner.lab_id)
+  stored_lab = state.labs.get(partner.lab_id) else panic("a laboratory is never removed")
+  stored_entry = state.entries.get((overlap.quarter, partner.lab_id))
+    else panic("an entry that was compared is kept")
+  lab = stored_lab.read(reader) else panic("a laboratory owns its details")
+  entry = stored_entry.read(reader) else panic("a laboratory owns its entry")
+  Introduction { lab, targets: entry.targets_at(partner.targets) }
 }

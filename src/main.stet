@@ -27,6 +27,7 @@ claim never uses private_rows.read_as except [
   access.own_lab,
   access.lab_for_curator,
   access.own_entry,
+  access.introduction,
   access.unseal_for_closing,
   state.State.rules,
 ]

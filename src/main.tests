@@ -1,5 +1,6 @@
 // These tests run the real server on a simulated network, disk and clock.
 import json
+import tasks
 import server/access_test { Customer }
 import server/request_search
 import server/scenarios {
@@ -345,6 +346,67 @@ test "while a round is closing, the tables hold still and no overlap is shown" {
     set_disk_fault(:ok)
     wait(1m)
     expect curator.post("/genes", genes).status() == 204
+  })
+}
+
+// ## Introductions
+
+// Ann and Bo overlap on one gene, and each has a secret target too. Returns the overlap's path.
+fn ann_and_bo(curator: TestClient) -> (TestClient, TestClient, Text) {
+  (ann, bo) = (member(curator, "ann"), member(curator, "bo"))
+  seal(ann, [gene("wheat", "AnnsSecret"), gene("wheat", "Rht1")])
+  seal(bo, [gene("rice", "SLR1", "lodging"), gene("rice", "BosSecret")])
+  close_round()
+  (ann, bo, "/overlaps/{ann.get(overlaps).text_at("items.0.id")}")
+}
+
+test "once both agree, each is told the other's name and just the targets that overlap" {
+  with_server(() => {
+    curator = open_consortium()
+    (ann, bo, path) = ann_and_bo(curator)
+    (agreement, bos_view) = ("{path}/agreement", bo.get(path).body)
+    waiting = ann.put(agreement, "")
+    expect waiting.text_at("status") == "agreed" and not waiting.contains("partner")
+    expect ann.put(agreement, "").body == waiting.body and bo.get(path).body == bos_view
+
+    told_to_bo = bo.put(agreement, "")
+    expect told_to_bo.text_at("partner.lab") == "The ann laboratory"
+    expect told_to_bo.json_at("partner.targets") == "[{gene("wheat", "Rht1")}]"
+    told_to_ann = ann.get(overlaps)
+    expect told_to_ann.text_at("items.0.status") == "introduced"
+    expect told_to_ann.text_at("items.0.partner.contact") == "bo@example.org"
+    expect told_to_ann.json_at("items.0.partner.targets") == "[{gene("rice", "SLR1", "lodging")}]"
+
+    expect ann.delete(agreement).text_at("error") == "introduced"
+    for outsider in [curator, member(curator, "cy")] {
+      expect outsider.get(path).status() == 404 and outsider.put(agreement, "").status() == 404
+    }
+  })
+}
+
+test "an agreement that was withdrawn doesn't count" {
+  with_server(() => {
+    (ann, bo, path) = ann_and_bo(open_consortium())
+    expect ann.put("{path}/agreement", "").status() == 200
+    expect ann.delete("{path}/agreement").status() == 204
+    expect bo.put("{path}/agreement", "").text_at("status") == "agreed"
+    expect not bo.get(path).contains("partner") and not ann.get(path).contains("partner")
+  })
+}
+
+test "if one withdraws as the other agrees, both are introduced or neither is" {
+  with_server(() => {
+    (ann, bo, path) = ann_and_bo(open_consortium())
+    agreement = "{path}/agreement"
+    expect ann.put(agreement, "").status() == 200
+    replies = simulate(() => {
+      tasks.map_index(2, i => if i == 0 { ann.delete(agreement) } else { bo.put(agreement, "") })
+    })
+
+    is_introduced = ann.get(path).contains("partner")
+    expect bo.get(path).contains("partner") == is_introduced
+    if replies[0].end is :status(204) { expect not is_introduced }
+    if replies[1].end is :status(200) and replies[1].contains("partner") { expect is_introduced }
   })
 }
 

@@ -1,10 +1,11 @@
-// What closing found between two laboratories. The fields that say who they are are private, and
-// this module only gives out what each may see.
+// What closing found between two laboratories, and whether each has agreed to an introduction. The
+// fields are private, and this module only gives out what each laboratory may see.
+import json { Json }
 import server/store
 import ./matching { Finding, Grade }
 
 // `targets` has the positions in that laboratory's entry of the targets that overlap.
-data Side { lab_id: Text, targets: List<u8> }
+data Side { lab_id: Text, targets: List<u8>, has_agreed: Bool = false }
 
 pub type Overlap { pub readonly quarter: Text, grade: Grade, first: Side, second: Side }
   where first.lab_id != second.lab_id
@@ -31,18 +32,98 @@ pub OverlapIndexes is store.Indexes<Text, Overlap> {
   }
 }
 
-// All that a laboratory learns of an overlap.
-pub data View { grade: Grade, own_targets: List<u8> }
+// ## What each may see
+
+fn Overlap.side_of(self, lab_id: Str) -> read Side? {
+  if @first.lab_id == lab_id { @first } else if @second.lab_id == lab_id { @second } else { none }
+}
+
+pub fn Overlap.is_introduced(self) -> Bool { @first.has_agreed and @second.has_agreed }
+
+pub type Status = undecided | agreed | introduced
+pub Status is Json
+
+// All that a laboratory learns of an overlap without an introduction.
+pub data View { grade: Grade, own_targets: List<u8>, status: Status }
 
 // Returns none for a laboratory that isn't one of the two.
 pub fn Overlap.view_for(self, lab_id: Str) -> View? {
-  own = if @first.lab_id == lab_id {
-    @first
-  } else if @second.lab_id == lab_id {
-    @second
+  claim (result is not none) == (lab_id == @first.lab_id or lab_id == @second.lab_id)
+
+  own = try @side_of(lab_id)
+  status: Status = if @is_introduced() {
+    :introduced
+  } else if own.has_agreed {
+    :agreed
   } else {
-    return none
+    :undecided
   }
 
-  View { grade: @grade, own_targets: own.targets }
+  View { grade: @grade, own_targets: own.targets, status }
+}
+
+// Until a laboratory agrees, it can't tell who the other is, which of its targets overlap, or
+// whether it has agreed.
+pub proof fn view_hides_the_other(
+  overlap: Overlap,
+  lab_id: Text,
+  targets: List<u8>,
+  has_agreed: Bool,
+) {
+  require lab_id != overlap.first.lab_id and lab_id != overlap.second.lab_id
+  claim if not (overlap.first.has_agreed and (has_agreed or overlap.second.has_agreed)) {
+    Overlap { ..overlap, second: Side { lab_id, targets, has_agreed } }.view_for(
+      overlap.first.lab_id
+    ) == overlap.view_for(overlap.first.lab_id)
+  }
+
+  claim if not (overlap.second.has_agreed and (has_agreed or overlap.first.has_agreed)) {
+    Overlap { ..overlap, first: Side { lab_id, targets, has_agreed } }.view_for(
+      overlap.second.lab_id
+    ) == overlap.view_for(overlap.second.lab_id)
+  }
+}
+
+pub data Partner { lab_id: Text, targets: List<u8> }
+
+// This is the only way to learn who is on the other side.
+pub fn Overlap.partner_of(self, lab_id: Str) -> Partner? {
+  claim (result is not none)
+    == (@first.has_agreed
+      and @second.has_agreed
+      and (lab_id == @first.lab_id or lab_id == @second.lab_id))
+  claim if result is some(partner) {
+    partner.lab_id != lab_id and @side_of(partner.lab_id)?.targets == partner.targets
+  }
+
+  if @side_of(lab_id) is none or not @is_introduced() { return none }
+  other = if @first.lab_id == lab_id { @second } else { @first }
+  Partner { lab_id: other.lab_id, targets: other.targets }
+}
+
+// ## Agreeing
+
+pub fn Overlap.set_agreement(edit self, lab_id: Str, has_agreed: Bool) {
+  if @first.lab_id == lab_id { @first.has_agreed = has_agreed }
+  if @second.lab_id == lab_id { @second.has_agreed = has_agreed }
+}
+
+// The next three are for the rules in state.stet.
+
+pub fn Overlap.nobody_has_agreed(self) -> Bool { not @first.has_agreed and not @second.has_agreed }
+
+pub fn Overlap.has_same_finding(self, other: Overlap) -> Bool {
+  @quarter == other.quarter
+    and @grade == other.grade
+    and @first.lab_id == other.first.lab_id
+    and @first.targets == other.first.targets
+    and @second.lab_id == other.second.lab_id
+    and @second.targets == other.second.targets
+}
+
+// Asks `is_allowed` about each laboratory whose answer differs from `earlier`, and its new answer.
+pub fn Overlap.all_new_answers(self, earlier: Overlap, is_allowed: fn(Str, Bool) -> Bool) -> Bool {
+  (@first.has_agreed == earlier.first.has_agreed or is_allowed(@first.lab_id, @first.has_agreed))
+    and (@second.has_agreed == earlier.second.has_agreed
+      or is_allowed(@second.lab_id, @second.has_agreed))
 }

@@ -104,9 +104,25 @@ pub State is saved_state.Stored {
 
     found_at_closing = overlaps.all_changes(before.overlaps, (_, old_overlap, new_overlap) => {
       overlap = new_overlap else return false
-      old_overlap is none and before.rounds.get(overlap.quarter)?.is_closing(tx.now) == true
+      if old_overlap is some(earlier) { return overlap.has_same_finding(earlier) }
+      before.rounds.get(overlap.quarter)?.is_closing(tx.now) == true
     })
 
     tx.guard_rule("an overlap is found at closing, and then stays", found_at_closing)
+
+    only_own_agreement = overlaps.all_changes(before.overlaps, (_, old_overlap, new_overlap) => {
+      overlap = new_overlap else return true
+      earlier = old_overlap else return overlap.nobody_has_agreed()
+      overlap.all_new_answers(earlier, (lab_id, has_agreed) => {
+        lab_id == tx.user_id and (members.has(lab_id) or not has_agreed)
+      })
+    })
+
+    tx.guard_rule("only a member itself can agree to an introduction", only_own_agreement)
+
+    // Otherwise one could agree, read the other's name, and withdraw before the other had looked.
+    introductions_last =
+      overlaps.all_old_rows(before.overlaps, overlap => not overlap.is_introduced())
+    tx.guard_rule("an introduction is final", introductions_last)
   }
 }

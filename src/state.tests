@@ -145,3 +145,38 @@ test "an overlap is found at closing, and then stays" {
   expect not is_allowed(closing, "", state => put_overlap(edit state, "cy"))
   expect not is_allowed(closing, "", state => state.overlaps.remove("1"))
 }
+
+fn answer(edit state: State, lab: Str, has_agreed: Bool) {
+  _ = state.overlaps.update("1", overlap => overlap.set_agreement(lab, has_agreed))
+}
+
+fn agreed_by(labs: [Str]) -> State {
+  var state = at_stage(:closed)
+  put_overlap(edit state)
+  for lab in labs { answer(edit state, lab, true) }
+  state
+}
+
+test "only a member itself can agree to an introduction" {
+  (lab, other) = each(("ann", "bo"), ("bo", "ann"))
+  expect is_allowed(agreed_by([]), lab, state => answer(edit state, lab, true))
+  expect not is_allowed(
+    agreed_by([]),
+    each(other, "curator", ""),
+    state => answer(edit state, lab, true),
+  )
+  expect not is_allowed(agreed_by([lab]), other, state => answer(edit state, lab, false))
+  expect not is_allowed(with_members(0s), "", state => {
+    put_overlap(edit state)
+    answer(edit state, lab, true)
+  })
+
+  var dismissed = agreed_by([])
+  dismissed.members.remove(lab)
+  expect not is_allowed(dismissed, lab, state => answer(edit state, lab, true))
+}
+
+test "an introduction is final" {
+  expect is_allowed(agreed_by(["ann"]), "ann", state => answer(edit state, "ann", false))
+  expect not is_allowed(agreed_by(["ann", "bo"]), "ann", state => answer(edit state, "ann", false))
+}

@@ -1,12 +1,12 @@
-// The routes by which a laboratory learns of its overlaps.
+// The routes by which a laboratory learns of its overlaps, and agrees to introductions.
 import error
 import json { Json }
-import server/http { Request, SignedIn }
+import server/http { Request, Response, SignedIn }
 import server/verbs { Verbs }
 import /src/access
 import /src/entries { Target }
 import /src/matching { Grade }
-import /src/overlaps { Overlap }
+import /src/overlaps { Overlap, Status }
 import /src/rounds { Quarter }
 import /src/state { State, database }
 import ./paging { Listing, Wanted }
@@ -14,14 +14,36 @@ import ./paging { Listing, Wanted }
 pub fn add_routes(edit router: http.Router<Text>) {
   router.read("GET /rounds/:quarter/overlaps", list)
   router.read("GET /overlaps/:id", show)
+  router.write("PUT /overlaps/:id/agreement", agree)
+  router.write("DELETE /overlaps/:id/agreement", withdraw_agreement)
 }
 
-data OverlapReply is Json { id: Text, quarter: Text, grade: Grade, own_targets: List<Target> }
+data PartnerReply is Json { lab: Text, contact: Text, targets: List<Target> }
+
+data OverlapReply is Json {
+  id: Text,
+  quarter: Text,
+  grade: Grade,
+  status: Status,
+  own_targets: List<Target>,
+  partner: PartnerReply?,
+}
 
 fn reply_for(state: State, caller: SignedIn<Text>, id: Str, overlap: Overlap) -> OverlapReply {
   view = access.overlap_view(state, caller.id, overlap)
   own_targets = access.own_entry(state, caller, overlap.quarter).targets_at(view.own_targets)
-  OverlapReply { id, quarter: overlap.quarter, grade: view.grade, own_targets }
+  partner = access.introduction(state, caller, overlap).map(told => {
+    PartnerReply { lab: told.lab.name, contact: told.lab.contact, targets: told.targets }
+  })
+
+  OverlapReply {
+    id,
+    quarter: overlap.quarter,
+    grade: view.grade,
+    status: view.status,
+    own_targets,
+    partner,
+  }
 }
 
 fn list(
@@ -49,4 +71,32 @@ fn list(
 fn show(caller: SignedIn<Text>, id: Str) -> OverlapReply {
   state = database.state()
   reply_for(state, caller, id, error.found(state.overlaps.get(id)))
+}
+
+fn agree(caller: SignedIn<Text>, request: Request, id: Str) -> Response {
+  database.write(request, caller, (state, tx) => {
+    var overlap = error.found(state.overlaps.get(id))
+    view = access.overlap_view(state, tx.user_id, overlap)
+    access.permit_member(state, tx.user_id)
+    if view.status is :undecided {
+      overlap.set_agreement(tx.user_id, true)
+      state.overlaps.put(id, overlap)
+    }
+
+    http.json_of(200, reply_for(state, caller, id, overlap))
+  })
+}
+
+fn withdraw_agreement(caller: SignedIn<Text>, request: Request, id: Str) -> Response {
+  database.write(request, caller, (state, tx) => {
+    var overlap = error.found(state.overlaps.get(id))
+    if access.overlap_view(state, tx.user_id, overlap).status is :introduced {
+      fail error.conflict("you have both agreed, and have been introduced", code: "introduced")
+    }
+
+    tx.allow_when_full()
+    overlap.set_agreement(tx.user_id, false)
+    state.overlaps.put(id, overlap)
+    http.empty(204)
+  })
 }

@@ -8,4 +8,5 @@ limits src/main.stet
   may edit ($DATA or data) including $MORE_DATA
   only src/closing may use src/access.unseal_for_closing
   only src/access may use src/overlaps.Overlap.view_for, src/overlaps.Overlap.partner_of
+  only src/routes/membership may use src/overlaps.Overlap.is_waiting_on_other
   only src/state may use src/overlaps.Overlap.all_new_answers, src/overlaps.Overlap.nobody_has_agreed

@@ -410,6 +410,35 @@ test "if one withdraws as the other agrees, both are introduced or neither is" {
   })
 }
 
+test "a dismissed laboratory gets no new introduction, and keeps those it had" {
+  with_server(() => {
+    curator = open_consortium()
+    (ann, bo, path) = ann_and_bo(curator)
+    agreement = "{path}/agreement"
+    expect ann.put(agreement, "").status() == 200
+    expect curator.delete(membership_path(ann)).status() == 204
+    expect bo.put(agreement, "").text_at("status") == "agreed"
+    expect ann.put(agreement, "").text_at("error") == "not_a_member"
+    expect not ann.get(path).contains("partner")
+
+    expect curator.put(membership_path(ann), "").status() == 204
+    expect ann.put(agreement, "").text_at("status") == "introduced"
+    expect curator.delete(membership_path(ann)).status() == 204
+    expect bo.get(path).text_at("partner.lab") == "The ann laboratory"
+  })
+}
+
+test "a laboratory that's dismissed before closing isn't compared" {
+  with_server(() => {
+    curator = open_consortium()
+    labs = ["ann", "bo", "cy"].map(name => member(curator, name))
+    for lab in labs { seal(lab, [gene("wheat", "Q")]) }
+    expect curator.delete(membership_path(labs[1])).status() == 204
+    close_round()
+    expect labs.map(lab => lab.get(overlaps).int_at("items.size")) == [1, 0, 1]
+  })
+}
+
 // ## Every route
 
 // Gives `lab` an overlap with a partner, in a round that no other customer has used.

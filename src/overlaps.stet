@@ -108,6 +108,10 @@ pub fn Overlap.set_agreement(edit self, lab_id: Str, has_agreed: Bool) {
   if @second.lab_id == lab_id { @second.has_agreed = has_agreed }
 }
 
+pub fn Overlap.is_waiting_on_other(self, lab_id: Str) -> Bool {
+  @view_for(lab_id)?.status == :agreed
+}
+
 // The next three are for the rules in state.stet.
 
 pub fn Overlap.nobody_has_agreed(self) -> Bool { not @first.has_agreed and not @second.has_agreed }

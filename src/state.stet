@@ -114,7 +114,9 @@ pub State is saved_state.Stored {
       overlap = new_overlap else return true
       earlier = old_overlap else return overlap.nobody_has_agreed()
       overlap.all_new_answers(earlier, (lab_id, has_agreed) => {
-        lab_id == tx.user_id and (members.has(lab_id) or not has_agreed)
+        is_own = lab_id == tx.user_id
+        is_member = members.has(lab_id)
+        if has_agreed { is_own and is_member } else { is_own or (is_curator and not is_member) }
       })
     })
 

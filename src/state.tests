@@ -180,3 +180,11 @@ test "an introduction is final" {
   expect is_allowed(agreed_by(["ann"]), "ann", state => answer(edit state, "ann", false))
   expect not is_allowed(agreed_by(["ann", "bo"]), "ann", state => answer(edit state, "ann", false))
 }
+
+test "the curator can withdraw only a dismissed laboratory's agreement" {
+  var before = agreed_by(["ann"])
+  expect not is_allowed(before, "curator", state => answer(edit state, "ann", false))
+  before.members.remove("ann")
+  expect is_allowed(before, "curator", state => answer(edit state, "ann", false))
+  expect not is_allowed(before, "bo", state => answer(edit state, "ann", false))
+}

@@ -4,7 +4,7 @@ import json { Json }
 import server/http { Request, Response, Staff }
 import server/verbs { Verbs }
 import /src/access
-import /src/state { database }
+import /src/state { State, database }
 import ./paging { Listing, Wanted }
 
 pub fn add_routes(edit router: http.Router<Text>) {
@@ -39,6 +39,18 @@ fn dismiss(curator: Staff<Text>, request: Request, id: Str) -> Response {
     if not state.labs.has(id) { fail error.not_found() }
     tx.allow_when_full()
     state.members.remove(id)
+    withdraw_pending_agreements(edit state, id)
     http.empty(204)
   })
+}
+
+// Otherwise a laboratory that was dismissed for fishing would go on being introduced.
+fn withdraw_pending_agreements(edit state: State, lab_id: Str) {
+  for id in state.overlaps.all_by(it => it.lab_and_quarter).under(lab_id).keys() {
+    var overlap = state.overlaps.get(id) else panic("its key was just listed")
+    if overlap.is_waiting_on_other(lab_id) {
+      overlap.set_agreement(lab_id, false)
+      state.overlaps.put(id, overlap)
+    }
+  }
 }

@@ -41,6 +41,23 @@ test "a laboratory's account survives a crash" {
   })
 }
 
+test "a laboratory can change its contact and its password" {
+  with_server(() => {
+    ann = join("ann")
+    expect ann.put("/me/contact", `{"contact":"office@example.org"}`).status() == 204
+    expect ann.post("/me/password", `{"password":"a guess","new_password":"another secret"}`)
+        .status()
+      == 403
+    changed =
+      ann.post("/me/password", `{"password":"ann password","new_password":"another secret"}`)
+    expect ann.get("/me").status() == 401
+
+    me = as_user("ann").with_login(changed).get("/me")
+    expect me.text_at("contact") == "office@example.org"
+      and me.text_at("lab") == "The ann laboratory"
+  })
+}
+
 // ## Membership
 
 fn membership_path(lab: TestClient) -> Text { "/labs/{lab.get("/me").text_at("id")}/membership" }
@@ -457,7 +474,10 @@ fn set_up_customer(name: Str) -> Customer {
   load_tables(curator)
   expect curator.delete("/genes?crop=wheat&name=Vrn-A1").status() == 204
   _ = put_round(curator, 24h)
-  (owner, spare) = (member(curator, name), log_in(name))
+  same_password =
+    json.object().put("password", "{name} password").put("new_password", "{name} password")
+  expect member(curator, name).post("/me/password", same_password.finish()).status() == 200
+  (owner, spare) = (log_in(name), log_in(name))
   expect owner.get("/genes?crop=wheat&name=Rht1").status() == 200
   overlap_in_past_round(curator, owner, name)
   seal(owner, [stretch(1, 5)])

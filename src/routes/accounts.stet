@@ -12,12 +12,14 @@ import /src/state { Contact, Lab, database }
 
 pub fn add_routes(edit router: http.Router<Text>) {
   router.read("GET /me", show_own_lab)
+  router.write("PUT /me/contact", set_contact)
   router.write("POST /logout", log_out)
 
   // These hash a password, so they get a longer time limit.
   router.with(members.slow, group => {
     group.write("POST /join", join)
     group.write("POST /login", log_in)
+    group.write("POST /me/password", change_password)
   })
 }
 
@@ -53,4 +55,24 @@ fn show_own_lab(caller: SignedIn<Text>) -> LabReply {
     contact: lab.contact,
     is_member: state.members.has(caller.id),
   }
+}
+
+data NewContact is Json { contact: Contact }
+
+// The name can't be changed, since it's what the curator admitted.
+fn set_contact(caller: SignedIn<Text>, request: Request, new: NewContact) -> Response {
+  database.write(request, caller, (state, tx) => {
+    lab = Lab { ..access.own_lab(state, caller), contact: new.contact }
+    state.labs.put(tx.user_id, Private(tx.user_id, lab))
+    http.empty(204)
+  })
+}
+
+data PasswordChange is Json { password: account.Password, new_password: account.Password }
+
+// This ends all of the caller's sessions, and the response has the token of a new one.
+fn change_password(caller: SignedIn<Text>, request: Request, form: PasswordChange) -> Response {
+  members.new_password(request, caller, form.password, form.new_password, database, (_, member) => {
+    member.to_response()
+  })
 }

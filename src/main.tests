@@ -3,6 +3,7 @@ import json
 import tasks
 import server/access_test { Customer }
 import server/request_search
+import server/two_worlds
 import server/scenarios {
   Reply, TestClient, anonymous, as_user, becomes_true, checkpoint, kill, set_disk_fault, start,
   wait,
@@ -454,6 +455,61 @@ test "a laboratory that's dismissed before closing isn't compared" {
     close_round()
     expect labs.map(lab => lab.get(overlaps).int_at("items.size")) == [1, 0, 1]
   })
+}
+
+// ## Secrets
+
+// Each of these runs in two worlds that differ in one secret. The outsiders then try every route,
+// and the test fails if they're sent anything different.
+
+test "before closing, nobody can tell what Ann has sealed, not even the curator" {
+  set_time_limit(5m)
+  two_worlds.run(with_server, worlds => {
+    curator = open_consortium()
+    (ann, bo) = (member(curator, "ann"), member(curator, "bo"))
+    seal(bo, [gene("wheat", "Rht1")])
+    _ = worlds.secretly_either(
+      owner: ann,
+      outsiders: [bo, curator, anonymous()],
+      () => try_seal(ann, [gene("wheat", "Rht1")]),
+      () => try_seal(ann, [stretch(1, 500_000), gene("rice", "Q")]),
+    )
+  })
+}
+
+test "after closing, Bo can't tell which overlapping target Ann chose, or what else she plans" {
+  set_time_limit(5m)
+  two_worlds.run(with_server, worlds => {
+    curator = open_consortium()
+    (ann, bo) = (member(curator, "ann"), member(curator, "bo"))
+    seal(bo, [gene("wheat", "Rht1")])
+    _ = worlds.secretly_either(
+      owner: ann,
+      outsiders: [bo, curator],
+      () => try_seal(ann, [gene("rice", "SLR1")]),
+      () => try_seal(ann, [gene("rice", "Q"), stretch(33_600_000, 33_700_000)]),
+    )
+    close_round()
+    id = bo.get(overlaps).text_at("items.0.id")
+    expect bo.put("/overlaps/{id}/agreement", "").text_at("status") == "agreed"
+  })
+}
+
+test "until Bo agrees, he can't tell whether Ann has" {
+  set_time_limit(5m)
+  two_worlds.run(
+    with_server,
+    worlds => {
+      curator = open_consortium()
+      (ann, bo, path) = ann_and_bo(curator)
+      _ = worlds.secretly(
+        owner: ann,
+        outsiders: [bo, curator],
+        () => ann.put("{path}/agreement", ""),
+      )
+    },
+    except: ["PUT /overlaps/:id/agreement"],
+  )
 }
 
 // ## Every route

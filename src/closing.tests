@@ -1,0 +1,164 @@
+// Compares closing with a plain model of the spec, in a world so small that plans often collide.
+import ./catalog { Chromosome, Gene, GeneName }
+import ./entries { Locus, Target }
+import ./matching { Grade }
+import ./rounds { Round, Terms }
+import ./stretches { Stretch }
+
+type Two = one | two
+type Three = one | two | three
+type Small = Int where 1 <= it <= 4
+
+data Span { reference: Two, chromosome: Two, first: Small, length: Small }
+
+// A crop has three genes, each with a main name and a synonym.
+data GeneId { crop: Two, number: Three }
+data Listed { id: GeneId, group: Two?, location: Span? }
+
+type Subject = by_name(GeneId) | by_synonym(GeneId) | span(Span)
+data Aim { subject: Subject, trait_name: Two, method: Two }
+type Aims = List<Aim> where 1 <= it.size <= 4
+data Entrant { aims: Aims, is_dismissed: Bool }
+type Entrants = List<Entrant> where it.size <= 7
+
+// ## The model
+
+fn Span.positions(self) -> List<(Two, Two, Int)> {
+  List.filled_by(@length, i => (@reference, @chromosome, @first + i))
+}
+
+fn Span.shares_with(self, other: Span) -> Bool {
+  @positions().any(position => other.positions().has(position))
+}
+
+fn listing(subject: Subject, tables: [Listed]) -> Listed? {
+  match subject {
+    :by_name(id) | :by_synonym(id) => tables.last_where(listed => listed.id == id)
+    :span(_) => none
+  }
+}
+
+fn is_same_place(a: Subject, b: Subject, tables: [Listed]) -> Bool {
+  match (a, b) {
+    (:span(one), :span(other)) => one.shares_with(other)
+    (:span(span), _) => listing(b, tables)?.location is some(place) and place.shares_with(span)
+    (_, :span(_)) => is_same_place(b, a, tables)
+    else => a == b or (listing(a, tables) is not none and listing(a, tables) == listing(b, tables))
+  }
+}
+
+// How many of the place, the trait and the method are the same, or none if they don't overlap.
+fn points(a: Aim, b: Aim, tables: [Listed]) -> Int? {
+  same_place = is_same_place(a.subject, b.subject, tables)
+  group = listing(a.subject, tables)?.group
+  if not same_place and (group is none or group != listing(b.subject, tables)?.group) {
+    return none
+  }
+
+  Int(same_place) + Int(a.trait_name == b.trait_name) + Int(a.method == b.method)
+}
+
+fn model_view(own: Entrant, other: Entrant, tables: [Listed]) -> overlaps.View? {
+  if own.is_dismissed or other.is_dismissed { return none }
+  var own_targets = List<u8>(), best = 0
+  for at, aim in own.aims {
+    most = other.aims.filter_map(theirs => points(aim, theirs, tables)).max() else continue
+    own_targets.push(u8(at))
+    best = max(best, most)
+  }
+
+  if own_targets.is_empty() { return none }
+  grade: Grade = match best {
+    3 => :high
+    2 => :medium
+    else => :low
+  }
+
+  overlaps.View { grade, own_targets, status: :undecided }
+}
+
+// ## The same world, as the server stores it
+
+fn Span.stretch(self) -> Stretch {
+  Stretch {
+    reference: @reference.name,
+    chromosome: @chromosome.name,
+    start: @first,
+    end: @first + @length - 1,
+  }
+}
+
+fn Aim.target(self) -> Target {
+  locus: Locus = match @subject {
+    :by_name(id) => :gene(GeneName { crop: id.crop.name, name: "GENE {id.number}" })
+    :by_synonym(id) => :gene(GeneName { crop: id.crop.name, name: "ALIAS {id.number}" })
+    :span(span) => :stretch(span.stretch())
+  }
+
+  Target { locus, trait_name: @trait_name.name, method: @method.name }
+}
+
+fn Listed.gene(self) -> Gene {
+  Gene {
+    crop: @id.crop.name,
+    name: "gene {@id.number}",
+    synonyms: ["alias {@id.number}"],
+    group: if @group is some(group) { group.name } else { none },
+    locations: if @location is some(span) { [span.stretch()] } else { [] },
+  }
+}
+
+// Every entrant seals the same plan in each of these, and the rounds close at the same time.
+const quarters: List<Text> = ["2027-Q1", "2027-Q2"]
+
+fn sealed_state(tables: [Listed], entrants: [Entrant]) -> State {
+  var state = State {}
+  for reference in Two.all {
+    for chromosome in Two.all {
+      state.catalog.put_chromosome(Chromosome {
+        reference: reference.name,
+        name: chromosome.name,
+        length: 9,
+      })
+    }
+  }
+
+  for listed in tables { state.catalog.put_genes([listed.gene()]) }
+
+  terms = Terms { territory_limit: 100, gene_territory: 1 }
+  for quarter in quarters {
+    state.rounds.put(quarter, Round { closes_at: Moment.epoch(), terms })
+    for i, entrant in entrants {
+      if not entrant.is_dismissed { state.members.put("lab {i}", Moment.epoch()) }
+      entry = entries.seal(entrant.aims.map(aim => aim.target()), terms)
+      state.entries.put((quarter, "lab {i}"), Private("lab {i}", entry))
+    }
+  }
+
+  state
+}
+
+test "closing finds just the overlaps that the model does, each once" (
+  tables: List<Listed>,
+  entrants: Entrants,
+  max_pairs: Small,
+) {
+  var state = sealed_state(tables, entrants)
+  while not quarters.all(quarter => state.is_closed(quarter)) {
+    for quarter in quarters { take_step(edit state, quarter, Moment.epoch(), max_pairs) }
+  }
+
+  expect state.resolved.size() == 0
+  for quarter in quarters {
+    for i, own in entrants {
+      own_rows =
+        state.overlaps.all_with_key(it => it.lab_and_quarter, ("lab {i}", quarter)).values()
+      for j, other in entrants {
+        if i == j { continue }
+        shared = own_rows.filter(overlap => overlap.view_for("lab {j}") is not none)
+        views = shared.filter_map(overlap => overlap.view_for("lab {i}"))
+        expect views.size <= 1 and views.first() == model_view(own, other, tables)
+      }
+    }
+  }
+}

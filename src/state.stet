@@ -53,18 +53,22 @@ pub State is saved_state.Stored {
       id == tx.user_id and lab is some(stored) and stored.owner == id
     })
 
-    tx.guard_rule("only a laboratory can set its name and contact", only_own_details)
+    kept_only_own_details =
+      tx.keeps_rule("only a laboratory can set its name and contact", only_own_details)
+    proved require kept_only_own_details
 
     curator_admits = members.all_changes(before.members, (_, _, _) => is_curator)
-    tx.guard_rule("only the curator decides who is a member", curator_admits)
+    kept_curator_admits = tx.keeps_rule("only the curator decides who is a member", curator_admits)
+    proved require kept_curator_admits
 
     same_tables = catalog.chromosomes.all_changes(before.catalog.chromosomes, (_, _, _) => false)
       and catalog.genes.all_changes(before.catalog.genes, (_, _, _) => false)
     curator_keeps_tables = same_tables or (is_curator and not before.is_closing_any(tx.now))
-    tx.guard_rule(
+    kept_curator_keeps_tables = tx.keeps_rule(
       "only the curator changes the tables, and not during a closing",
       curator_keeps_tables,
     )
+    proved require kept_curator_keeps_tables
 
     curator_schedules = rounds.all_changes(before.rounds, (_, old_round, new_round) => {
       round = new_round else return false
@@ -76,7 +80,9 @@ pub State is saved_state.Stored {
       }
     })
 
-    tx.guard_rule("only the curator sets a round's terms, until its deadline", curator_schedules)
+    kept_curator_schedules =
+      tx.keeps_rule("only the curator sets a round's terms, until its deadline", curator_schedules)
+    proved require kept_curator_schedules
 
     only_own_entry = entries.all_changes(before.entries, ((quarter, lab_id), _, entry) => {
       lab_id == tx.user_id
@@ -85,7 +91,9 @@ pub State is saved_state.Stored {
         and round.is_open(tx.now)
     })
 
-    tx.guard_rule("only a laboratory can change its entry, until the deadline", only_own_entry)
+    kept_only_own_entry =
+      tx.keeps_rule("only a laboratory can change its entry, until the deadline", only_own_entry)
+    proved require kept_only_own_entry
 
     // An Entry is within the limit in its own terms, so those have to be the round's, and stay so.
     on_rounds_terms = entries.all_changes(before.entries, ((quarter, lab_id), _, new_entry) => {
@@ -94,13 +102,17 @@ pub State is saved_state.Stored {
       members.has(lab_id) and rounds.get(quarter)?.terms == entry.terms
     })
 
-    tx.guard_rule("only a member can seal an entry, on its round's terms", on_rounds_terms)
+    kept_on_rounds_terms =
+      tx.keeps_rule("only a member can seal an entry, on its round's terms", on_rounds_terms)
+    proved require kept_on_rounds_terms
 
     terms_are_fixed = rounds.all_changes(before.rounds, (quarter, old_round, new_round) => {
       old_round is none or old_round?.terms == new_round?.terms or entries.count_under(quarter) == 0
     })
 
-    tx.guard_rule("a round's limits are fixed while it has entries", terms_are_fixed)
+    kept_terms_are_fixed =
+      tx.keeps_rule("a round's limits are fixed while it has entries", terms_are_fixed)
+    proved require kept_terms_are_fixed
 
     found_at_closing = overlaps.all_changes(before.overlaps, (_, old_overlap, new_overlap) => {
       overlap = new_overlap else return false
@@ -108,7 +120,9 @@ pub State is saved_state.Stored {
       before.rounds.get(overlap.quarter)?.is_closing(tx.now) == true
     })
 
-    tx.guard_rule("an overlap is found at closing, and then stays", found_at_closing)
+    kept_found_at_closing =
+      tx.keeps_rule("an overlap is found at closing, and then stays", found_at_closing)
+    proved require kept_found_at_closing
 
     only_own_agreement = overlaps.all_changes(before.overlaps, (_, old_overlap, new_overlap) => {
       overlap = new_overlap else return true
@@ -120,11 +134,14 @@ pub State is saved_state.Stored {
       })
     })
 
-    tx.guard_rule("only a member itself can agree to an introduction", only_own_agreement)
+    kept_only_own_agreement =
+      tx.keeps_rule("only a member itself can agree to an introduction", only_own_agreement)
+    proved require kept_only_own_agreement
 
     // Otherwise one could agree, read the other's name, and withdraw before the other had looked.
     introductions_last =
       overlaps.all_old_rows(before.overlaps, overlap => not overlap.is_introduced())
-    tx.guard_rule("an introduction is final", introductions_last)
+    kept_introductions_last = tx.keeps_rule("an introduction is final", introductions_last)
+    proved require kept_introductions_last
   }
 }

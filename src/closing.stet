@@ -13,7 +13,8 @@ import ./overlaps { Overlap }
 import ./rounds { Progress, Stage }
 import ./state { State, database }
 
-const pairs_per_step = 50
+// Two of the largest entries take about 3 ms to compare, and a change may take about a second.
+const pairs_per_step = 20
 
 pub fn run_in_background(edit router: http.Router<Text>) {
   router.background(() => {

@@ -1,33 +1,146 @@
-// Checks the built server, on real sockets and files.
+// Takes the built server through a whole round, with entries of the largest size. It's killed as
+// the round closes, to show that the data is really on the disk.
 import exec
 import json { Json }
 import settings
+import tasks
 import unix
 import web
 
+const lab_count = 25  // more than closing compares with in one step
+const max_targets = 200
+const max_batch = 1_000
+const round = "/rounds/2027-Q1"
+
+data Login is Json { name: Text, password: Text }
 data Application is Json { name: Text, password: Text, lab: Text, contact: Text }
-data Joined is Json { token: Text }
-data Lab is Json { lab: Text }
+data Session is Json { id: Text, token: Text }
+data Gene is Json { crop: Text, name: Text, synonyms: List<Text> }
+data Locus { kind: Text, crop: Text, name: Text }
+Locus is Json { kind as "type" }
+data Target { locus: Locus, trait_name: Text, method: Text }
+Target is Json { trait_name as "trait" }
+data Round is Json { status: Text }
+data Partner is Json { lab: Text, targets: List<Target> }
+data Overlap is Json { id: Text, grade: Text, partner: Partner? }
+data Overlaps is Json { items: List<Overlap>, next: Text? }
 
 // Starts the server, and waits until it says that it's ready.
 fn start() -> exec.Child {
   program = settings.program("PROGRAM") else panic("PROGRAM isn't set")
-  options = exec.Start { output: :pipe, error: :inherit, overrides: exec.any_environment() }
+  options = exec.Start {
+    output: :pipe,
+    error: :inherit,
+    overrides: exec.any_environment(),
+    env: [
+      exec.Variable { name: "CURATOR_NAME", value: "curator" },
+      exec.Variable { name: "CURATOR_PASSWORD", value: "a long password" },
+    ],
+  }
+
   :started(server) = exec.start(program, options) else panic("the server didn't start")
   if Exec.stream(server, :output)?.next() is none { panic("the server didn't start") }
   server
 }
 
-fn main() {
+fn client(token: Text? = none) -> web.Client {
   url = settings.url("URL") else panic("URL isn't set")
-  var api = web.Client { site: web.site(url) }, server = start()
-  form = Application { name: "ann", password: "a long password", lab: "Ann's", contact: "a@b.org" }
-  token = api.post_json<Joined>("/join", json.encode(form)).token
-  api.auth = web.bearer_from_secret(copy token, url)
+  var api = web.Client { site: web.site(url) }
+  if token is some(secret) { api.auth = web.bearer_from_secret(copy secret, url) }
+  api
+}
 
+fn put(api: web.Client, path: Url, body: json.Whole) {
+  _ = api.request(path, web.Request { method: "PUT", body: :json(body) })
+}
+
+fn longest(name: Str) -> Text { name.pad_start(100, 'x') }
+
+// One laboratory uses the genes' names, and the next their synonyms.
+fn largest_plan(lab: Int) -> List<Target> {
+  List.filled_by(max_targets, i => {
+    name = longest(if lab % 2 == 0 { "gene {i}" } else { "synonym {i}" })
+    Target {
+      locus: Locus { kind: "gene", crop: longest("wheat"), name },
+      trait_name: longest("height"),
+      method: longest("editing"),
+    }
+  })
+}
+
+fn set_deadline(curator: web.Client, time_left: Duration) {
+  terms = json.object()
+    .put("closes_at", "{Clock.now() + time_left}")
+    .put("territory_limit", max_targets)
+    .put("gene_territory", 1)
+  put(curator, round, terms.finish())
+}
+
+fn seal_as_new_member(curator: web.Client, lab: Int) -> web.Client {
+  form = Application {
+    name: "lab{lab}",
+    password: "a long password",
+    lab: "Lab {lab}",
+    contact: "a@example.org",
+  }
+
+  session = client().post_json<Session>("/join", json.encode(form))
+  put(curator, "/labs/{session.id}/membership", json.object().finish())
+  member = client(session.token)
+  put(member, "/rounds/2027-Q1/entry", json.object().put("targets", largest_plan(lab)).finish())
+  member
+}
+
+fn overlaps_of(member: web.Client) -> List<Overlap> {
+  var all = List<Overlap>(), cursor = ""
+  loop {
+    page = member.get_json<Overlaps>("/rounds/2027-Q1/overlaps?from={cursor}")
+    all.extend(page.items)
+    cursor = page.next else return all
+  }
+}
+
+fn main() {
+  var server = start()
+  login = Login { name: "curator", password: "a long password" }
+  curator = client(client().post_json<Session>("/login", json.encode(login)).token)
+  genes = List.filled_by(max_batch, i => {
+    Gene { crop: longest("wheat"), name: longest("gene {i}"), synonyms: [longest("synonym {i}")] }
+  })
+
+  _ = curator.post("/genes", :json(json.object().put("genes", genes).finish()))
+  set_deadline(curator, 1h)
+  var labs = List<web.Client>()
+  for lab in 0..lab_count { labs.push(seal_as_new_member(curator, lab)) }
+
+  set_deadline(curator, 3s)
+  while curator.get_json<Round>(round).status == "open" { _ = tasks.sleep(20ms) }
   _ = exec.stop(server, :kill, 0s)
   server = start()
-  if api.get_json<Lab>("/me").lab != form.lab { panic("the laboratory is lost") }
+  give_up_at = Clock.monotonic() + 60s
+  while curator.get_json<Round>(round).status != "closed" {
+    if Clock.monotonic() > give_up_at { panic("the round didn't close") }
+    _ = tasks.sleep(100ms)
+  }
+
+  for member in labs {
+    found = overlaps_of(member)
+    if found.size != lab_count - 1 { panic("an overlap is lost, or was found twice") }
+    for overlap in found {
+      if overlap.grade != "high" or overlap.partner is not none { panic("an overlap is wrong") }
+    }
+  }
+
+  for member in labs[..2] {
+    for overlap in overlaps_of(member) {
+      put(member, "/overlaps/{overlap.id}/agreement", json.object().finish())
+    }
+  }
+
+  partners = overlaps_of(labs[0]).filter_map(overlap => overlap.partner)
+  if partners != [Partner { lab: "Lab 1", targets: largest_plan(1) }] {
+    panic("the wrong laboratories were introduced")
+  }
 
   // On Windows, :term is a kill.
   stopped = exec.stop(server, :term, 10s)

@@ -26,3 +26,25 @@ SPEC.md is a brief, so these were decided here. The owner may want another answe
    shown before then.
 6. If another member plans my gene, under any of its names or as its equivalent in another crop, or
    shares a position with me, we are both told, once.
+
+## Other rules
+- Crops, gene names, groups, traits and methods are compared without regard to case or to spaces at
+  their ends. Traits and methods are otherwise free text, and affect only the grade.
+- A reference and a chromosome have to be spelled just as the curator lists them, and a stretch has
+  to fit on its chromosome. A chromosome's length can be corrected, but it can't be removed.
+- A gene that isn't in the tables is accepted, and the reply lists it in `unlisted_genes`. If it's
+  still unlisted at closing, it meets only the same name in the same crop.
+- A name or a synonym means one gene in its crop. A gene has up to 50 synonyms and 20 locations.
+- A stretch doesn't meet the equivalents of the genes in it. Two different genes that aren't
+  equivalent don't meet, even if their locations do.
+- A round closes by itself at its deadline. Until then the curator can move the deadline to any time
+  in the future, but can change the limits only while the round has no entries.
+- From a round's deadline until it has closed, the tables can't be changed.
+- Entries are compared only with others of the same round, and an agreement covers one overlap.
+- There's no way to decline. A laboratory just doesn't agree, and the other can't tell.
+- A dismissed laboratory's entry is skipped at closing, and its pending agreements are withdrawn. It
+  can still read its own entries, overlaps and introductions.
+- A laboratory's name can't be changed, its account can't be deleted, and there's no reset for a
+  forgotten password, since whoever did the reset could read its plans.
+- Anyone can find out whether a login name is taken, so one shouldn't say more than its owner wants.
+- Names, traits and methods have up to 100 bytes, and a contact up to 400.

@@ -45,7 +45,7 @@ pub fn unseal_for_closing<T>(stored: Private<T>) -> read T {
 
 // Anyone else's overlap gets 404, as if it didn't exist. So does one whose round is still closing.
 pub fn overlap_view(state: State, lab_id: Str, overlap: Overlap) -> View {
-  claim if succeeds { state.is_closed(overlap.quarter) }
+  claim if succeeds { state.rounds.row(overlap.quarter)?.stage == :closed }
 
   if not state.is_closed(overlap.quarter) { fail error.not_found() }
   error.found(overlap.view_for(lab_id))
@@ -53,17 +53,24 @@ pub fn overlap_view(state: State, lab_id: Str, overlap: Overlap) -> View {
 
 pub data Introduction { lab: Lab, targets: List<Target> }
 
-// Returns the other laboratory's details and its overlapping targets, if both have agreed.
-pub fn introduction(state: State, caller: SignedIn<Text>, overlap: Overlap) -> Introduction? {
-  claim before private_rows.read_as(owner) { overlap.partner_of(caller.id)?.lab_id == owner }
-  claim (result is not none) == (overlap.partner_of(caller.id) is not none)
-  claim if result is some(told) and overlap.partner_of(caller.id) is some(partner) {
-    state.entries.row((overlap.quarter, partner.lab_id))?.read(private_rows.read_as(partner.lab_id))
-        is some(entry)
-      and told.targets.size == partner.targets.size
-      and every i, at in partner.targets { entry.targets.get(at) == told.targets[i] }
+// Returns the other laboratory's details and its overlapping targets, if both have agreed. It looks
+// the overlap up itself, so that only agreements that are stored count.
+pub fn introduction(state: State, caller: SignedIn<Text>, id: Str) -> Introduction? {
+  claim before private_rows.read_as(owner) {
+    state.overlaps.row(id)?.partner_of(caller.id)?.lab_id == owner
   }
 
+  claim (result is not none) == (state.overlaps.row(id)?.partner_of(caller.id) is not none)
+  claim if result is some(told)
+      and state.overlaps.row(id) is some(row)
+      and row.partner_of(caller.id) is some(other) {
+    state.entries.row((row.quarter, other.lab_id))?.read(private_rows.read_as(other.lab_id))
+        is some(sealed)
+      and told.targets.size == other.targets.size
+      and every i, at in other.targets { sealed.targets.get(at) == told.targets[i] }
+  }
+
+  overlap = try state.overlaps.get(id)
   partner = try overlap.partner_of(caller.id)
   reader = private_rows.read_as(partner.lab_id)
   stored_lab = state.labs.get(partner.lab_id) else panic("a laboratory is never removed")

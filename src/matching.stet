@@ -69,7 +69,11 @@ fn KnownGene.lies_in(self, stretch: Stretch) -> Bool {
   @locations.any(location => location.overlaps(stretch))
 }
 
-pub fn meet(a: Resolved, b: Resolved) -> Bool { relation(a.place, b.place) != :apart }
+pub fn meet(a: Resolved, b: Resolved) -> Bool {
+  claim if a.place is :stretch(one) and b.place is :stretch(other) { result == one.overlaps(other) }
+
+  relation(a.place, b.place) != :apart
+}
 
 // It makes no difference which of two laboratories is compared with the other.
 pub proof fn meeting_is_mutual(a: Resolved, b: Resolved) {

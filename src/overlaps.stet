@@ -35,6 +35,10 @@ pub OverlapIndexes is store.Indexes<Text, Overlap> {
 // ## What each may see
 
 fn Overlap.side_of(self, lab_id: Str) -> read Side? {
+  claim if result is some(side) {
+    side.lab_id == lab_id and (side == @first or side == @second)
+  }
+
   if @first.lab_id == lab_id { @first } else if @second.lab_id == lab_id { @second } else { none }
 }
 

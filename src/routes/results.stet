@@ -32,7 +32,7 @@ data OverlapReply is Json {
 fn reply_for(state: State, caller: SignedIn<Text>, id: Str, overlap: Overlap) -> OverlapReply {
   view = access.overlap_view(state, caller.id, overlap)
   own_targets = access.own_entry(state, caller, overlap.quarter).targets_at(view.own_targets)
-  partner = access.introduction(state, caller, overlap).map(told => {
+  partner = access.introduction(state, caller, id).map(told => {
     PartnerReply { lab: told.lab.name, contact: told.lab.contact, targets: told.targets }
   })
 

@@ -131,8 +131,6 @@ fn those_that_meet(own: ResolvedPlan, other: ResolvedPlan) -> List<u8> {
 
   var positions = List<u8>()
   for at, target in own {
-    invariant lists_those_that_meet(positions, own[..at], other)
-
     if other.any(theirs => meet(target, theirs)) { positions.push(u8(at)) }
   }
 

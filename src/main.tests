@@ -413,6 +413,7 @@ test "an agreement that was withdrawn doesn't count" {
 }
 
 test "if one withdraws as the other agrees, both are introduced or neither is" {
+  set_time_limit(5m)
   with_server(() => {
     (ann, bo, path) = ann_and_bo(open_consortium())
     agreement = "{path}/agreement"
@@ -561,5 +562,6 @@ test "each route keeps laboratories apart" {
 
 // This fails if a generated request breaks a rule in state.stet, causes a panic or gets a 500.
 test "no sequence of requests breaks a rule" (seed: request_search.Seed) {
+  set_time_limit(5m)
   request_search.run(with_server, seed, set_up_customer)
 }

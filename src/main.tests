@@ -155,6 +155,7 @@ test "a batch of genes with a bad one in it changes nothing" {
 // ## Rounds
 
 const round = "/rounds/2027-Q1"
+const next_round = "/rounds/2027-Q2"
 
 fn put_round(
   curator: TestClient,
@@ -511,6 +512,86 @@ test "until Bo agrees, he can't tell whether Ann has" {
     },
     except: ["PUT /overlaps/:id/agreement"],
   )
+}
+
+// Ann joined before Bo and Cy after him, so Bo is on a different side of the overlap in each world.
+// His overlap with Dee gives his list a second page.
+test "Bo can't tell whether the other laboratory is Ann or Cy" {
+  set_time_limit(5m)
+  two_worlds.run(with_server, worlds => {
+    curator = open_consortium()
+    [ann, bo, cy, dee] =
+      ["ann", "bo", "cy", "dee"].map(name => member(curator, name)) else panic("there are four")
+    seal(bo, [gene("wheat", "Rht1"), gene("wheat", "Q")])
+    seal(dee, [gene("wheat", "Q")])
+    _ = worlds.secretly_either(
+      owner: ann,
+      outsiders: [bo, dee, curator],
+      () => try_seal(ann, [gene("rice", "SLR1")]),
+      () => try_seal(cy, [gene("rice", "SLR1")]),
+    )
+    close_round()
+
+    first = bo.get("{overlaps}?limit=1")
+    second = bo.get("{overlaps}?limit=1&from={first.text_at("next")}")
+    expect second.json_at("next") == "null"
+    for page in [first, second] {
+      agreement = "/overlaps/{page.text_at("items.0.id")}/agreement"
+      expect bo.put(agreement, "").text_at("status") == "agreed"
+    }
+  })
+}
+
+fn set_contact(lab: TestClient, contact: Str) -> Reply {
+  lab.put("/me/contact", json.object().put("contact", contact).finish())
+}
+
+test "until both agree, Bo can't tell what Ann's contact is" {
+  set_time_limit(5m)
+  has_bo_agreed = each(false, true)
+  two_worlds.run(
+    with_server,
+    worlds => {
+      curator = open_consortium()
+      (ann, bo, path) = ann_and_bo(curator)
+      expect (if has_bo_agreed { bo } else { ann }).put("{path}/agreement", "").status() == 200
+      _ = worlds.secretly(
+        owner: ann,
+        outsiders: [bo, anonymous()],
+        () => set_contact(ann, "the front office"),
+      )
+    },
+    except: if has_bo_agreed { [] } else { ["PUT /overlaps/:id/agreement"] },
+  )
+}
+
+// Two worlds draw the same random ids, so they'd agree even on a list that was in the others'
+// order. Here each of Bo's targets is shared with one laboratory, so his list shows the test that
+// order. Two shuffles of ten are the same once in 3.6 million times.
+test "the order of Bo's overlaps, and of their ids, doesn't follow who the others are" {
+  with_server(() => {
+    curator = open_consortium()
+    expect put_round(curator, 1h, path: next_round).status() == 201
+    bo = member(curator, "bo")
+    shared = List.filled_by(10, i => gene("wheat", "Gene{i}"))
+    for path in [round, next_round] { seal(bo, shared, path) }
+    for i, one in shared {
+      other = member(curator, "lab{i}")
+      for path in [round, next_round] { seal(other, [one], path) }
+    }
+
+    close_round()
+    var orders = List<List<Text>>()
+    for path in [round, next_round] {
+      listed = bo.get("{path}/overlaps")
+      expect listed.int_at("items.size") == shared.size
+      expect List.filled_by(shared.size, i => listed.text_at("items.{i}.id")).is_sorted()
+      orders.push(List.filled_by(shared.size, i => listed.json_at("items.{i}.own_targets.0")))
+    }
+
+    expect orders[0] != orders[1]
+    for order in orders { expect order != shared and order != shared.reversed() }
+  })
 }
 
 // ## Every route

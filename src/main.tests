@@ -594,6 +594,117 @@ test "the order of Bo's overlaps, and of their ids, doesn't follow who the other
   })
 }
 
+// ## Secrets after an introduction
+
+// The agreement of the one overlap that two laboratories have in a round.
+fn agreement_between(one: TestClient, other: TestClient, path: Str = round) -> Text {
+  (own, theirs) = (one.get("{path}/overlaps"), other.get("{path}/overlaps"))
+  ids = List.filled_by(own.int_at("items.size"), i => own.text_at("items.{i}.id"))
+  [id] = ids.filter(id => theirs.contains(id)) else panic("they have one overlap")
+  "/overlaps/{id}/agreement"
+}
+
+fn introduce(one: TestClient, other: TestClient, path: Str = round) {
+  agreement = agreement_between(one, other, path)
+  expect one.put(agreement, "").text_at("status") == "agreed"
+  expect other.put(agreement, "").text_at("status") == "introduced"
+}
+
+// The shared target is at another position in each world. Cy overlaps with Ann's others in one.
+test "a partner can't tell what else is in Ann's entry, or whom else she overlaps with" {
+  set_time_limit(5m)
+  two_worlds.run(with_server, worlds => {
+    curator = open_consortium()
+    (ann, bo, cy) = (member(curator, "ann"), member(curator, "bo"), member(curator, "cy"))
+    seal(bo, [gene("rice", "BosSecret"), gene("rice", "SLR1")])
+    seal(cy, [gene("wheat", "Q")])
+    _ = worlds.secretly_either(
+      owner: ann,
+      outsiders: [bo, curator],
+      () => try_seal(ann, [gene("wheat", "Rht1"), gene("wheat", "Vrn-A1")]),
+      () => try_seal(ann, [gene("wheat", "Q"), stretch(1, 500_000), gene("wheat", "Rht1")]),
+    )
+    close_round()
+    introduce(ann, bo)
+    expect bo.get(overlaps).json_at("items.0.partner.targets") == "[{gene("wheat", "Rht1")}]"
+  })
+}
+
+test "a partner can't tell whether Ann has sealed an entry for the next quarter" {
+  set_time_limit(5m)
+  two_worlds.run(with_server, worlds => {
+    curator = open_consortium()
+    (ann, bo, _) = ann_and_bo(curator)
+    introduce(ann, bo)
+    expect put_round(curator, 1h, path: next_round).status() == 201
+    seal(bo, [gene("rice", "SLR1")], next_round)
+    _ = worlds.secretly(
+      owner: ann,
+      outsiders: [bo, curator],
+      () => try_seal(ann, [gene("wheat", "Rht1")], next_round),
+    )
+  })
+}
+
+test "a partner can't tell whether his overlap in another quarter is with Ann again" {
+  set_time_limit(5m)
+  two_worlds.run(with_server, worlds => {
+    curator = open_consortium()
+    (ann, bo, _) = ann_and_bo(curator)
+    introduce(ann, bo)
+    cy = member(curator, "cy")
+    expect put_round(curator, 1h, path: next_round).status() == 201
+    seal(bo, [gene("rice", "SLR1")], next_round)
+    _ = worlds.secretly_either(
+      owner: ann,
+      outsiders: [bo, curator],
+      () => try_seal(ann, [gene("wheat", "Rht1")], next_round),
+      () => try_seal(cy, [gene("wheat", "Rht-B1")], next_round),
+    )
+    close_round()
+    id = bo.get("{next_round}/overlaps").text_at("items.0.id")
+    expect bo.put("/overlaps/{id}/agreement", "").text_at("status") == "agreed"
+  })
+}
+
+// All three plan the same gene. Cy is waiting for Bo, and may already know Ann.
+test "a third laboratory that overlaps with both can't tell that Ann and Bo were introduced" {
+  set_time_limit(5m)
+  does_cy_know_ann = each(false, true)
+  two_worlds.run(with_server, worlds => {
+    curator = open_consortium()
+    (ann, bo, cy) = (member(curator, "ann"), member(curator, "bo"), member(curator, "cy"))
+    for lab in [ann, bo, cy] { seal(lab, [gene("wheat", "Rht1")]) }
+    close_round()
+    if does_cy_know_ann { introduce(ann, cy) }
+    expect cy.put(agreement_between(cy, bo), "").text_at("status") == "agreed"
+
+    agreement = agreement_between(ann, bo)
+    expect ann.put(agreement, "").text_at("status") == "agreed"
+    last = worlds.secretly(owner: bo, outsiders: [cy, curator], () => bo.put(agreement, ""))
+    expect last.text_at("status") == "introduced"
+  })
+}
+
+test "a third laboratory that overlaps with both learns nothing from their introduction" {
+  set_time_limit(5m)
+  two_worlds.run(with_server, worlds => {
+    curator = open_consortium()
+    (ann, bo, cy) = (member(curator, "ann"), member(curator, "bo"), member(curator, "cy"))
+    for lab in [bo, cy] { seal(lab, [gene("wheat", "Rht1"), gene("wheat", "Q")]) }
+    _ = worlds.secretly_either(
+      owner: ann,
+      outsiders: [cy, curator],
+      () => try_seal(ann, [gene("rice", "SLR1")]),
+      () => try_seal(ann, [gene("rice", "Q"), stretch(33_600_000, 33_700_000)]),
+    )
+    close_round()
+    introduce(ann, bo)
+    introduce(bo, cy)
+    expect cy.put(agreement_between(cy, ann), "").text_at("status") == "agreed"
+  })
+}
+
 // ## Every route
 
 // Gives `lab` an overlap with a partner, in a round that no other customer has used.

@@ -464,6 +464,23 @@ test "a laboratory that's dismissed before closing isn't compared" {
 // Each of these runs in two worlds that differ in one secret. The outsiders then try every route,
 // and the test fails if they're sent anything different.
 
+// two_worlds can't make up a write that's always refused, so each scene ends by sending those.
+fn guess_passwords(outsiders: [TestClient]) {
+  guess = `{"password":"a wrong guess","new_password":"another secret"}`
+  for outsider in outsiders {
+    expect outsider.post("/me/password", guess).status() is 401 | 403
+  }
+}
+
+// `introduced` is an agreement that can no longer be withdrawn.
+fn try_writes_after_closing(outsiders: [TestClient], introduced: Str? = none) {
+  guess_passwords(outsiders)
+  for outsider in outsiders {
+    expect outsider.delete(entry).status() is 401 | 404 | 409
+    if introduced is some(agreement) { expect outsider.delete(agreement).status() is 404 | 409 }
+  }
+}
+
 test "before closing, nobody can tell what Ann has sealed, not even the curator" {
   set_time_limit(5m)
   two_worlds.run(with_server, worlds => {
@@ -476,6 +493,7 @@ test "before closing, nobody can tell what Ann has sealed, not even the curator"
       () => try_seal(ann, [gene("wheat", "Rht1")]),
       () => try_seal(ann, [stretch(1, 500_000), gene("rice", "Q")]),
     )
+    guess_passwords([bo, curator, anonymous()])
   })
 }
 
@@ -494,6 +512,7 @@ test "after closing, Bo can't tell which overlapping target Ann chose, or what e
     close_round()
     id = bo.get(overlaps).text_at("items.0.id")
     expect bo.put("/overlaps/{id}/agreement", "").text_at("status") == "agreed"
+    try_writes_after_closing([bo, curator])
   })
 }
 
@@ -509,6 +528,7 @@ test "until Bo agrees, he can't tell whether Ann has" {
         outsiders: [bo, curator],
         () => ann.put("{path}/agreement", ""),
       )
+      try_writes_after_closing([bo, curator])
     },
     except: ["PUT /overlaps/:id/agreement"],
   )
@@ -539,6 +559,8 @@ test "Bo can't tell whether the other laboratory is Ann or Cy" {
       agreement = "/overlaps/{page.text_at("items.0.id")}/agreement"
       expect bo.put(agreement, "").text_at("status") == "agreed"
     }
+
+    try_writes_after_closing([bo, dee, curator])
   })
 }
 
@@ -560,6 +582,7 @@ test "until both agree, Bo can't tell what Ann's contact is" {
         outsiders: [bo, anonymous()],
         () => set_contact(ann, "the front office"),
       )
+      try_writes_after_closing([bo, anonymous()])
     },
     except: if has_bo_agreed { [] } else { ["PUT /overlaps/:id/agreement"] },
   )
@@ -597,17 +620,19 @@ test "the order of Bo's overlaps, and of their ids, doesn't follow who the other
 // ## Secrets after an introduction
 
 // The agreement of the one overlap that two laboratories have in a round.
-fn agreement_between(one: TestClient, other: TestClient, path: Str = round) -> Text {
-  (own, theirs) = (one.get("{path}/overlaps"), other.get("{path}/overlaps"))
+fn agreement_between(one: TestClient, other: TestClient) -> Text {
+  (own, theirs) = (one.get(overlaps), other.get(overlaps))
   ids = List.filled_by(own.int_at("items.size"), i => own.text_at("items.{i}.id"))
   [id] = ids.filter(id => theirs.contains(id)) else panic("they have one overlap")
   "/overlaps/{id}/agreement"
 }
 
-fn introduce(one: TestClient, other: TestClient, path: Str = round) {
-  agreement = agreement_between(one, other, path)
+// Returns their agreement.
+fn introduce(one: TestClient, other: TestClient) -> Text {
+  agreement = agreement_between(one, other)
   expect one.put(agreement, "").text_at("status") == "agreed"
   expect other.put(agreement, "").text_at("status") == "introduced"
+  agreement
 }
 
 // The shared target is at another position in each world. Cy overlaps with Ann's others in one.
@@ -625,8 +650,9 @@ test "a partner can't tell what else is in Ann's entry, or whom else she overlap
       () => try_seal(ann, [gene("wheat", "Q"), stretch(1, 500_000), gene("wheat", "Rht1")]),
     )
     close_round()
-    introduce(ann, bo)
+    introduced = introduce(ann, bo)
     expect bo.get(overlaps).json_at("items.0.partner.targets") == "[{gene("wheat", "Rht1")}]"
+    try_writes_after_closing([bo, curator], introduced)
   })
 }
 
@@ -635,7 +661,7 @@ test "a partner can't tell whether Ann has sealed an entry for the next quarter"
   two_worlds.run(with_server, worlds => {
     curator = open_consortium()
     (ann, bo, _) = ann_and_bo(curator)
-    introduce(ann, bo)
+    introduced = introduce(ann, bo)
     expect put_round(curator, 1h, path: next_round).status() == 201
     seal(bo, [gene("rice", "SLR1")], next_round)
     _ = worlds.secretly(
@@ -643,6 +669,7 @@ test "a partner can't tell whether Ann has sealed an entry for the next quarter"
       outsiders: [bo, curator],
       () => try_seal(ann, [gene("wheat", "Rht1")], next_round),
     )
+    try_writes_after_closing([bo, curator], introduced)
   })
 }
 
@@ -651,7 +678,7 @@ test "a partner can't tell whether his overlap in another quarter is with Ann ag
   two_worlds.run(with_server, worlds => {
     curator = open_consortium()
     (ann, bo, _) = ann_and_bo(curator)
-    introduce(ann, bo)
+    introduced = introduce(ann, bo)
     cy = member(curator, "cy")
     expect put_round(curator, 1h, path: next_round).status() == 201
     seal(bo, [gene("rice", "SLR1")], next_round)
@@ -664,6 +691,7 @@ test "a partner can't tell whether his overlap in another quarter is with Ann ag
     close_round()
     id = bo.get("{next_round}/overlaps").text_at("items.0.id")
     expect bo.put("/overlaps/{id}/agreement", "").text_at("status") == "agreed"
+    try_writes_after_closing([bo, curator], introduced)
   })
 }
 
@@ -676,13 +704,14 @@ test "a third laboratory that overlaps with both can't tell that Ann and Bo were
     (ann, bo, cy) = (member(curator, "ann"), member(curator, "bo"), member(curator, "cy"))
     for lab in [ann, bo, cy] { seal(lab, [gene("wheat", "Rht1")]) }
     close_round()
-    if does_cy_know_ann { introduce(ann, cy) }
+    introduced: Text? = if does_cy_know_ann { introduce(ann, cy) } else { none }
     expect cy.put(agreement_between(cy, bo), "").text_at("status") == "agreed"
 
     agreement = agreement_between(ann, bo)
     expect ann.put(agreement, "").text_at("status") == "agreed"
     last = worlds.secretly(owner: bo, outsiders: [cy, curator], () => bo.put(agreement, ""))
     expect last.text_at("status") == "introduced"
+    try_writes_after_closing([cy, curator], introduced)
   })
 }
 
@@ -699,9 +728,10 @@ test "a third laboratory that overlaps with both learns nothing from their intro
       () => try_seal(ann, [gene("rice", "Q"), stretch(33_600_000, 33_700_000)]),
     )
     close_round()
-    introduce(ann, bo)
-    introduce(bo, cy)
+    _ = introduce(ann, bo)
+    introduced = introduce(bo, cy)
     expect cy.put(agreement_between(cy, ann), "").text_at("status") == "agreed"
+    try_writes_after_closing([cy, curator], introduced)
   })
 }
 

@@ -14,6 +14,9 @@ SPEC.md is a brief, so these were decided here. The owner may want another answe
 3. **Does an introduction disclose the whole entry?** No, only the targets that are in the overlap.
 4. **Who is a member?** Whoever the curator admits. The limit on territory is for each account, so
    it only stops fishing if the curator admits one account for each laboratory, and none of their own.
+5. **What if the curator dismisses or admits a laboratory while a round is closing?** Neither is
+   refused, since a dismissal shouldn't have to wait. Whether it counts for that round depends on
+   how far closing has got (see below), so a curator who wants to be sure acts before the deadline.
 
 ## Rules that must always hold
 1. No other laboratory learns my name or my plans unless we have both agreed, and then only the
@@ -42,8 +45,12 @@ SPEC.md is a brief, so these were decided here. The owner may want another answe
 - From a round's deadline until it has closed, the tables can't be changed.
 - Entries are compared only with others of the same round, and an agreement covers one overlap.
 - There's no way to decline. A laboratory just doesn't agree, and the other can't tell.
-- A dismissed laboratory's entry is skipped at closing, and its pending agreements are withdrawn. It
-  can still read its own entries, overlaps and introductions.
+- A dismissed laboratory's entry is skipped at closing. Its pending agreements in every round are
+  withdrawn, and admitting it again doesn't bring them back. It can still read its own entries,
+  overlaps and introductions.
+- Closing takes the entries in the order that the laboratories joined, and an entry counts if its
+  laboratory is a member when its turn comes. So one that's dismissed or admitted while a round is
+  closing gets all of its overlaps or none. If it was dismissed, it can't agree to any of them.
 - A laboratory's name can't be changed, its account can't be deleted, and there's no reset for a
   forgotten password, since whoever did the reset could read its plans.
 - Anyone can find out whether a login name is taken, so one shouldn't say more than its owner wants.

@@ -149,16 +149,56 @@ test "closing finds just the overlaps that the model does, each once" (
   }
 
   expect state.resolved.size() == 0
-  for quarter in quarters {
-    for i, own in entrants {
-      own_rows =
-        state.overlaps.all_with_key(it => it.lab_and_quarter, ("lab {i}", quarter)).values()
-      for j, other in entrants {
-        if i == j { continue }
-        shared = own_rows.filter(overlap => overlap.view_for("lab {j}") is not none)
-        views = shared.filter_map(overlap => overlap.view_for("lab {i}"))
-        expect views.size <= 1 and views.first() == model_view(own, other, tables)
-      }
+  for quarter in quarters { expect_models_overlaps(state, quarter, tables, entrants) }
+}
+
+fn overlaps_of(state: State, lab: Int, quarter: Str) -> List<Overlap> {
+  state.overlaps.all_with_key(it => it.lab_and_quarter, ("lab {lab}", quarter)).values()
+}
+
+fn expect_models_overlaps(state: State, quarter: Str, tables: [Listed], entrants: [Entrant]) {
+  for i, own in entrants {
+    own_rows = overlaps_of(state, i, quarter)
+    for j, other in entrants {
+      if i == j { continue }
+      shared = own_rows.filter(overlap => overlap.view_for("lab {j}") is not none)
+      views = shared.filter_map(overlap => overlap.view_for("lab {i}"))
+      expect views.size <= 1 and views.first() == model_view(own, other, tables)
     }
   }
+}
+
+// After some steps of closing, the curator dismisses a member or admits a dismissed laboratory.
+data Reversal { steps_before: Small, lab: u8 }
+
+test "a laboratory that's dismissed or admitted during closing gets all its overlaps or none" (
+  tables: List<Listed>,
+  entrants: Entrants,
+  reversals: List<Reversal>,
+  max_pairs: Small,
+) {
+  if entrants.is_empty() { return }
+  var state = sealed_state(tables, entrants), reversed = Set<Int>()
+  quarter = quarters[0]
+  for reversal in reversals {
+    for _ in 0..reversal.steps_before { take_step(edit state, quarter, Moment.epoch(), max_pairs) }
+    if state.is_closed(quarter) { break }
+
+    lab = Int(reversal.lab) % entrants.size
+    reversed.add(lab)
+    if state.members.has("lab {lab}") {
+      state.members.remove("lab {lab}")
+    } else {
+      state.members.put("lab {lab}", Moment.epoch())
+    }
+  }
+
+  while not state.is_closed(quarter) { take_step(edit state, quarter, Moment.epoch(), max_pairs) }
+
+  var counted = copy entrants
+  for lab in reversed {
+    counted[lab].is_dismissed = overlaps_of(state, lab, quarter).is_empty()
+  }
+
+  expect_models_overlaps(state, quarter, tables, counted)
 }

@@ -379,6 +379,22 @@ fn ann_and_bo(curator: TestClient) -> (TestClient, TestClient, Text) {
   (ann, bo, "/overlaps/{ann.get(overlaps).text_at("items.0.id")}")
 }
 
+// The agreement of the one overlap that two laboratories have in a round.
+fn agreement_between(one: TestClient, other: TestClient, path: Str = round) -> Text {
+  (own, theirs) = (one.get("{path}/overlaps"), other.get("{path}/overlaps"))
+  ids = List.filled_by(own.int_at("items.size"), i => own.text_at("items.{i}.id"))
+  [id] = ids.filter(id => theirs.contains(id)) else panic("they have one overlap")
+  "/overlaps/{id}/agreement"
+}
+
+// Returns their agreement.
+fn introduce(one: TestClient, other: TestClient) -> Text {
+  agreement = agreement_between(one, other)
+  expect one.put(agreement, "").text_at("status") == "agreed"
+  expect other.put(agreement, "").text_at("status") == "introduced"
+  agreement
+}
+
 test "once both agree, each is told the other's name and just the targets that overlap" {
   with_server(() => {
     curator = open_consortium()
@@ -456,6 +472,96 @@ test "a laboratory that's dismissed before closing isn't compared" {
     expect curator.delete(membership_path(labs[1])).status() == 204
     close_round()
     expect labs.map(lab => lab.get(overlaps).int_at("items.size")) == [1, 0, 1]
+  })
+}
+
+fn status_of(lab: TestClient, agreement: Str) -> Text {
+  lab.get(agreement.trim_suffix("/agreement")).text_at("status")
+}
+
+test "a dismissal withdraws each of its pending agreements in every round, and nobody else's" {
+  with_server(() => {
+    curator = open_consortium()
+    expect put_round(curator, 1h, path: next_round).status() == 201
+    [ann, bo, cy, dee] =
+      ["ann", "bo", "cy", "dee"].map(name => member(curator, name)) else panic("there are four")
+    for path in [round, next_round] {
+      for lab in [ann, bo, cy, dee] { seal(lab, [gene("wheat", "Q")], path) }
+    }
+
+    // Bo is on one side of his overlaps with Ann, and on the other side of those with Cy.
+    close_round()
+    var pending = List<(TestClient, Text)>()
+    for path in [round, next_round] {
+      for other in [ann, cy] { pending.push((other, agreement_between(bo, other, path))) }
+    }
+
+    for (_, agreement) in pending { expect bo.put(agreement, "").text_at("status") == "agreed" }
+    introduced = introduce(bo, dee)
+    dees = [agreement_between(dee, bo, next_round), agreement_between(dee, ann)]
+    for agreement in dees { expect dee.put(agreement, "").text_at("status") == "agreed" }
+
+    expect curator.delete(membership_path(bo)).status() == 204
+    if each(false, true) { expect curator.put(membership_path(bo), "").status() == 204 }
+    for (other, agreement) in pending {
+      expect status_of(bo, agreement) == "undecided"
+      expect other.put(agreement, "").text_at("status") == "agreed"
+    }
+
+    for lab in [bo, dee] { expect status_of(lab, introduced) == "introduced" }
+    for agreement in dees { expect status_of(dee, agreement) == "agreed" }
+  })
+}
+
+test "if both agree as Ann is dismissed, no agreement of hers is left pending" {
+  set_time_limit(5m)
+  with_server(() => {
+    curator = open_consortium()
+    (ann, bo, path) = ann_and_bo(curator)
+    (agreement, membership) = ("{path}/agreement", membership_path(ann))
+    replies = simulate(only: [], () => {
+      tasks.map_index(3, i => match i {
+        0 => ann.put(agreement, "")
+        1 => curator.delete(membership)
+        else => bo.put(agreement, "")
+      })
+    })
+
+    expect replies[0].status() is 200 | 403
+    expect replies[1].status() == 204 and replies[2].status() == 200
+    statuses = (status_of(ann, agreement), status_of(bo, agreement))
+    if replies.any(reply => reply.contains("partner")) {
+      expect statuses == ("introduced", "introduced")
+    } else {
+      expect statuses == ("undecided", "agreed")
+    }
+  })
+}
+
+// Closing takes the entries in the order of joining, and the slow disk makes each step last.
+test "while a round is closing, a change of membership counts if the entry's turn hasn't come" {
+  with_server(() => {
+    curator = open_consortium()
+    labs = List.filled_by(9, i => member(curator, "lab{i}"))
+    memberships = labs.map(lab => membership_path(lab))
+    for lab in labs { seal(lab, [gene("wheat", "Q")]) }
+    for i in [0, 7] { expect curator.delete(memberships[i]).status() == 204 }
+    expect put_round(curator, 1s).status() == 200
+
+    set_disk_fault(:slow(1s))
+    wait(3s)
+    for i in [0, 7] { expect curator.put(memberships[i], "").status() == 204 }
+    for i in [1, 8] { expect curator.delete(memberships[i]).status() == 204 }
+    expect curator.get(round).text_at("status") == "closing"
+
+    set_disk_fault(:ok)
+    wait(1m)
+    expect labs.map(lab => lab.get(overlaps).int_at("items.size")) == [0, 6, 6, 6, 6, 6, 6, 6, 0]
+
+    // One that was dismissed too late to be left out still can't be introduced.
+    agreement = agreement_between(labs[1], labs[2])
+    expect labs[2].put(agreement, "").text_at("status") == "agreed"
+    expect labs[1].put(agreement, "").text_at("error") == "not_a_member"
   })
 }
 
@@ -618,22 +724,6 @@ test "the order of Bo's overlaps, and of their ids, doesn't follow who the other
 }
 
 // ## Secrets after an introduction
-
-// The agreement of the one overlap that two laboratories have in a round.
-fn agreement_between(one: TestClient, other: TestClient) -> Text {
-  (own, theirs) = (one.get(overlaps), other.get(overlaps))
-  ids = List.filled_by(own.int_at("items.size"), i => own.text_at("items.{i}.id"))
-  [id] = ids.filter(id => theirs.contains(id)) else panic("they have one overlap")
-  "/overlaps/{id}/agreement"
-}
-
-// Returns their agreement.
-fn introduce(one: TestClient, other: TestClient) -> Text {
-  agreement = agreement_between(one, other)
-  expect one.put(agreement, "").text_at("status") == "agreed"
-  expect other.put(agreement, "").text_at("status") == "introduced"
-  agreement
-}
 
 // The shared target is at another position in each world. Cy overlaps with Ann's others in one.
 test "a partner can't tell what else is in Ann's entry, or whom else she overlaps with" {

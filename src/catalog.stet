@@ -13,7 +13,11 @@ pub data GeneName is Json { crop: Name, name: Name }
 // A crop and a name, in a form that ignores case and any spaces at their ends.
 pub type GeneKey = (Text, Text)
 
-pub fn GeneName.key(self) -> GeneKey { (unicode.name_key(@crop), unicode.name_key(@name)) }
+pub fn GeneName.key(self) -> GeneKey {
+  claim result.0 == unicode.name_key(@crop) and result.1 == unicode.name_key(@name)
+
+  (unicode.name_key(@crop), unicode.name_key(@name))
+}
 
 pub type Synonyms = List<Name> where it.size <= 50
 pub type Locations = List<Stretch> where it.size <= 20
@@ -28,15 +32,45 @@ pub data Gene is Json {
   locations: Locations = [],
 }
 
-pub fn Gene.key(self) -> GeneKey { GeneName { crop: @crop, name: @name }.key() }
+pub fn Gene.key(self) -> GeneKey {
+  claim result.0 == unicode.name_key(@crop) and result.1 == unicode.name_key(@name)
+
+  GeneName { crop: @crop, name: @name }.key()
+}
+
+pub spec fn Gene.has_synonym(self, key: GeneKey) -> Bool {
+  any name in @synonyms { GeneName { crop: @crop, name }.key() == key }
+}
 
 pub data GeneIndexes { any_name: store.Index<GeneKey> }
 
 pub GeneIndexes is store.Indexes<GeneKey, Gene> {
   fn add_keys(edit self, key: GeneKey, gene: Gene) {
+    claim every wanted: GeneKey {
+      @any_name.has(wanted)
+        == ((old @any_name).has(wanted) or wanted == key or gene.has_synonym(wanted))
+    }
+
     var keys = Set.of([key])
-    for name in gene.synonyms { keys.add(GeneName { crop: gene.crop, name }.key()) }
-    for each_key in keys { @any_name.add_unique(each_key) }
+    for at, name in gene.synonyms {
+      invariant every wanted: GeneKey {
+        keys.has(wanted)
+          == (wanted == key or any i in 0..at {
+            GeneName { crop: gene.crop, name: gene.synonyms[i] }.key() == wanted
+          })
+      }
+
+      keys.add(GeneName { crop: gene.crop, name }.key())
+    }
+
+    for each_key in keys {
+      invariant every wanted: GeneKey {
+        @any_name.has(wanted)
+          == ((old @any_name).has(wanted) or (keys.has(wanted) and not _rest.has(wanted)))
+      }
+
+      @any_name.add_unique(each_key)
+    }
   }
 }
 
@@ -49,6 +83,8 @@ pub type Catalog {
 pub Catalog is store.Tables
 
 pub fn Catalog.new() -> Catalog { Catalog {} }
+
+pub spec fn Catalog.lists(self, gene: Gene) -> Bool { @genes.row(gene.key()) == gene }
 
 // A chromosome is never removed, since sealed entries may name it.
 pub fn Catalog.put_chromosome(edit self, chromosome: Chromosome) {
@@ -67,8 +103,21 @@ pub type BadGene = unlisted_location(at: Int) | listed_twice(at: Int) | name_tak
 // Adds each gene, or replaces the one that has its crop and name. One batch may move a synonym from
 // one gene to another. If this fails, the change that it's in has to be given up.
 pub fn Catalog.put_genes(edit self, genes: [Gene]) {
+  claim if succeeds {
+    every gene in genes { @lists(gene) }
+  }
+
+  claim every key: GeneKey {
+    genes.any(gene => gene.key() == key) or @genes.row(key) == (old @genes).row(key)
+  }
+
   var keys = Set<GeneKey>()
   for at, gene in genes {
+    invariant every i in 0..at { keys.has(genes[i].key()) }
+    invariant every i in 0..at {
+      every j in 0..i { genes[i].key() != genes[j].key() }
+    }
+
     if not gene.locations.all(location => @has_stretch(location)) {
       fail BadGene.unlisted_location(at)
     }
@@ -78,6 +127,8 @@ pub fn Catalog.put_genes(edit self, genes: [Gene]) {
   }
 
   for at, gene in genes {
+    invariant every i in 0..at { @lists(genes[i]) }
+
     if @genes.has_conflict(gene.key(), gene) { fail BadGene.name_taken(at) }
     @genes.put(gene.key(), gene)
   }
@@ -85,6 +136,18 @@ pub fn Catalog.put_genes(edit self, genes: [Gene]) {
 
 // Finds a gene by its name or by any of its synonyms.
 pub fn Catalog.find_gene(self, name: GeneName) -> Gene? {
+  claim every key: GeneKey {
+    if @genes.row(key) is some(gene) and (key == name.key() or gene.has_synonym(name.key())) {
+      result == gene
+    }
+  }
+
+  claim if result is some(gene) {
+    any key: GeneKey {
+      @genes.row(key) == gene and (key == name.key() or gene.has_synonym(name.key()))
+    }
+  }
+
   (_, gene) = try @genes.find(it => it.any_name, name.key())
   gene
 }

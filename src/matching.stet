@@ -1,7 +1,7 @@
 // Resolves an entry's names from the curator's tables, and finds and grades what two entries share.
 import json { Json }
 import unicode
-import ./catalog { Catalog, GeneKey, GeneName }
+import ./catalog { Catalog, Gene, GeneKey, GeneName }
 import ./entries { Entry, Target, max_targets }
 import ./stretches { Stretch }
 
@@ -19,12 +19,19 @@ pub data Resolved { place: Place, trait_key: Text, method_key: Text }
 pub type ResolvedPlan = List<Resolved> where it.size <= max_targets
 
 pub fn resolve(entry: Entry, tables: Catalog) -> ResolvedPlan {
+  // An overlap lists positions in the plan, and an introduction reads them from the entry.
+  claim result.size == entry.targets.size
+  claim every at, target in entry.targets { result[at] == resolve_target(target, tables) }
+
   entry.targets.map(target => resolve_target(target, tables))
 }
 
 fn resolve_target(target: Target, tables: Catalog) -> Resolved {
   // A stretch is never widened to the genes in it, which could make two meet that share nothing.
   claim if target.locus is :stretch(stretch) { result.place == :stretch(stretch) }
+  claim if target.locus is :gene(name) { result.place == :gene(resolve_gene(name, tables)) }
+  claim result.trait_key == unicode.name_key(target.trait_name)
+  claim result.method_key == unicode.name_key(target.method)
 
   place: Place = match target.locus {
     :gene(name) => :gene(resolve_gene(name, tables))
@@ -71,6 +78,7 @@ fn KnownGene.lies_in(self, stretch: Stretch) -> Bool {
 
 pub fn meet(a: Resolved, b: Resolved) -> Bool {
   claim if a.place is :stretch(one) and b.place is :stretch(other) { result == one.overlaps(other) }
+  claim result == (relation(a.place, b.place) is :direct | :equivalent)
 
   relation(a.place, b.place) != :apart
 }
@@ -80,6 +88,78 @@ pub proof fn meeting_is_mutual(a: Resolved, b: Resolved) {
   claim meet(a, b) == meet(b, a)
   claim grade_of(a, b) == grade_of(b, a)
 }
+
+// ## Which targets meet, in terms of the curator's tables
+
+// Whether the target is this listed gene, by its name or by any of its synonyms.
+spec fn names_gene(target: Target, gene: Gene, tables: Catalog) -> Bool {
+  tables.lists(gene)
+    and target.locus is :gene(name)
+    and (name.key() == gene.key() or gene.has_synonym(name.key()))
+}
+
+spec fn are_equivalent(one: Gene, other: Gene) -> Bool {
+  one.group is some(group)
+    and other.group is some(other_group)
+    and unicode.name_key(group) == unicode.name_key(other_group)
+}
+
+pub proof fn genes_meet_if_same_or_equivalent(
+  a: Target,
+  b: Target,
+  one: Gene,
+  other: Gene,
+  tables: Catalog,
+) {
+  require names_gene(a, one, tables) and names_gene(b, other, tables)
+  claim relation(resolve_target(a, tables).place, resolve_target(b, tables).place)
+    == if one == other {
+      Relation.direct
+    } else if are_equivalent(one, other) {
+      Relation.equivalent
+    } else {
+      Relation.apart
+    }
+}
+
+pub proof fn a_gene_meets_a_stretch_that_it_lies_in(
+  a: Target,
+  b: Target,
+  gene: Gene,
+  stretch: Stretch,
+  tables: Catalog,
+) {
+  require names_gene(a, gene, tables) and b.locus == :stretch(stretch)
+  claim relation(resolve_target(a, tables).place, resolve_target(b, tables).place)
+    == if gene.locations.any(location => location.overlaps(stretch)) {
+      Relation.direct
+    } else {
+      Relation.apart
+    }
+}
+
+// Whatever the tables hold, two laboratories that write the same name never miss each other.
+pub proof fn the_same_name_always_meets(a: Target, b: Target, tables: Catalog) {
+  require a.locus is :gene(one) and b.locus is :gene(other) and one.key() == other.key()
+  claim relation(resolve_target(a, tables).place, resolve_target(b, tables).place) == :direct
+}
+
+pub proof fn an_unlisted_gene_meets_only_its_own_name(
+  a: Target,
+  b: Target,
+  name: GeneName,
+  tables: Catalog,
+) {
+  require a.locus == :gene(name) and tables.find_gene(name) is none
+  require every key: GeneKey {
+    if tables.genes.row(key) is some(gene) { tables.lists(gene) }
+  }
+
+  claim meet(resolve_target(a, tables), resolve_target(b, tables))
+    == (b.locus is :gene(other) and other.key() == name.key())
+}
+
+// ## Grades
 
 // There are only three, so that a grade says little about the other laboratory's plan.
 pub type Grade = low | medium | high
@@ -93,8 +173,16 @@ table grade_for(is_direct: Bool, same_trait: Bool, same_method: Bool) -> Grade {
   _     | _     | _     => :low
 }
 
+spec fn things_in_common(a: Resolved, b: Resolved) -> Int {
+  Int(relation(a.place, b.place) == :direct)
+    + Int(a.trait_key == b.trait_key)
+    + Int(a.method_key == b.method_key)
+}
+
 // The grade of two targets that meet.
 fn grade_of(a: Resolved, b: Resolved) -> Grade {
+  claim Int(result) == max(things_in_common(a, b) - 1, 0)
+
   is_direct = relation(a.place, b.place) == :direct
   grade_for(is_direct, a.trait_key == b.trait_key, a.method_key == b.method_key)
 }
@@ -110,6 +198,9 @@ pub fn compare(first: ResolvedPlan, second: ResolvedPlan) -> Finding? {
     lists_those_that_meet(found.first, first, second)
       and lists_those_that_meet(found.second, second, first)
   }
+
+  // The grade is that of the two targets that have the most in common.
+  claim if result is some(found) { is_best_grade(found.grade, first, second) }
 
   in_first = those_that_meet(first, second)
   if in_first.is_empty() { return none }
@@ -137,7 +228,20 @@ fn those_that_meet(own: ResolvedPlan, other: ResolvedPlan) -> List<u8> {
   positions
 }
 
+spec fn is_best_grade(grade: Grade, first: [Resolved], second: [Resolved]) -> Bool {
+  (every a in first {
+    every b in second {
+      if meet(a, b) { Int(grade_of(a, b)) <= Int(grade) }
+    }
+  })
+    and (grade == :low or any a in first {
+      any b in second { meet(a, b) and grade_of(a, b) == grade }
+    })
+}
+
 fn best_grade(first: [Resolved], second: [Resolved]) -> Grade {
+  claim is_best_grade(result, first, second)
+
   var best = Grade.low
   for a in first {
     for b in second {

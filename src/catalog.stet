@@ -91,6 +91,12 @@ pub fn Catalog.put_chromosome(edit self, chromosome: Chromosome) {
   @chromosomes.put((chromosome.reference, chromosome.name), chromosome.length)
 }
 
+pub fn Catalog.put_chromosomes(edit self, chromosomes: [Chromosome]) {
+  claim every one in chromosomes { @chromosomes.row((one.reference, one.name)) is not none }
+
+  for chromosome in chromosomes { @put_chromosome(chromosome) }
+}
+
 // Only stretches that pass this are accepted. Otherwise "chr4B" would quietly miss "4B".
 pub fn Catalog.has_stretch(self, stretch: Stretch) -> Bool {
   @chromosomes.get((stretch.reference, stretch.chromosome)) is some(length)

@@ -8,6 +8,7 @@ import server/http
 import server/jobs
 import server/private_rows { Private }
 import ./access
+import ./closing_rules
 import ./matching
 import ./overlaps { Overlap }
 import ./rounds { Progress, Stage }
@@ -42,6 +43,8 @@ pub fn take_step(edit state: State, quarter: Str, now: Moment, max_pairs: Int) {
 
 // Moves on to the entry that follows `last_lab`'s, or ends the closing if there's none.
 fn resolve_next(edit state: State, quarter: Str, last_lab: Str) -> Stage {
+  claim closing_rules.adds_only_sealed_plans(old state, state)
+
   waiting = state.entries.all().under(quarter).after((quarter, last_lab)).keys()
   (_, lab_id) = waiting.first_where(((_, id)) => state.members.has(id)) else {
     _ = state.resolved.remove_range(:under(quarter))
@@ -55,6 +58,8 @@ fn resolve_next(edit state: State, quarter: Str, last_lab: Str) -> Stage {
 }
 
 fn compare_next(edit state: State, quarter: Str, progress: Progress, max_pairs: Int) -> Stage {
+  claim closing_rules.adds_only_exact_overlaps(old state, state)
+
   Progress { lab_id, compared_through } = progress
   earlier = state.resolved.all()
     .after((quarter, compared_through))
@@ -66,7 +71,12 @@ fn compare_next(edit state: State, quarter: Str, progress: Progress, max_pairs: 
   stored = state.resolved.get((quarter, lab_id)) else panic("the last step resolved it")
   plan = access.unseal_for_closing(stored)
   for ((_, other_id), other) in earlier {
+    invariant closing_rules.adds_only_exact_overlaps(old state, state)
+
     found = matching.compare(plan, access.unseal_for_closing(other)) else continue
+
+    prove closing_rules.is_finding_of(found, stored, other)
+    prove identical(state.resolved.row((quarter, other_id)), some(other))
 
     // An id from `tx.new_id()` would show the order of comparing, and so hint at who the other is.
     state.overlaps.insert(codec.hex(Random.bytes(16)), Overlap(quarter, lab_id, other_id, found))

@@ -20,10 +20,16 @@ pub type ResolvedPlan = List<Resolved> where it.size <= max_targets
 
 pub fn resolve(entry: Entry, tables: Catalog) -> ResolvedPlan {
   // An overlap lists positions in the plan, and an introduction reads them from the entry.
-  claim result.size == entry.targets.size
-  claim every at, target in entry.targets { result[at] == resolve_target(target, tables) }
+  claim is_resolved_in_order(result, entry, tables)
 
   entry.targets.map(target => resolve_target(target, tables))
+}
+
+pub spec fn is_resolved_in_order(plan: ResolvedPlan, entry: Entry, tables: Catalog) -> Bool {
+  opaque
+  plan.size == entry.targets.size and every at, target in entry.targets {
+    if resolve_target(target, tables) returns resolved { plan[at] == resolved }
+  }
 }
 
 fn resolve_target(target: Target, tables: Catalog) -> Resolved {
@@ -193,14 +199,8 @@ fn grade_of(a: Resolved, b: Resolved) -> Grade {
 pub data Finding { grade: Grade, first: List<u8>, second: List<u8> }
 
 pub fn compare(first: ResolvedPlan, second: ResolvedPlan) -> Finding? {
-  claim (result is not none) == first.any(a => second.any(b => meet(a, b)))
-  claim if result is some(found) {
-    lists_those_that_meet(found.first, first, second)
-      and lists_those_that_meet(found.second, second, first)
-  }
-
-  // The grade is that of the two targets that have the most in common.
-  claim if result is some(found) { is_best_grade(found.grade, first, second) }
+  claim (result is not none) == plans_meet(first, second)
+  claim if result is some(found) { found.is_exact(first, second) }
 
   in_first = those_that_meet(first, second)
   if in_first.is_empty() { return none }
@@ -209,6 +209,20 @@ pub fn compare(first: ResolvedPlan, second: ResolvedPlan) -> Finding? {
     first: in_first,
     second: those_that_meet(second, first),
   }
+}
+
+pub spec fn plans_meet(first: ResolvedPlan, second: ResolvedPlan) -> Bool {
+  opaque
+  first.any(a => second.any(b => meet(a, b)))
+}
+
+// Each list has just that plan's targets that meet one of the other's, and the grade is that of the
+// two targets that have the most in common.
+pub spec fn Finding.is_exact(self, first: ResolvedPlan, second: ResolvedPlan) -> Bool {
+  opaque
+  lists_those_that_meet(@first, first, second)
+    and lists_those_that_meet(@second, second, first)
+    and is_best_grade(@grade, first, second)
 }
 
 spec fn lists_those_that_meet(positions: [u8], own: [Resolved], other: [Resolved]) -> Bool {

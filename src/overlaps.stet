@@ -14,6 +14,10 @@ pub Overlap is store.Row
 
 pub fn Overlap.new(quarter: Str, first_lab: Str, second_lab: Str, found: Finding) -> Overlap {
   require first_lab != second_lab
+  claim result.quarter == quarter
+    and result.first_lab() == first_lab
+    and result.second_lab() == second_lab
+  claim result.finding() == found
 
   Overlap {
     quarter,
@@ -21,6 +25,14 @@ pub fn Overlap.new(quarter: Str, first_lab: Str, second_lab: Str, found: Finding
     first: Side { lab_id: first_lab, targets: found.first },
     second: Side { lab_id: second_lab, targets: found.second },
   }
+}
+
+// Only claims can call these three, so they give nothing away.
+pub spec fn Overlap.first_lab(self) -> Text { @first.lab_id }
+pub spec fn Overlap.second_lab(self) -> Text { @second.lab_id }
+
+pub spec fn Overlap.finding(self) -> Finding {
+  Finding { grade: @grade, first: @first.targets, second: @second.targets }
 }
 
 pub data OverlapIndexes { lab_and_quarter: store.Index<(Text, Text)> }
@@ -53,6 +65,11 @@ pub data View { grade: Grade, own_targets: List<u8>, status: Status }
 // Returns none for a laboratory that isn't one of the two.
 pub fn Overlap.view_for(self, lab_id: Str) -> View? {
   claim (result is not none) == (lab_id == @first.lab_id or lab_id == @second.lab_id)
+  claim if result is some(view) {
+    view.grade == @finding().grade
+      and view.own_targets
+        == if lab_id == @first_lab() { @finding().first } else { @finding().second }
+  }
 
   own = try @side_of(lab_id)
   status: Status = if @is_introduced() {
@@ -98,6 +115,10 @@ pub fn Overlap.partner_of(self, lab_id: Str) -> Partner? {
       and (lab_id == @first.lab_id or lab_id == @second.lab_id))
   claim if result is some(partner) {
     partner.lab_id != lab_id and @side_of(partner.lab_id)?.targets == partner.targets
+  }
+
+  claim if result is some(partner) {
+    partner.targets == if lab_id == @first_lab() { @finding().second } else { @finding().first }
   }
 
   if @side_of(lab_id) is none or not @is_introduced() { return none }

@@ -3,6 +3,7 @@ import server/private_rows { Private }
 import server/saved_state { Tx }
 import server/store
 import ./catalog { Catalog }
+import ./closing_rules
 import ./entries { Entry }
 import ./matching { ResolvedPlan }
 import ./names { Name }
@@ -143,5 +144,11 @@ pub State is saved_state.Stored {
       overlaps.all_old_rows(before.overlaps, overlap => not overlap.is_introduced())
     kept_introductions_last = tx.keeps_rule("an introduction is final", introductions_last)
     proved require kept_introductions_last
+
+    // The tests that break a rule on purpose skip these. package.stet lets no route do so.
+    if not tx.skips_proof {
+      proved require closing_rules.adds_only_sealed_plans(before, after)
+      proved require closing_rules.adds_only_exact_overlaps(before, after)
+    }
   }
 }

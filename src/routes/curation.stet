@@ -36,7 +36,7 @@ data ChromosomeBatch is Json { chromosomes: ChromosomeList }
 fn put_chromosomes(curator: Staff<Text>, request: Request, batch: ChromosomeBatch) -> Response {
   database.write(request, curator, (state, tx) => {
     refuse_while_closing(state, tx.now)
-    for chromosome in batch.chromosomes { state.catalog.put_chromosome(chromosome) }
+    state.catalog.put_chromosomes(batch.chromosomes)
     http.empty(204)
   })
 }

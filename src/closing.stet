@@ -3,13 +3,17 @@
 //
 // That's done in short steps, each of which saves its place along with what it found. So other
 // writers get their turns, and a crash neither loses an overlap nor finds one twice.
+// closing_rules.stet says what the steps are proved to do.
 import codec
 import server/http
 import server/jobs
 import server/private_rows { Private }
 import ./access
-import ./closing_rules
-import ./matching
+import ./closing_rules {
+  adds_only_exact_overlaps, adds_only_sealed_plans, do_meet, is_fair_change, is_finding_of, is_past,
+  overlap_count, should_overlap, stage_of, takes_part,
+}
+import ./matching { ResolvedPlan }
 import ./overlaps { Overlap }
 import ./rounds { Progress, Stage }
 import ./state { State, database }
@@ -28,12 +32,21 @@ pub fn run_in_background(edit router: http.Router<Text>) {
 }
 
 pub fn take_step(edit state: State, quarter: Str, now: Moment, max_pairs: Int) {
+  require max_pairs >= 1
+  claim is_fair_change(old state, state)
+  claim if (old state).rounds.row(quarter) is some(earlier) and earlier.is_closing(now) {
+    is_past(stage_of(state, quarter), earlier.stage)
+  }
+
   var round = state.rounds.get(quarter) else panic("a round that's due is there")
   if round.is_open(now) { return }  // The clock has been set back, and the step is tried again.
 
   round.stage = match round.stage {
     :sealing => resolve_next(edit state, quarter, "")
-    :comparing(progress) => compare_next(edit state, quarter, progress, max_pairs)
+    :comparing(progress) => match compare_next(edit state, quarter, progress, max_pairs) {
+      some(next) => :comparing(next)
+      none => resolve_next(edit state, quarter, progress.lab_id)
+    }
     :closed => return
   }
 
@@ -43,10 +56,28 @@ pub fn take_step(edit state: State, quarter: Str, now: Moment, max_pairs: Int) {
 
 // Moves on to the entry that follows `last_lab`'s, or ends the closing if there's none.
 fn resolve_next(edit state: State, quarter: Str, last_lab: Str) -> Stage {
-  claim closing_rules.adds_only_sealed_plans(old state, state)
+  claim adds_only_sealed_plans(old state, state)
+  claim every lab: Text {
+    if last_lab < lab and takes_part(state, quarter, lab) {
+      result is :comparing(next) and next.lab_id <= lab
+    }
+  }
 
-  waiting = state.entries.all().under(quarter).after((quarter, last_lab)).keys()
-  (_, lab_id) = waiting.first_where(((_, id)) => state.members.has(id)) else {
+  claim match result {
+    :sealing => false
+    :comparing(next) => last_lab < next.lab_id
+      and next.compared_through == ""
+      and state.resolved.row((quarter, next.lab_id)) is not none
+      and state.resolved.differs_only_at((old state).resolved, (quarter, next.lab_id))
+    :closed => every of: Text, lab: Text {
+      identical(
+        state.resolved.row((of, lab)),
+        if of == quarter { none } else { (old state).resolved.row((of, lab)) },
+      )
+    }
+  }
+
+  lab_id = next_member(state, quarter, last_lab) else {
     _ = state.resolved.remove_range(:under(quarter))
     return :closed
   }
@@ -57,30 +88,157 @@ fn resolve_next(edit state: State, quarter: Str, last_lab: Str) -> Stage {
   :comparing(Progress { lab_id, compared_through: "" })
 }
 
-fn compare_next(edit state: State, quarter: Str, progress: Progress, max_pairs: Int) -> Stage {
-  claim closing_rules.adds_only_exact_overlaps(old state, state)
+// Returns the first member after `last_lab` that has an entry.
+fn next_member(state: State, quarter: Str, last_lab: Str) -> Text? {
+  claim if result is some(next) { last_lab < next and takes_part(state, quarter, next) }
+
+  claim every lab: Text {
+    if last_lab < lab and takes_part(state, quarter, lab) { result is some(next) and next <= lab }
+  }
+
+  waiting = state.entries.all().under(quarter).after((quarter, last_lab)).keys()
+  prove every key in waiting {
+    key.0 == quarter and last_lab < key.1 and state.entries.row(key) is not none
+  }
+
+  prove every i in 0..waiting.size {
+    every j in 0..i { waiting[j] < waiting[i] }
+  }
+
+  prove every i in 0..waiting.size {
+    every j in 0..i { waiting[j].1 < waiting[i].1 }
+  }
+
+  prove every lab: Text {
+    if last_lab < lab and state.entries.row((quarter, lab)) is not none {
+      any key in waiting { key.1 == lab }
+    }
+  }
+
+  (_, lab_id) = try waiting.first_where(((_, id)) => state.members.has(id))
+  lab_id
+}
+
+// Compares one plan with the next few that were resolved before it. Returns none if none are left.
+fn compare_next(edit state: State, quarter: Str, progress: Progress, max_pairs: Int) -> Progress? {
+  require max_pairs >= 1
+  claim adds_only_exact_overlaps(old state, state)
+  claim if result is some(next) {
+    next.lab_id == progress.lab_id
+      and progress.compared_through < next.compared_through < next.lab_id
+  } else {
+    every lab: Text {
+      if progress.compared_through < lab < progress.lab_id {
+        state.resolved.row((quarter, lab)) is none
+      }
+    }
+  }
+
+  claim adds_overlaps(old state, state, quarter, progress, (result else progress).compared_through)
 
   Progress { lab_id, compared_through } = progress
-  earlier = state.resolved.all()
-    .after((quarter, compared_through))
-    .before((quarter, lab_id))
-    .limit(max_pairs)
-    .to_list()
-  ((_, last_compared), _) = earlier.last() else return resolve_next(edit state, quarter, lab_id)
+  earlier = next_plans(state, quarter, progress, max_pairs)
+  ((_, last_compared), _) = try earlier.last()
 
   stored = state.resolved.get((quarter, lab_id)) else panic("the last step resolved it")
   plan = access.unseal_for_closing(stored)
-  for ((_, other_id), other) in earlier {
-    invariant closing_rules.adds_only_exact_overlaps(old state, state)
+  for at, ((_, other_id), other) in earlier {
+    invariant adds_only_exact_overlaps(old state, state)
+    invariant adds_overlaps(
+      old state,
+      state,
+      quarter,
+      progress,
+      if at == 0 { compared_through } else { earlier[at - 1].0.1 },
+    )
 
+    prove identical(state.resolved.row((quarter, other_id)), some(other))
+    spec previous = if at == 0 { compared_through } else { earlier[at - 1].0.1 }
+    prove compared_through <= previous < other_id
+    prove every lab: Text {
+      if previous < lab < other_id { state.resolved.row((quarter, lab)) is none }
+    }
+
+    spec so_far = state
+    prove do_meet(stored, other) == matching.plans_meet(plan, access.unseal_for_closing(other))
     found = matching.compare(plan, access.unseal_for_closing(other)) else continue
 
-    prove closing_rules.is_finding_of(found, stored, other)
-    prove identical(state.resolved.row((quarter, other_id)), some(other))
+    prove is_finding_of(found, stored, other)
 
     // An id from `tx.new_id()` would show the order of comparing, and so hint at who the other is.
     state.overlaps.insert(codec.hex(Random.bytes(16)), Overlap(quarter, lab_id, other_id, found))
+    prove every of: Text, first: Text, second: Text {
+      overlap_count(state, of, first, second)
+        == overlap_count(so_far, of, first, second)
+          + Int(of == quarter and first == lab_id and second == other_id)
+    }
   }
 
-  :comparing(Progress { lab_id, compared_through: last_compared })
+  Progress { lab_id, compared_through: last_compared }
+}
+
+// Returns the first `limit` plans that the current one is still to be compared with, in order.
+fn next_plans(
+  state: State,
+  quarter: Str,
+  progress: Progress,
+  limit: Int,
+) -> List<((Text, Text), Private<ResolvedPlan>)> {
+  require limit >= 1
+  claim every (key, plan) in result {
+    key.0 == quarter
+      and progress.compared_through < key.1 < progress.lab_id
+      and identical(state.resolved.row(key), some(plan))
+  }
+
+  claim every i in 0..result.size {
+    every j in 0..i { result[j].0.1 < result[i].0.1 }
+  }
+
+  claim every lab: Text {
+    if progress.compared_through < lab < progress.lab_id
+        and state.resolved.row((quarter, lab)) is not none {
+      result.size > 0
+        and (result[result.size - 1].0.1 < lab or any row in result { row.0.1 == lab })
+    }
+  }
+
+  rows = state.resolved.all()
+    .after((quarter, progress.compared_through))
+    .before((quarter, progress.lab_id))
+    .limit(limit)
+    .to_list()
+  spec keys = rows.map(row => row.0)
+  prove every i in 0..keys.size {
+    every j in 0..i { keys[j] < keys[i] }
+  }
+
+  prove every lab: Text {
+    if progress.compared_through < lab < progress.lab_id
+        and state.resolved.row((quarter, lab)) is not none {
+      keys.size > 0 and (keys[keys.size - 1] < (quarter, lab) or keys.has((quarter, lab)))
+    }
+  }
+
+  rows
+}
+
+// There's one more overlap for each plan that meets the current one, from `progress` up to
+// `through`.
+spec fn adds_overlaps(
+  before: State,
+  after: State,
+  quarter: Text,
+  progress: Progress,
+  through: Text,
+) -> Bool {
+  every of: Text, first: Text, second: Text {
+    overlap_count(after, of, first, second)
+      == overlap_count(before, of, first, second) + Int(
+        of == quarter
+          and first == progress.lab_id
+          and progress.compared_through < second <= through
+          and should_overlap(before, of, first, second)
+      )
+  }
 }

@@ -147,8 +147,7 @@ pub State is saved_state.Stored {
 
     // The tests that break a rule on purpose skip these. package.stet lets no route do so.
     if not tx.skips_proof {
-      proved require closing_rules.adds_only_sealed_plans(before, after)
-      proved require closing_rules.adds_only_exact_overlaps(before, after)
+      proved require closing_rules.is_fair_change(before, after)
     }
   }
 }

@@ -134,7 +134,19 @@ pub fn Overlap.set_agreement(edit self, lab_id: Str, has_agreed: Bool) {
 }
 
 pub fn Overlap.is_waiting_on_other(self, lab_id: Str) -> Bool {
+  claim result == @has_pending_agreement(lab_id)
+
   @view_for(lab_id)?.status == :agreed
+}
+
+// The same, for claims. It doesn't call `view_for`, or a slip there would change the claims too.
+pub spec fn Overlap.has_pending_agreement(self, lab_id: Text) -> Bool {
+  (@first.lab_id == lab_id and @first.has_agreed and not @second.has_agreed)
+    or (@second.lab_id == lab_id and @second.has_agreed and not @first.has_agreed)
+}
+
+pub spec fn Overlap.has_no_agreement(self) -> Bool {
+  not @first.has_agreed and not @second.has_agreed
 }
 
 // The next three are for the rules in state.stet.

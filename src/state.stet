@@ -148,6 +148,31 @@ pub State is saved_state.Stored {
     // The tests that break a rule on purpose skip these. package.stet lets no route do so.
     if not tx.skips_proof {
       proved require closing_rules.is_fair_change(before, after)
+      proved require if before.only_members_are_waiting() {
+        after.only_members_are_waiting() and introduces_only_members(before, after)
+      }
+    }
+  }
+}
+
+// A dismissed laboratory has no agreement left, in any round, that another could complete.
+spec fn State.only_members_are_waiting(self) -> Bool {
+  every id: Text, lab_id: Text {
+    if @overlaps.row(id) is some(overlap) and overlap.has_pending_agreement(lab_id) {
+      @members.row(lab_id) is not none
+    }
+  }
+}
+
+pub proof fn nobody_is_waiting_at_first() { claim State {}.only_members_are_waiting() }
+
+spec fn introduces_only_members(before: State, after: State) -> Bool {
+  every id: Text {
+    if after.overlaps.row(id) is some(overlap)
+        and overlap.is_introduced()
+        and before.overlaps.row(id)?.is_introduced() != true {
+      after.members.row(overlap.first_lab()) is not none
+        and after.members.row(overlap.second_lab()) is not none
     }
   }
 }

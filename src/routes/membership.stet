@@ -4,6 +4,7 @@ import json { Json }
 import server/http { Request, Response, Staff }
 import server/verbs { Verbs }
 import /src/access
+import /src/overlaps { Overlap }
 import /src/state { State, database }
 import ./paging { Listing, Wanted }
 
@@ -46,11 +47,41 @@ fn dismiss(curator: Staff<Text>, request: Request, id: Str) -> Response {
 
 // Otherwise a laboratory that was dismissed for fishing would go on being introduced.
 fn withdraw_pending_agreements(edit state: State, lab_id: Str) {
-  for id in state.overlaps.all_by(it => it.lab_and_quarter).under(lab_id).keys() {
+  claim every id: Text {
+    state.overlaps.row(id)?.has_pending_agreement(lab_id) != true
+  }
+
+  claim every id: Text {
+    withdraws_only(lab_id, (old state).overlaps.row(id), state.overlaps.row(id))
+  }
+
+  ids = state.overlaps.all_by(it => it.lab_and_quarter).under(lab_id).keys()
+  prove every id: Text {
+    if state.overlaps.row(id)?.has_pending_agreement(lab_id) == true { ids.has(id) }
+  }
+
+  for done, id in ids {
+    invariant every any_id: Text {
+      withdraws_only(lab_id, (old state).overlaps.row(any_id), state.overlaps.row(any_id))
+    }
+
+    invariant every i in 0..done {
+      state.overlaps.row(ids[i])?.has_pending_agreement(lab_id) != true
+    }
+
     var overlap = state.overlaps.get(id) else panic("its key was just listed")
     if overlap.is_waiting_on_other(lab_id) {
       overlap.set_agreement(lab_id, false)
       state.overlaps.put(id, overlap)
     }
   }
+}
+
+spec fn withdraws_only(lab_id: Text, was: Overlap?, now: Overlap?) -> Bool {
+  now == was
+    or (was is some(earlier)
+      and earlier.has_pending_agreement(lab_id)
+      and now is some(later)
+      and later.has_same_finding(earlier)
+      and later.has_no_agreement())
 }

@@ -33,6 +33,10 @@ pub fn lab_for_curator(_curator: Staff<Text>, stored: Private<Lab>) -> Lab {
 
 pub fn own_entry(state: State, caller: SignedIn<Text>, quarter: Str) -> Entry {
   claim before private_rows.read_as(owner) { owner == caller.id }
+  claim if succeeds {
+    state.entries.row((quarter, caller.id))?.read(private_rows.read_as(caller.id)) is some(sealed)
+      and sealed.targets == result.targets
+  }
 
   stored = error.found(state.entries.get((quarter, caller.id)))
   error.found(stored.read(private_rows.read_as(caller.id)))
@@ -46,6 +50,7 @@ pub fn unseal_for_closing<T>(stored: Private<T>) -> read T {
 // Anyone else's overlap gets 404, as if it didn't exist. So does one whose round is still closing.
 pub fn overlap_view(state: State, lab_id: Str, overlap: Overlap) -> View {
   claim if succeeds { state.rounds.row(overlap.quarter)?.stage == :closed }
+  claim if succeeds { overlap.view_for(lab_id) == result }
 
   if not state.is_closed(overlap.quarter) { fail error.not_found() }
   error.found(overlap.view_for(lab_id))
@@ -68,6 +73,10 @@ pub fn introduction(state: State, caller: SignedIn<Text>, id: Str) -> Introducti
         is some(sealed)
       and told.targets.size == other.targets.size
       and every i, at in other.targets { sealed.targets.get(at) == told.targets[i] }
+  }
+
+  claim if result is some(told) and state.overlaps.row(id)?.partner_of(caller.id) is some(other) {
+    state.labs.row(other.lab_id)?.read(private_rows.read_as(other.lab_id)) == told.lab
   }
 
   overlap = try state.overlaps.get(id)

@@ -39,6 +39,10 @@ pub data OverlapIndexes { lab_and_quarter: store.Index<(Text, Text)> }
 
 pub OverlapIndexes is store.Indexes<Text, Overlap> {
   fn add_keys(edit self, _id: Text, overlap: Overlap) {
+    // Both laboratories have it in their lists.
+    claim @lab_and_quarter.has((overlap.first_lab(), overlap.quarter))
+    claim @lab_and_quarter.has((overlap.second_lab(), overlap.quarter))
+
     @lab_and_quarter.add((overlap.first.lab_id, overlap.quarter))
     @lab_and_quarter.add((overlap.second.lab_id, overlap.quarter))
   }
@@ -105,6 +109,17 @@ pub proof fn view_hides_the_other(
   }
 }
 
+// Whether a laboratory has the same part in both, whichever side it's on, or has no part in either.
+pub spec fn Overlap.has_same_own_side(self, other: Overlap, lab_id: Text) -> Bool {
+  own = if @first.lab_id == lab_id { @first } else { @second }
+  other_own = if other.first.lab_id == lab_id { other.first } else { other.second }
+  if own.lab_id == lab_id {
+    own == other_own and @grade == other.grade
+  } else {
+    other_own.lab_id != lab_id
+  }
+}
+
 pub data Partner { lab_id: Text, targets: List<u8> }
 
 // This is the only way to learn who is on the other side.
@@ -154,6 +169,12 @@ pub spec fn Overlap.has_no_agreement(self) -> Bool {
 pub fn Overlap.nobody_has_agreed(self) -> Bool { not @first.has_agreed and not @second.has_agreed }
 
 pub fn Overlap.has_same_finding(self, other: Overlap) -> Bool {
+  claim result
+    == (@quarter == other.quarter
+      and @finding() == other.finding()
+      and @first_lab() == other.first_lab()
+      and @second_lab() == other.second_lab())
+
   @quarter == other.quarter
     and @grade == other.grade
     and @first.lab_id == other.first.lab_id

@@ -30,6 +30,23 @@ data OverlapReply is Json {
 }
 
 fn reply_for(state: State, caller: SignedIn<Text>, id: Str, overlap: Overlap) -> OverlapReply {
+  claim if succeeds {
+    access.overlap_view(state, caller.id, overlap) returns seen
+      and access.own_entry(state, caller, overlap.quarter) returns own
+      and result.grade == seen.grade
+      and result.status == seen.status
+      and result.own_targets.size == seen.own_targets.size
+      and every i, at in seen.own_targets { own.targets.get(at) == result.own_targets[i] }
+  }
+
+  claim if succeeds {
+    match access.introduction(state, caller, id) {
+      some(told) => result.partner
+        == PartnerReply { lab: told.lab.name, contact: told.lab.contact, targets: told.targets }
+      none => result.partner is none
+    }
+  }
+
   view = access.overlap_view(state, caller.id, overlap)
   own_targets = access.own_entry(state, caller, overlap.quarter).targets_at(view.own_targets)
   partner = access.introduction(state, caller, id).map(told => {
@@ -99,4 +116,37 @@ fn withdraw_agreement(caller: SignedIn<Text>, request: Request, id: Str) -> Resp
     state.overlaps.put(id, overlap)
     http.empty(204)
   })
+}
+
+type Outcome = replied(OverlapReply) | refused(error.Error)
+
+fn outcome_of(state: State, caller: SignedIn<Text>, id: Str, overlap: Overlap) -> Outcome {
+  :replied(reply_for(state, caller, id, overlap) catch refusal { return :refused(refusal) })
+}
+
+// Until both agree, the reply or the refusal is the same in any two worlds where the caller's own
+// entry, own side and grade are. All else may differ, such as who the other is, its contact, its
+// entry, and whether it has agreed. Nothing calls this.
+pub fn reply_hides_the_other(
+  one: State,
+  two: State,
+  caller: SignedIn<Text>,
+  id: Str,
+) -> ProofOnly<Bool> fails nothing {
+  claim result
+
+  in_one = one.overlaps.get(id) else return proof_only(true)
+  in_two = two.overlaps.get(id) else return proof_only(true)
+  own_key = (in_one.quarter, caller.id)
+  (from_one, from_two) = (outcome_of(one, caller, id, in_one), outcome_of(two, caller, id, in_two))
+  proof_only(
+    if not in_one.is_introduced()
+        and not in_two.is_introduced()
+        and in_one.quarter == in_two.quarter
+        and in_one.has_same_own_side(in_two, caller.id)
+        and one.rounds.row(in_one.quarter) == two.rounds.row(in_one.quarter)
+        and identical(one.entries.row(own_key), two.entries.row(own_key)) {
+      identical(from_one, from_two)
+    }
+  )
 }

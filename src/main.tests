@@ -670,6 +670,18 @@ test "Bo can't tell whether the other laboratory is Ann or Cy" {
   })
 }
 
+// Members may hear who has been dismissed, so a change in an overlap would say who it's with.
+test "Bo can't tell from his overlap that Ann has been dismissed" {
+  set_time_limit(5m)
+  two_worlds.run(with_server, worlds => {
+    curator = open_consortium()
+    (ann, bo, _) = ann_and_bo(curator)
+    membership = membership_path(ann)
+    _ = worlds.secretly(owner: ann, outsiders: [bo], () => curator.delete(membership))
+    try_writes_after_closing([bo])
+  })
+}
+
 fn set_contact(lab: TestClient, contact: Str) -> Reply {
   lab.put("/me/contact", json.object().put("contact", contact).finish())
 }

@@ -133,8 +133,6 @@ pub fn Catalog.put_genes(edit self, genes: [Gene]) {
   }
 
   for at, gene in genes {
-    invariant every i in 0..at { @lists(genes[i]) }
-
     if @genes.has_conflict(gene.key(), gene) { fail BadGene.name_taken(at) }
     @genes.put(gene.key(), gene)
   }

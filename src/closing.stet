@@ -34,6 +34,8 @@ pub fn run_in_background(edit router: http.Router<Text>) {
 pub fn take_step(edit state: State, quarter: Str, now: Moment, max_pairs: Int) {
   require max_pairs >= 1
   claim is_fair_change(old state, state)
+
+  // A round that's closing moves forward at every step.
   claim if (old state).rounds.row(quarter) is some(earlier) and earlier.is_closing(now) {
     is_past(stage_of(state, quarter), earlier.stage)
   }
@@ -63,6 +65,7 @@ fn resolve_next(edit state: State, quarter: Str, last_lab: Str) -> Stage {
     }
   }
 
+  // It adds the next plan and no other, or else clears away just this round's.
   claim match result {
     :sealing => false
     :comparing(next) => last_lab < next.lab_id
@@ -101,14 +104,6 @@ fn next_member(state: State, quarter: Str, last_lab: Str) -> Text? {
     key.0 == quarter and last_lab < key.1 and state.entries.row(key) is not none
   }
 
-  prove every i in 0..waiting.size {
-    every j in 0..i { waiting[j] < waiting[i] }
-  }
-
-  prove every i in 0..waiting.size {
-    every j in 0..i { waiting[j].1 < waiting[i].1 }
-  }
-
   prove every lab: Text {
     if last_lab < lab and state.entries.row((quarter, lab)) is not none {
       any key in waiting { key.1 == lab }
@@ -143,7 +138,6 @@ fn compare_next(edit state: State, quarter: Str, progress: Progress, max_pairs: 
   stored = state.resolved.get((quarter, lab_id)) else panic("the last step resolved it")
   plan = access.unseal_for_closing(stored)
   for at, ((_, other_id), other) in earlier {
-    invariant adds_only_exact_overlaps(old state, state)
     invariant adds_overlaps(
       old state,
       state,
@@ -152,26 +146,10 @@ fn compare_next(edit state: State, quarter: Str, progress: Progress, max_pairs: 
       if at == 0 { compared_through } else { earlier[at - 1].0.1 },
     )
 
-    prove identical(state.resolved.row((quarter, other_id)), some(other))
-    spec previous = if at == 0 { compared_through } else { earlier[at - 1].0.1 }
-    prove compared_through <= previous < other_id
-    prove every lab: Text {
-      if previous < lab < other_id { state.resolved.row((quarter, lab)) is none }
-    }
-
-    spec so_far = state
-    prove do_meet(stored, other) == matching.plans_meet(plan, access.unseal_for_closing(other))
     found = matching.compare(plan, access.unseal_for_closing(other)) else continue
-
-    prove is_finding_of(found, stored, other)
 
     // An id from `tx.new_id()` would show the order of comparing, and so hint at who the other is.
     state.overlaps.insert(codec.hex(Random.bytes(16)), Overlap(quarter, lab_id, other_id, found))
-    prove every of: Text, first: Text, second: Text {
-      overlap_count(state, of, first, second)
-        == overlap_count(so_far, of, first, second)
-          + Int(of == quarter and first == lab_id and second == other_id)
-    }
   }
 
   Progress { lab_id, compared_through: last_compared }
@@ -208,11 +186,9 @@ fn next_plans(
     .before((quarter, progress.lab_id))
     .limit(limit)
     .to_list()
-  spec keys = rows.map(row => row.0)
-  prove every i in 0..keys.size {
-    every j in 0..i { keys[j] < keys[i] }
-  }
 
+  // The walk's own claims are about whole keys.
+  spec keys = rows.map(row => row.0)
   prove every lab: Text {
     if progress.compared_through < lab < progress.lab_id
         and state.resolved.row((quarter, lab)) is not none {

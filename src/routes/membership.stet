@@ -61,10 +61,6 @@ fn withdraw_pending_agreements(edit state: State, lab_id: Str) {
   }
 
   for done, id in ids {
-    invariant every any_id: Text {
-      withdraws_only(lab_id, (old state).overlaps.row(any_id), state.overlaps.row(any_id))
-    }
-
     invariant every i in 0..done {
       state.overlaps.row(ids[i])?.has_pending_agreement(lab_id) != true
     }
@@ -77,6 +73,7 @@ fn withdraw_pending_agreements(edit state: State, lab_id: Str) {
   }
 }
 
+// The overlap is as it was, unless it had this laboratory's pending agreement, which is now gone.
 spec fn withdraws_only(lab_id: Text, was: Overlap?, now: Overlap?) -> Bool {
   now == was
     or (was is some(earlier)

@@ -41,7 +41,8 @@ SPEC.md is a brief, so these were decided here. The owner may want another answe
 - A stretch doesn't meet the equivalents of the genes in it. Two different genes that aren't
   equivalent don't meet, even if their locations do.
 - A round closes by itself at its deadline. Until then the curator can move the deadline to any time
-  in the future, but can change the limits only while the round has no entries.
+  in the future, but can change the limits only while the round has no entries. That refusal tells
+  the curator that somebody has sealed one.
 - From a round's deadline until it has closed, the tables can't be changed.
 - Entries are compared only with others of the same round, and an agreement covers one overlap.
 - There's no way to decline. A laboratory just doesn't agree, and the other can't tell.

@@ -30,7 +30,11 @@ pub fn Round.is_open(self, now: Moment) -> Bool {
   @stage is :sealing and now < @closes_at
 }
 
-pub fn Round.is_closing(self, now: Moment) -> Bool { not @is_open(now) and @stage is not :closed }
+pub fn Round.is_closing(self, now: Moment) -> Bool {
+  claim result == (@stage is :comparing(_) or (@stage is :sealing and now >= @closes_at))
+
+  not @is_open(now) and @stage is not :closed
+}
 
 pub data RoundIndexes { next_step: store.Due }
 

@@ -513,6 +513,28 @@ test "a dismissal withdraws each of its pending agreements in every round, and n
   })
 }
 
+// The simulation below is too long to try many orders, so this takes each one in turn.
+test "Ann and Bo are introduced only if both have agreed before she's dismissed" {
+  order = each("abd", "bad", "adb", "bda", "dab", "dba")
+  with_server(() => {
+    curator = open_consortium()
+    (ann, bo, path) = ann_and_bo(curator)
+    agreement = "{path}/agreement"
+    for at, actor in order.bytes {
+      match actor {
+        'a' => expect ann.put(agreement, "").status()
+          == if order[..at].has('d') { 403 } else { 200 }
+        'b' => expect bo.put(agreement, "").status() == 200
+        else => expect curator.delete(membership_path(ann)).status() == 204
+      }
+    }
+
+    statuses = (status_of(ann, agreement), status_of(bo, agreement))
+    expect statuses
+      == if order.ends_with("d") { ("introduced", "introduced") } else { ("undecided", "agreed") }
+  })
+}
+
 test "if both agree as Ann is dismissed, no agreement of hers is left pending" {
   set_time_limit(5m)
   with_server(() => {

@@ -6,7 +6,7 @@ import server/request_search
 import server/two_worlds
 import server/scenarios {
   Reply, TestClient, anonymous, as_user, becomes_true, checkpoint, kill, set_disk_fault, start,
-  wait,
+  stored_rows, wait,
 }
 
 with scenarios
@@ -56,6 +56,19 @@ test "a laboratory can change its contact and its password" {
     me = as_user("ann").with_login(changed).get("/me")
     expect me.text_at("contact") == "office@example.org"
       and me.text_at("lab") == "The ann laboratory"
+  })
+}
+
+// Anyone may join, and once the store is full no member can seal an entry.
+test "an applicant can't fill the store by setting its contact again and again" {
+  with_server(() => {
+    (applicant, rows) = (join("ann"), stored_rows().size)
+    for i in 0..20 {
+      sender = applicant.with_header("idempotency-key", "key-{i}")
+      expect set_contact(sender, "the front office").status() == 204
+    }
+
+    expect stored_rows().size == rows
   })
 }
 

@@ -5,8 +5,8 @@ import server/access_test { Customer }
 import server/request_search
 import server/two_worlds
 import server/scenarios {
-  Reply, TestClient, anonymous, as_user, becomes_true, checkpoint, kill, set_disk_fault, start,
-  stored_rows, wait,
+  Reply, TestClient, anonymous, as_user, becomes_true, checkpoint, fill_in_path, kill,
+  served_routes, set_disk_fault, start, stored_rows, wait,
 }
 
 with scenarios
@@ -917,6 +917,75 @@ test "each route keeps laboratories apart" {
     :shared("GET /rounds/:quarter"),
     :shared_input("/rounds/:quarter/*", "quarter"),
   ])
+}
+
+// A body that the route accepts from somebody. A new route that has a body needs a line here.
+fn valid_body(route: Str, name: Str) -> Text {
+  body = json.object()
+  match route {
+    "POST /join" => body
+      .put("name", "{name}-twin")
+      .put("password", "a long password")
+      .put("lab", "Twin")
+      .put("contact", "twin@example.org")
+      .finish()
+    "POST /login" => body.put("name", name).put("password", "{name} password").finish()
+    "POST /me/password" =>
+      body.put("password", "{name} password").put("new_password", "{name} password").finish()
+    "PUT /me/contact" => `{"contact":"the front office"}`
+    "POST /chromosomes" => chromosomes
+    "POST /genes" => genes
+    "PUT /rounds/:quarter" =>
+      `{"closes_at":"2100-01-01T00:00:00Z","territory_limit":1000000,"gene_territory":10000}`
+    "PUT /rounds/:quarter/entry" => `{"targets":[` + gene("wheat", "Q") + "]}"
+    else => ""
+  }
+}
+
+// Sends every write, each in a session of its own and under a new idempotency key, and returns the
+// routes that accepted it. Ending with a new password leaves the caller just one session.
+fn send_every_write(name: Str, ids: [Text], pass: Int) -> List<Text> {
+  var accepted = List<Text>()
+  for (method, pattern) in served_routes().sorted_by(route => route.1 == "/me/password") {
+    if method == "GET" { continue }
+    route = "{method} {pattern}"
+    query = if route == "DELETE /genes" { "?crop=rice&name=SLR1" } else { "" }
+    for i, path in fill_in_path(pattern, ids) {
+      sender = log_in(name).with_header("idempotency-key", "{pass}-{method}-{pattern}-{i}")
+      if sender.call(method, path + query, valid_body(route, name)).status() < 300 {
+        accepted.push(route)
+      }
+    }
+  }
+
+  accepted
+}
+
+test "no caller makes the store grow by sending the same writes again" {
+  set_time_limit(5m)
+  with_server(() => {
+    curator = open_consortium()
+    (_, _, overlap) = ann_and_bo(curator)
+    expect put_round(curator, 24h, path: next_round).status() == 201
+    _ = join("applicant")
+    other_id = join("cy").get("/me").text_at("id")
+    ids: List<Text> = ["2027-Q2", overlap.trim_prefix("/overlaps/"), other_id]
+
+    var accepted = Set<Text>(), sizes = List<Int>()
+    for pass in 0..3 {
+      for name in ["applicant", "ann", "curator"] {
+        accepted.extend(send_every_write(name, ids, pass))
+      }
+
+      sizes.push(stored_rows().size)
+    }
+
+    for (method, pattern) in served_routes() {
+      expect method == "GET" or accepted.has("{method} {pattern}")
+    }
+
+    expect sizes[2] == sizes[1]
+  })
 }
 
 // This fails if a generated request breaks a rule in state.stet, causes a panic or gets a 500.

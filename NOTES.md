@@ -29,6 +29,8 @@ SPEC.md is a brief, so these were decided here. The owner may want another answe
    shown before then.
 6. If another member plans my gene, under any of its names or as its equivalent in another crop, or
    shares a position with me, we are both told, once.
+7. Nobody can make the store grow by sending the same requests again. When it's full, no member can
+   seal an entry.
 
 ## Other rules
 - Crops, gene names, groups, traits and methods are compared without regard to case or to spaces at
@@ -55,4 +57,7 @@ SPEC.md is a brief, so these were decided here. The owner may want another answe
 - A laboratory's name can't be changed, its account can't be deleted, and there's no reset for a
   forgotten password, since whoever did the reset could read its plans.
 - Anyone can find out whether a login name is taken, so one shouldn't say more than its owner wants.
+- An `idempotency-key` header is ignored. A write that's sent twice in a row leaves what it would
+  once, but a late retry counts as new, so a client shouldn't retry an agreement that it has since
+  withdrawn.
 - Names, traits and methods have up to 100 bytes, and a contact up to 400.

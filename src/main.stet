@@ -55,9 +55,13 @@ fn main() {
 
   http_config = http.Config { max_body: 65_536, staff_role: curator_role }
 
+  // Idempotency keys aren't kept, since anyone may join, and could fill the store with them. So
+  // each write has to be safe to send twice.
+  store_options = saved_state.Options { idempotency_key_ttl: 0s }
+
   // Check the settings first, since opening the data may upgrade it, and that can't be undone.
   http_config.validate(host)
-  with saved_state.Store = database.open() {
+  with saved_state.Store = database.open(store_options) {
     members.add_admin_from_env("CURATOR_NAME", "CURATOR_PASSWORD", database, curator_role)
     cores.each(config.core_count(port), _ => {
       http.serve(

@@ -381,6 +381,27 @@ test "while a round is closing, the tables hold still and no overlap is shown" {
   })
 }
 
+test "no route changes the tables while a round is closing, whatever other rounds there are" {
+  with_server(() => {
+    curator = open_consortium()
+    expect put_round(curator, 1s, path: "/rounds/2026-Q4").status() == 201
+    expect put_round(curator, 1h, path: next_round).status() == 201
+    wait(2s)
+    for i in 0..6 { seal(member(curator, "lab{i}"), [gene("wheat", "Q")]) }
+    expect put_round(curator, 1s).status() == 200
+
+    set_disk_fault(:slow(1s))
+    wait(3s)
+    refusals = [
+      curator.post("/chromosomes", chromosomes),
+      curator.post("/genes", genes),
+      curator.delete("/genes?crop=rice&name=SLR1"),
+    ]
+
+    for refusal in refusals { expect refusal.text_at("error") == "round_closing" }
+  })
+}
+
 // ## Introductions
 
 // Ann and Bo overlap on one gene, and each has a secret target too. Returns the overlap's path.

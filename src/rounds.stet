@@ -25,7 +25,7 @@ pub data Round { closes_at: Moment, terms: Terms, stage: Stage = :sealing, steps
 
 // The deadline counts even if closing is late, and closing counts even if the clock is set back.
 pub fn Round.is_open(self, now: Moment) -> Bool {
-  claim if result { now < @closes_at and @stage is :sealing }
+  claim result == (now < @closes_at and @stage is :sealing)
 
   @stage is :sealing and now < @closes_at
 }

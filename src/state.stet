@@ -35,6 +35,11 @@ pub fn State.is_closed(self, quarter: Str) -> Bool {
 
 // The tables hold still meanwhile, so that every entry is resolved from the same ones.
 pub fn State.is_closing_any(self, now: Moment) -> Bool {
+  // The routes and the rule on the tables both ask this, so a slip here would get past the rule.
+  claim result == any quarter: Text {
+    @rounds.row(quarter) is some(round) and round.is_closing(now)
+  }
+
   @rounds.all().values().any(round => round.is_closing(now))
 }
 

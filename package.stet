@@ -11,3 +11,4 @@ limits src/main.stet
   only src/routes/membership may use src/overlaps.Overlap.is_waiting_on_other
   only src/state may use src/overlaps.Overlap.all_new_answers, src/overlaps.Overlap.nobody_has_agreed
   nobody may use saved_state.Tx.skip_proof
+  nobody may use private_rows.Private.read_for_index

@@ -22,7 +22,7 @@ import ./routes/schedule
 import ./routes/sealing
 import ./state { curator_role, database }
 
-// These are the only ways to look inside a private row.
+// These are the only ways to look inside a private row. package.stet keeps indexes out of them too.
 claim never uses private_rows.read_as except [
   access.own_lab,
   access.lab_for_curator,

@@ -23,7 +23,7 @@ pub fn own_lab(state: State, caller: SignedIn<Text>) -> Lab {
   claim before private_rows.read_as(owner) { owner == caller.id }
 
   stored = error.found(state.labs.get(caller.id))
-  error.found(stored.read(private_rows.read_as(caller.id)))
+  stored.read(private_rows.read_as(caller.id)) else panic("a laboratory owns its details")
 }
 
 // The curator has to know who a laboratory is in order to admit it.
@@ -39,7 +39,7 @@ pub fn own_entry(state: State, caller: SignedIn<Text>, quarter: Str) -> Entry {
   }
 
   stored = error.found(state.entries.get((quarter, caller.id)))
-  error.found(stored.read(private_rows.read_as(caller.id)))
+  stored.read(private_rows.read_as(caller.id)) else panic("a laboratory owns its entry")
 }
 
 // package.stet lets only closing.stet call this.

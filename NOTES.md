@@ -10,17 +10,32 @@ SPEC.md is a brief, so these were decided here. The owner may want another answe
 2. **What is territory?** A stretch counts as its length. A gene counts as a fixed size that the
    curator sets for the round, since names aren't resolved until closing. A shorter stretch counts
    as that size too, or single positions could probe the whole genome for almost nothing. Targets
-   that cover the same ground each count, since each probes another trait or method.
+   that cover the same ground each count, since each probes another trait or method. A gene meets
+   every stretch that touches its locations, however long they are, so a wide region that the
+   curator lists as a gene gets around the limit. It could count as its length instead.
 3. **Does an introduction disclose the whole entry?** No, only the targets that are in the overlap.
-4. **Who is a member?** Whoever the curator admits. The limit on territory is for each account, so
-   it only stops fishing if the curator admits one account for each laboratory, and none of their own.
+4. **Who is a member?** Whoever the curator admits, so the curator has to be trusted. The limit on
+   territory is for each account, and only stops fishing if each laboratory has one. A curator who
+   admits an account of their own, and dismisses all others but one for the closing, learns which of
+   200 guesses are in that laboratory's plan, with no agreement. Admissions and dismissals could
+   need a second person, or a round could need a least number of entries.
 5. **What if the curator dismisses or admits a laboratory while a round is closing?** Neither is
    refused, since a dismissal shouldn't have to wait. Whether it counts for that round depends on
    how far closing has got (see below), so a curator who wants to be sure acts before the deadline.
+6. **Should anyone be able to join?** Anyone can, at 600 accounts an hour from one address, and
+   nothing removes one. So strangers can bury real applicants in the curator's list, and slowly fill
+   the store. They can also copy a real laboratory's name and contact, so the curator should admit
+   only an id that the laboratory has confirmed. Joining could need an invitation instead.
+7. **May the curator know that a round has entries?** Its limits can't be changed once it has one,
+   and that refusal tells the curator so. They could be fixed when the round opens instead, but then
+   a mistake in them couldn't be corrected.
+8. **Are "4B", "4b" and "4B " one chromosome?** Not if the curator lists each, and stretches on them
+   then never meet. Since none can be removed, such a slip stays. The second spelling could be
+   refused instead.
 
 ## Rules that must always hold
 1. No other laboratory learns my name or my plans unless we have both agreed, and then only the
-   targets that overlap. The curator can't read my plans at all.
+   targets that overlap. No route shows my plans to the curator (but see question 4).
 2. Nobody agrees on my behalf, and nobody can look at my name and then take back their own.
 3. Two stretches overlap only if they share at least one position on the same chromosome of the
    same reference.
@@ -37,14 +52,16 @@ SPEC.md is a brief, so these were decided here. The owner may want another answe
   their ends. Traits and methods are otherwise free text, and affect only the grade.
 - A reference and a chromosome have to be spelled just as the curator lists them, and a stretch has
   to fit on its chromosome. A chromosome's length can be corrected, but it can't be removed.
+  If a batch has it twice, the last length counts.
 - A gene that isn't in the tables is accepted, and the reply lists it in `unlisted_genes`. If it's
   still unlisted at closing, it meets only the same name in the same crop.
 - A name or a synonym means one gene in its crop. A gene has up to 50 synonyms and 20 locations.
+- A batch of genes that takes over a second to save gets 422 `over_cpu`, and has to be split. That
+  takes tens of thousands of long synonyms that aren't ASCII.
 - A stretch doesn't meet the equivalents of the genes in it. Two different genes that aren't
   equivalent don't meet, even if their locations do.
 - A round closes by itself at its deadline. Until then the curator can move the deadline to any time
-  in the future, but can change the limits only while the round has no entries. That refusal tells
-  the curator that somebody has sealed one.
+  in the future, but can change the limits only while the round has no entries.
 - From a round's deadline until it has closed, the tables can't be changed.
 - Entries are compared only with others of the same round, and an agreement covers one overlap.
 - There's no way to decline. A laboratory just doesn't agree, and the other can't tell.

@@ -11,10 +11,9 @@ import server/scenarios {
 
 with scenarios
 
-fn with_server(scenario: fn()) {
-  curator_login = ["CURATOR_NAME=curator", "CURATOR_PASSWORD=curator password"]
-  scenarios.run(main, settings: curator_login, scenario)
-}
+const curator_login: [Str; 2] = ["CURATOR_NAME=curator", "CURATOR_PASSWORD=curator password"]
+
+fn with_server(scenario: fn()) { scenarios.run(main, settings: curator_login, scenario) }
 
 // ## Accounts
 
@@ -618,6 +617,48 @@ test "while a round is closing, a change of membership counts if the entry's tur
     agreement = agreement_between(labs[1], labs[2])
     expect labs[2].put(agreement, "").text_at("status") == "agreed"
     expect labs[1].put(agreement, "").text_at("error") == "not_a_member"
+  })
+}
+
+// ## Old data
+
+// The build of saved/0002 wrote this store in a scene, so its passwords only work in one.
+// - IWGSC-2.1 has 1B, "4B" and "4B ", and Yr9 lies at 1B 1 to 240,000,000.
+// - 2027-Q1 is open for an hour, with a limit of 5,000,000. Ann has sealed Yr9, Bo a stretch in it
+//   and the start of "4B", and Cy the start of "4B ".
+// - Di, Ann and Bo sealed one gene in 2026-Q3 and in 2026-Q4, and then Di was dismissed. Q3 has
+//   closed. The server was killed while Q4 was closing, after Di's turn.
+const old_header: [u8] = embed "../test/old_data/state.0"
+const old_journal: [u8] = embed "../test/old_data/state.1"
+
+fn with_old_data(scenario: fn()) {
+  scenarios.run(
+    main,
+    settings: [curator_login[0], curator_login[1], "DATA=old"],
+    files: [("old/state.0", old_header), ("old/state.1", old_journal)],
+    scenario,
+  )
+}
+
+test "old entries keep their territory and are compared, and two old spellings stay apart" {
+  with_old_data(() => {
+    labs = ["ann", "bo", "cy"].map(name => log_in(name))
+    for _ in 0..2 {
+      expect labs.map(lab => lab.get(entry).int_at("territory")) == [100_000, 600_001, 100_000]
+      kill()
+      start([])
+    }
+
+    close_round()
+    expect labs.map(lab => lab.get(overlaps).int_at("items.size")) == [1, 1, 0]
+    expect labs[0].get(overlaps).json_at("items.0.own_targets") == "[{gene("wheat", "Yr9")}]"
+  })
+}
+
+test "a round that had closed in old data answers as it did" {
+  with_old_data(() => {
+    lists = ["di", "ann", "bo"].map(name => log_in(name).get("/rounds/2026-Q3/overlaps"))
+    expect lists.map(list => list.int_at("items.size")) == [0, 1, 1]
   })
 }
 

@@ -174,11 +174,12 @@ fn put_round(
   time_left: Duration,
   limit: Int = 1_000_000,
   path: Str = round,
+  gene_territory: Int = 10_000,
 ) -> Reply {
   terms = json.object()
     .put("closes_at", "{Clock.now() + time_left}")
     .put("territory_limit", limit)
-    .put("gene_territory", 10_000)
+    .put("gene_territory", gene_territory)
   curator.put(path, terms.finish())
 }
 
@@ -301,6 +302,99 @@ test "the log never has a gene that a laboratory looks up or seals" {
     expect try_seal(ann, [stretch(1, 5, "Secret1")]).status() == 422
     wait(2h)
     expect not since.was_logged("Secret1")
+  })
+}
+
+// ## Wide genes
+
+fn post_chromosomes(curator: TestClient, rows: [(Str, Str)], length: Int = 700_000_000) -> Reply {
+  listed = rows.map(((reference, name)) => {
+    json.object().put("reference", reference).put("name", name).put("length", length).finish()
+  })
+
+  curator.post("/chromosomes", `{"chromosomes":[` + listed.join(",") + "]}")
+}
+
+const wide_genes = """
+  \{"genes": [
+    \{"crop": "wheat", "name": "Yr9", "synonyms": ["1RS"], "locations": [
+      \{"reference": "IWGSC-2.1", "chromosome": "1B", "start": 1, "end": 240000000}
+    ]},
+    \{"crop": "wheat", "name": "Qx", "locations": [
+      \{"reference": "IWGSC-2.1", "chromosome": "1B", "start": 1, "end": 2000000},
+      \{"reference": "IWGSC-1.0", "chromosome": "1B", "start": 1, "end": 2500000},
+      \{"reference": "IWGSC-2.1", "chromosome": "4B", "start": 1, "end": 1000000}
+    ]}
+  ]}
+  """
+
+// Returns the curator. The round closes in an hour.
+fn open_with_wide_genes() -> TestClient {
+  curator = log_in("curator")
+  listed =
+    post_chromosomes(curator, [("IWGSC-2.1", "1B"), ("IWGSC-2.1", "4B"), ("IWGSC-1.0", "1B")])
+  expect listed.status() == 204
+  for batch in [genes, wide_genes] { expect curator.post("/genes", batch).status() == 204 }
+  expect put_round(curator, 1h, limit: 5_000_000, gene_territory: 100_000).status() == 201
+  curator
+}
+
+test "a gene that's wider than the limit is refused, under any of its names" {
+  with_server(() => {
+    ann = member(open_with_wide_genes(), "ann")
+    seal(ann, [gene("wheat", "Rht1")])
+    earlier = ann.get(entry).body
+    for name in ["Yr9", " 1rs"] {
+      refusal = try_seal(ann, [gene("wheat", name)])
+      expect refusal.status() == 422 and refusal.text_at("error") == "too_much_territory"
+      expect refusal.text_at("message").contains("240000000")
+    }
+
+    expect ann.get(entry).body == earlier
+  })
+}
+
+test "a gene counts as its locations on the reference where they add up to the most" {
+  with_server(() => {
+    (ann, qx) = (member(open_with_wide_genes(), "ann"), gene("wheat", "Qx"))
+    expect try_seal(ann, [qx]).int_at("territory") == 3_000_000
+    expect try_seal(ann, [qx, stretch(1, 2_000_000)]).int_at("territory") == 5_000_000
+    for one_too_many in [stretch(1, 2_000_001), gene("wheat", "Qx", "yield")] {
+      expect try_seal(ann, [qx, one_too_many]).text_at("error") == "too_much_territory"
+    }
+  })
+}
+
+test "a gene that's narrow, has no locations or isn't listed counts as the round's gene_territory" {
+  with_server(() => {
+    ann = member(open_with_wide_genes(), "ann")
+    targets = ["Rht-B1", "Vrn-A1", "Lr99"].map(name => gene("wheat", name))
+    expect try_seal(ann, targets).int_at("territory") == 300_000
+  })
+}
+
+test "an entry keeps the territory that it was sealed with, whatever becomes of the tables" {
+  with_server(() => {
+    curator = open_with_wide_genes()
+    (ann, bo, cy) = (member(curator, "ann"), member(curator, "bo"), member(curator, "cy"))
+    seal(ann, [gene("wheat", "Lr99")])
+    seal(bo, [stretch(200_000_000, 200_500_000, "1B")])
+    seal(cy, [gene("wheat", "Qx")])
+
+    location = `{"reference":"IWGSC-2.1","chromosome":"1B","start":1,"end":240000000}`
+    lr99 = `{"genes":[{"crop":"wheat","name":"Lr99","locations":[` + location + "]}]}"
+    expect curator.post("/genes", lr99).status() == 204
+    expect curator.delete("/genes?crop=wheat&name=Qx").status() == 204
+    expect try_seal(ann, [gene("wheat", "Lr99")]).text_at("error") == "too_much_territory"
+    for _ in 0..2 {
+      expect [ann, cy].map(lab => lab.get(entry).int_at("territory")) == [100_000, 3_000_000]
+      kill()
+      start([])
+    }
+
+    expect try_seal(cy, [gene("wheat", "Qx")]).int_at("territory") == 100_000
+    close_round()
+    expect [ann, bo, cy].map(lab => lab.get(overlaps).int_at("items.size")) == [1, 1, 0]
   })
 }
 

@@ -130,7 +130,7 @@ fn sealed_state(tables: [Listed], entrants: [Entrant]) -> State {
     state.rounds.put(quarter, Round { closes_at: Moment.epoch(), terms })
     for i, entrant in entrants {
       if not entrant.is_dismissed { state.members.put("lab {i}", Moment.epoch()) }
-      entry = entries.seal(entrant.aims.map(aim => aim.target()), terms)
+      entry = entries.seal(entrant.aims.map(aim => aim.target()), terms, state.catalog)
       state.entries.put((quarter, "lab {i}"), Private("lab {i}", entry))
     }
   }

@@ -1,7 +1,7 @@
 // A laboratory's plan for one round, and the limit on how much it may cover.
 import json { Json }
 import server/store
-import ./catalog { GeneName }
+import ./catalog { Catalog, GeneName }
 import ./names { Name }
 import ./rounds { Terms }
 import ./stretches { Stretch }
@@ -41,9 +41,16 @@ pub fn Entry.targets_at(self, positions: [u8]) -> List<Target> { positions.map(a
 
 pub data OverLimit { territory: Int }
 
-pub fn seal(take targets: Targets, terms: Terms) -> Entry {
+pub fn seal(take targets: Targets, terms: Terms, tables: Catalog) -> Entry {
   claim fails == (targets.sum(target => territory_of(target, terms)) > terms.territory_limit)
   claim if succeeds { result.targets == targets and result.terms == terms }
+
+  // However its targets are named, they probe no more of any reference than the limit allows.
+  claim if succeeds {
+    every reference: Text {
+      targets.sum(target => reach(target, reference, tables)) <= terms.territory_limit
+    }
+  }
 
   territory = targets.sum(target => territory_of(target, terms))
   if territory > terms.territory_limit { fail OverLimit { territory } }
@@ -58,4 +65,15 @@ spec fn stretch_length(target: Target) -> Int {
 pub proof fn no_entry_can_fish(entry: Entry) {
   claim entry.targets.sum(target => stretch_length(target)) <= entry.terms.territory_limit
   claim entry.targets.size * entry.terms.gene_territory <= entry.terms.territory_limit
+}
+
+// How many positions of a reference a target probes for other laboratories' stretches.
+spec fn reach(target: Target, reference: Text, tables: Catalog) -> Int {
+  match target.locus {
+    :stretch(stretch) => stretches.length_on(reference, stretch)
+    :gene(name) => match tables.find_gene(name) {
+      some(gene) => gene.locations.sum(location => stretches.length_on(reference, location))
+      none => 0
+    }
+  }
 }

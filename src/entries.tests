@@ -9,16 +9,18 @@ fn stretch(start: stretches.Position, end: stretches.Position) -> Target {
 fn gene() -> Target { target(:gene(GeneName { crop: "wheat", name: "Q" })) }
 
 test "an entry may reach the limit, and not pass it by one position" {
-  expect seal([gene(), stretch(101, 1_000)], terms).territory() == 1_000
-  expect seal([gene(), stretch(100, 1_000)], terms) fails OverLimit { territory: 1_001 }
+  expect seal([gene(), stretch(101, 1_000)], terms, Catalog()).territory() == 1_000
+  expect seal([gene(), stretch(100, 1_000)], terms, Catalog()) fails OverLimit { territory: 1_001 }
 }
 
 test "a single position counts as much as a gene" {
-  expect seal(List.filled_by(10, _ => stretch(5, 5)), terms).territory() == 1_000
-  expect seal(List.filled_by(11, _ => stretch(5, 5)), terms) fails OverLimit { territory: 1_100 }
+  expect seal(List.filled_by(10, _ => stretch(5, 5)), terms, Catalog()).territory() == 1_000
+  expect seal(List.filled_by(11, _ => stretch(5, 5)), terms, Catalog()) fails OverLimit {
+    territory: 1_100,
+  }
 }
 
 test "the longest stretches add up without overflow" {
   longest = List.filled_by(max_targets, _ => stretch(1, 1_000_000_000_000))
-  expect seal(longest, terms) fails OverLimit { territory: 200_000_000_000_000 }
+  expect seal(longest, terms, Catalog()) fails OverLimit { territory: 200_000_000_000_000 }
 }

@@ -36,8 +36,8 @@ fn stretch(start: Position, end: Position) -> Target {
 fn finding(first: entries.Targets, second: entries.Targets) -> Finding? {
   terms = rounds.Terms { territory_limit: 9_000, gene_territory: 1 }
   compare(
-    resolve(entries.seal(first, terms), tables()),
-    resolve(entries.seal(second, terms), tables()),
+    resolve(entries.seal(first, terms, tables()), tables()),
+    resolve(entries.seal(second, terms, tables()), tables()),
   )
 }
 

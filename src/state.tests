@@ -64,7 +64,7 @@ fn with_members(time_left: Duration) -> State {
 fn put_entry(edit state: State, lab: Str, owner: Str, on_terms: rounds.Terms = terms) {
   locus = entries.Locus.gene(catalog.GeneName { crop: "wheat", name: "Q" })
   target = entries.Target { locus, trait_name: "height", method: "editing" }
-  entry = entries.seal([target], on_terms) catch _ { panic("one gene fits") }
+  entry = entries.seal([target], on_terms, state.catalog) catch _ { panic("one gene fits") }
   state.entries.put(("2027-Q1", lab), Private(owner, entry))
 }
 

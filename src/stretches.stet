@@ -13,6 +13,10 @@ pub Stretch is Json
 
 pub fn Stretch.length(self) -> Position { @end - @start + 1 }
 
+pub spec fn length_on(reference: Text, stretch: Stretch) -> Int {
+  if stretch.reference == reference { stretch.end - stretch.start + 1 } else { 0 }
+}
+
 pub spec fn Stretch.covers(self, reference: Str, chromosome: Str, position: Int) -> Bool {
   @reference == reference and @chromosome == chromosome and @start <= position <= @end
 }

@@ -52,7 +52,7 @@ fn put(caller: SignedIn<Text>, request: Request, quarter: Quarter, plan: Plan) -
     access.permit_member(state, tx.user_id)
     terms = open_round(state, quarter, tx.now).terms
     check_stretches(plan.targets, state.catalog)
-    entry = entries.seal(plan.targets, terms) catch over {
+    entry = entries.seal(plan.targets, terms, state.catalog) catch over {
       fail error.new(
         422,
         "this entry covers {over.territory} positions, and the limit is {terms.territory_limit}",

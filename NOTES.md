@@ -7,12 +7,6 @@ SPEC.md is a brief, so these were decided here. The owner may want another answe
    one coarse grade, and which of its own targets are in it, since it can't agree to disclose them
    without knowing which they are. That does tell it that some unnamed member works there, and the
    top grade tells it that the trait and the method are the same as its own.
-2. **What is territory?** A stretch counts as its length. A gene counts as a fixed size that the
-   curator sets for the round, since names aren't resolved until closing. A shorter stretch counts
-   as that size too, or single positions could probe the whole genome for almost nothing. Targets
-   that cover the same ground each count, since each probes another trait or method. A gene meets
-   every stretch that touches its locations, however long they are, so a wide region that the
-   curator lists as a gene gets around the limit. It could count as its length instead.
 3. **Does an introduction disclose the whole entry?** No, only the targets that are in the overlap.
 4. **Who is a member?** Whoever the curator admits, so the curator has to be trusted. The limit on
    territory is for each account, and only stops fishing if each laboratory has one. A curator who
@@ -39,7 +33,8 @@ SPEC.md is a brief, so these were decided here. The owner may want another answe
 2. Nobody agrees on my behalf, and nobody can look at my name and then take back their own.
 3. Two stretches overlap only if they share at least one position on the same chromosome of the
    same reference.
-4. An entry that exceeds the round's limit on total territory is refused.
+4. An entry is accepted only if its territory, with each gene counted as at least its extent at that
+   moment, is within the round's limit.
 5. Nobody but me can change my entry, and once the deadline has passed nobody can. No overlap is
    shown before then.
 6. If another member plans my gene, under any of its names or as its equivalent in another crop, or
@@ -48,6 +43,10 @@ SPEC.md is a brief, so these were decided here. The owner may want another answe
    seal an entry.
 
 ## Other rules
+- A stretch that's shorter than `gene_territory` counts as that much, or single positions could probe
+  the whole genome for almost nothing. Targets that cover the same ground each count, since each
+  probes another trait or method.
+- No change to the tables is refused because of an entry, which would tell the curator what's planned.
 - Crops, gene names, groups, traits and methods are compared without regard to case or to spaces at
   their ends. Traits and methods are otherwise free text, and affect only the grade.
 - A reference and a chromosome have to be spelled just as the curator lists them, and a stretch has

@@ -21,6 +21,7 @@ pub fn GeneName.key(self) -> GeneKey {
 
 pub type Synonyms = List<Name> where it.size <= 50
 pub type Locations = List<Stretch> where it.size <= 20
+pub type Extent = Int where 0 <= it <= 20 * 1_000_000_000_000  // the most that those add up to
 
 // Genes that have the same `group` are equivalent. `locations` says where the gene lies on each
 // reference.
@@ -40,6 +41,26 @@ pub fn Gene.key(self) -> GeneKey {
 
 pub spec fn Gene.has_synonym(self, key: GeneKey) -> Bool {
   any name in @synonyms { GeneName { crop: @crop, name }.key() == key }
+}
+
+// How many positions a gene covers on the reference where it covers the most. Locations on the same
+// ground each count.
+pub fn Gene.extent(self) -> Extent {
+  claim every reference: Text {
+    @locations.sum(location => stretches.length_on(reference, location)) <= result
+  }
+
+  claim result == 0 or any widest in @locations {
+    @locations.sum(location => stretches.length_on(widest.reference, location)) == result
+  }
+
+  @locations.map(location => @total_length(location.reference)).max() else 0
+}
+
+fn Gene.total_length(self, reference: Text) -> Extent {
+  claim result == @locations.sum(location => stretches.length_on(reference, location))
+
+  @locations.sum(location => if location.reference == reference { location.length() } else { 0 })
 }
 
 pub data GeneIndexes { any_name: store.Index<GeneKey> }

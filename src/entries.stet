@@ -1,7 +1,7 @@
 // A laboratory's plan for one round, and the limit on how much it may cover.
 import json { Json }
 import server/store
-import ./catalog { Catalog, GeneName }
+import ./catalog { Catalog, Extent, GeneName }
 import ./names { Name }
 import ./rounds { Terms }
 import ./stretches { Stretch }
@@ -16,13 +16,31 @@ pub const max_targets = 200
 pub type Targets = List<Target> where 1 <= it.size <= max_targets
 
 // Only `seal` makes one. The rules in state.stet see that its terms are those of its round.
-pub type Entry { pub readonly targets: Targets, pub readonly terms: Terms }
-  claim @targets.sum(target => territory_of(target, @terms)) <= @terms.territory_limit
+// `territory` is as it was counted then, whatever has become of the tables.
+pub type Entry {
+  pub readonly targets: Targets,
+  pub readonly terms: Terms,
+  pub readonly territory: Int,
+}
+  claim @targets.sum(target => least_territory_of(target, @terms)) <= @territory
+  claim @territory <= @terms.territory_limit
 
-pub Entry is store.Row
+pub Entry is store.Row {
+  version = 2
+  fn upgrade(take old: EntryV1) -> Entry {
+    territory = old.targets.sum(target => least_territory_of(target, old.terms))
+    Entry { targets: old.targets, terms: old.terms, territory }
+  }
+}
+
+// These were counted without the tables.
+type EntryV1 { targets: Targets, terms: Terms }
+  claim @targets.sum(target => least_territory_of(target, @terms)) <= @terms.territory_limit
+
+pub EntryV1 is store.Row
 
 // Nothing counts for less than a gene, or single positions could probe the genome almost for free.
-fn territory_of(target: Target, terms: Terms) -> rounds.Territory {
+fn least_territory_of(target: Target, terms: Terms) -> rounds.Territory {
   claim result >= terms.gene_territory
   claim match target.locus {
     :gene(_) => result == terms.gene_territory
@@ -35,15 +53,36 @@ fn territory_of(target: Target, terms: Terms) -> rounds.Territory {
   }
 }
 
-pub fn Entry.territory(self) -> Int { @targets.sum(target => territory_of(target, @terms)) }
+// A gene meets every stretch that touches its locations, so a wide one counts as its extent.
+fn territory_of(target: Target, terms: Terms, tables: Catalog) -> Extent {
+  claim result
+    == if target.locus is :gene(name) and tables.find_gene(name) is some(gene) {
+      max(gene.extent(), terms.gene_territory)
+    } else {
+      least_territory_of(target, terms)
+    }
+
+  least = least_territory_of(target, terms)
+  :gene(name) = target.locus else return least
+  gene = tables.find_gene(name) else return least
+  max(gene.extent(), least)
+}
+
+pub fn Entry.is_counted_from(self, tables: Catalog) -> Bool {
+  @territory == @targets.sum(target => territory_of(target, @terms, tables))
+}
 
 pub fn Entry.targets_at(self, positions: [u8]) -> List<Target> { positions.map(at => @targets[at]) }
 
 pub data OverLimit { territory: Int }
 
 pub fn seal(take targets: Targets, terms: Terms, tables: Catalog) -> Entry {
-  claim fails == (targets.sum(target => territory_of(target, terms)) > terms.territory_limit)
+  claim fails
+    == (targets.sum(target => territory_of(target, terms, tables)) > terms.territory_limit)
   claim if succeeds { result.targets == targets and result.terms == terms }
+  claim if succeeds {
+    result.territory == targets.sum(target => territory_of(target, terms, tables))
+  }
 
   // However its targets are named, they probe no more of any reference than the limit allows.
   claim if succeeds {
@@ -52,9 +91,9 @@ pub fn seal(take targets: Targets, terms: Terms, tables: Catalog) -> Entry {
     }
   }
 
-  territory = targets.sum(target => territory_of(target, terms))
+  territory = targets.sum(target => territory_of(target, terms, tables))
   if territory > terms.territory_limit { fail OverLimit { territory } }
-  Entry { targets, terms }
+  Entry { targets, terms, territory }
 }
 
 spec fn stretch_length(target: Target) -> Int {

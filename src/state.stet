@@ -112,6 +112,15 @@ pub State is saved_state.Stored {
       tx.keeps_rule("only a member can seal an entry, on its round's terms", on_rounds_terms)
     proved require kept_on_rounds_terms
 
+    counted_from_tables = entries.all_changes(before.entries, ((_, lab_id), _, new_entry) => {
+      stored = new_entry else return true
+      stored.read(private_rows.read_as(lab_id))?.is_counted_from(catalog) == true
+    })
+
+    kept_counted_from_tables =
+      tx.keeps_rule("an entry is counted from the tables when it's sealed", counted_from_tables)
+    proved require kept_counted_from_tables
+
     terms_are_fixed = rounds.all_changes(before.rounds, (quarter, old_round, new_round) => {
       old_round is none or old_round?.terms == new_round?.terms or entries.count_under(quarter) == 0
     })

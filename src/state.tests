@@ -1,6 +1,8 @@
 // These tests break each rule in `State.rules` on purpose. The routes never do, so nothing else
 // would notice if a rule were weakened or removed.
 
+import ./stretches
+
 // Returns whether the rules let `user_id` make this edit to `before`.
 fn is_allowed(before: State, user_id: Str, make_edit: fn(edit State)) -> Bool {
   role = if user_id == "curator" { curator_role } else { 0 }
@@ -95,6 +97,23 @@ test "only a member can seal an entry, on its round's terms" {
     "bo",
     state => put_entry(edit state, "bo", "bo", wider_terms),
   )
+}
+
+test "an entry is counted from the tables when it's sealed, and no change to them is refused for it" {
+  var before = with_members(1h)
+  before.catalog.put_chromosome(catalog.Chromosome { reference: "v1", name: "4B", length: 5_000 })
+  whole = stretches.Stretch { reference: "v1", chromosome: "4B", start: 1, end: 5_000 }
+  wide = catalog.Gene { crop: "wheat", name: "Q", locations: [whole] }
+  put_entry(edit before, "ann", "ann")
+  expect is_allowed(before, "curator", state => state.catalog.put_genes([wide]) catch _ {
+    panic("it fits")
+  })
+
+  narrow = before.entries.get(("2027-Q1", "ann")) else panic("it was just sealed")
+  before.entries.remove(("2027-Q1", "ann"))
+  expect is_allowed(before, "ann", state => state.entries.put(("2027-Q1", "ann"), narrow))
+  before.catalog.put_genes([wide])
+  expect not is_allowed(before, "ann", state => state.entries.put(("2027-Q1", "ann"), narrow))
 }
 
 test "a round's limits are fixed while it has entries" {

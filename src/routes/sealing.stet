@@ -30,7 +30,7 @@ fn reply_for(entry: Entry, tables: Catalog) -> EntryReply {
     if target.locus is :gene(name) and tables.find_gene(name) is none { unlisted_genes.push(name) }
   }
 
-  EntryReply { targets: entry.targets, territory: entry.territory(), unlisted_genes }
+  EntryReply { targets: entry.targets, territory: entry.territory, unlisted_genes }
 }
 
 fn show(caller: SignedIn<Text>, quarter: Quarter) -> EntryReply {

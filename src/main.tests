@@ -404,6 +404,13 @@ const overlaps = "{round}/overlaps"
 
 fn close_round() { wait(61m) }
 
+// Returns none for a laboratory that's told that its entry wasn't compared.
+fn overlap_count(lab: TestClient, path: Str = round) -> Int? {
+  reply = lab.get("{path}/overlaps")
+  if reply.status() == 409 and reply.text_at("error") == "not_compared" { return none }
+  reply.int_at("items.size")
+}
+
 test "closing tells each laboratory of its own overlaps, and not before" {
   with_server(() => {
     curator = open_consortium()
@@ -445,13 +452,16 @@ test "whatever fails during closing, each overlap is found once" {
   set_time_limit(5m)
   with_server(() => {
     curator = open_consortium()
+    dismissed = member(curator, "di")
     labs = ["ann", "bo", "cy"].map(name => member(curator, name))
-    for lab in labs { seal(lab, [gene("wheat", "Q")]) }
+    for lab in labs + [dismissed] { seal(lab, [gene("wheat", "Q")]) }
+    expect curator.delete(membership_path(dismissed)).status() == 204
     expect put_round(curator, 1s).status() == 200
 
     simulate(() => wait(2s))
     expect becomes_true(5m, () => curator.get(round).text_at("status") == "closed")
     for lab in labs { expect lab.get(overlaps).int_at("items.size") == 2 }
+    expect overlap_count(dismissed) is none
   })
 }
 
@@ -598,7 +608,7 @@ test "a laboratory that's dismissed before closing isn't compared" {
     for lab in labs { seal(lab, [gene("wheat", "Q")]) }
     expect curator.delete(membership_path(labs[1])).status() == 204
     close_round()
-    expect labs.map(lab => lab.get(overlaps).int_at("items.size")) == [1, 0, 1]
+    expect labs.map(lab => overlap_count(lab)) == [1, none, 1]
   })
 }
 
@@ -705,12 +715,73 @@ test "while a round is closing, a change of membership counts if the entry's tur
 
     set_disk_fault(:ok)
     wait(1m)
-    expect labs.map(lab => lab.get(overlaps).int_at("items.size")) == [0, 6, 6, 6, 6, 6, 6, 6, 0]
+    expect labs.map(lab => overlap_count(lab)) == [none, 6, 6, 6, 6, 6, 6, 6, none]
 
     // One that was dismissed too late to be left out still can't be introduced.
     agreement = agreement_between(labs[1], labs[2])
     expect labs[2].put(agreement, "").text_at("status") == "agreed"
     expect labs[1].put(agreement, "").text_at("error") == "not_a_member"
+  })
+}
+
+// ## Entries that weren't compared
+
+test "a laboratory whose entry was skipped is told so for good, and takes part in the next round" {
+  with_server(() => {
+    curator = open_with_wide_genes()
+    [di, cy, ed, flo] =
+      ["di", "cy", "ed", "flo"].map(name => member(curator, name)) else panic("there are four")
+    seal(di, [gene("wheat", "Rht-B1")])
+    seal(cy, [gene("wheat", "Rht1")])
+    seal(ed, [gene("wheat", "Vrn-A1")])
+    for lab in [di, flo] { expect curator.delete(membership_path(lab)).status() == 204 }
+    expect di.get(overlaps).text_at("error") == "not_closed"
+
+    close_round()
+    expect curator.delete(membership_path(ed)).status() == 204
+    expect overlap_count(di) is none
+    expect di.get(overlaps).text_at("message").contains("wasn't a member when the round was closed")
+    expect curator.put(membership_path(di), "").status() == 204
+    for _ in 0..2 {
+      expect [di, cy, ed].map(lab => overlap_count(lab)) == [none, 0, 0]
+      expect flo.get(overlaps).status() == 404 and di.get(entry).int_at("targets.size") == 1
+      kill()
+      start([])
+    }
+
+    expect put_round(curator, 1h, path: next_round).status() == 201
+    seal(di, [gene("wheat", "Rht-B1")], next_round)
+    seal(cy, [gene("wheat", "Rht1")], next_round)
+    close_round()
+    expect [di, cy].map(lab => overlap_count(lab, next_round)) == [1, 1]
+    expect overlap_count(di) is none
+  })
+}
+
+// On the slow disk, Ann's turn comes at the deadline and Bo's a second later.
+test "Bo is told that he wasn't compared just if he wasn't a member at his turn" {
+  (was_member, is_before_turn) = (each(true, false), each(true, false))
+  with_server(() => {
+    curator = open_with_wide_genes()
+    labs = ["ann", "bo", "cy"].map(name => member(curator, name))
+    for lab in labs { seal(lab, [gene("wheat", "Rht1")]) }
+    bos = membership_path(labs[1])
+    if not was_member { expect curator.delete(bos).status() == 204 }
+    expect put_round(curator, 1s, limit: 5_000_000, gene_territory: 100_000).status() == 200
+
+    set_disk_fault(:slow(1s))
+    wait(if is_before_turn { 1500ms } else { 2500ms })
+    expect curator.get(round).text_at("status") == "closing"
+    expect curator.call(if was_member { "DELETE" } else { "PUT" }, bos, "").status() == 204
+    set_disk_fault(:ok)
+    wait(1m)
+
+    counts = labs.map(lab => overlap_count(lab))
+    if was_member == is_before_turn {
+      expect counts == [1, none, 1]
+    } else {
+      expect counts == [2, 2, 2]
+    }
   })
 }
 
@@ -753,6 +824,15 @@ test "a round that had closed in old data answers as it did" {
   with_old_data(() => {
     lists = ["di", "ann", "bo"].map(name => log_in(name).get("/rounds/2026-Q3/overlaps"))
     expect lists.map(list => list.int_at("items.size")) == [0, 1, 1]
+  })
+}
+
+test "a round that was closing in old data tells the laboratory that it had already skipped" {
+  with_old_data(() => {
+    labs = ["di", "ann", "bo"].map(name => log_in(name))
+    expect log_in("curator").put(membership_path(labs[0]), "").status() == 204
+    wait(1m)
+    expect labs.map(lab => overlap_count(lab, "/rounds/2026-Q4")) == [none, 1, 1]
   })
 }
 
@@ -870,6 +950,22 @@ test "Bo can't tell from his overlap that Ann has been dismissed" {
     membership = membership_path(ann)
     _ = worlds.secretly(owner: ann, outsiders: [bo], () => curator.delete(membership))
     try_writes_after_closing([bo])
+  })
+}
+
+test "neither Cy nor the curator can tell that Di had an entry that was skipped" {
+  set_time_limit(5m)
+  two_worlds.run(with_server, worlds => {
+    curator = open_consortium()
+    (di, cy) = (member(curator, "di"), member(curator, "cy"))
+    seal(cy, [gene("wheat", "Rht1")])
+    _ = worlds.secretly(owner: di, outsiders: [cy, curator], () => try_seal(di, [
+      gene("wheat", "Rht-B1"),
+    ]))
+    expect curator.delete(membership_path(di)).status() == 204
+    close_round()
+    expect overlap_count(cy) == 0
+    try_writes_after_closing([cy, curator])
   })
 }
 

@@ -3,6 +3,7 @@ import ./catalog { Chromosome, Gene, GeneName }
 import ./entries { Locus, Target }
 import ./matching { Grade }
 import ./rounds { Round, Terms }
+import ./routes/results
 import ./stretches { Stretch }
 
 type Two = one | two
@@ -156,8 +157,18 @@ fn overlaps_of(state: State, lab: Int, quarter: Str) -> List<Overlap> {
   state.overlaps.all_with_key(it => it.lab_and_quarter, ("lab {lab}", quarter)).values()
 }
 
+// The code that a laboratory is given in place of its list, or else "".
+fn refusal_for(state: State, lab: Int, quarter: Str) -> Text {
+  results.check_has_results(state, "lab {lab}", quarter) catch refusal {
+    return refusal.client_code()
+  }
+
+  ""
+}
+
 fn expect_models_overlaps(state: State, quarter: Str, tables: [Listed], entrants: [Entrant]) {
   for i, own in entrants {
+    expect refusal_for(state, i, quarter) == if own.is_dismissed { "not_compared" } else { "" }
     own_rows = overlaps_of(state, i, quarter)
     for j, other in entrants {
       if i == j { continue }
@@ -168,24 +179,39 @@ fn expect_models_overlaps(state: State, quarter: Str, tables: [Listed], entrants
   }
 }
 
-// After some steps of closing, the curator dismisses a member or admits a dismissed laboratory.
+// After some steps of closing, or once it's over, the curator dismisses a member or admits a
+// dismissed laboratory.
 data Reversal { steps_before: Small, lab: u8 }
 
-test "a laboratory that's dismissed or admitted during closing gets all its overlaps or none" (
+// Takes a step. Each entrant whose turn it reaches joins `counted`, with its membership just then.
+fn step_and_count(
+  edit state: State,
+  edit counted: List<Entrant>,
+  entrants: [Entrant],
+  max_pairs: Small,
+) {
+  take_step(edit state, quarters[0], Moment.epoch(), max_pairs)
+  stage = state.rounds.get(quarters[0])?.stage else panic("the round is there")
+  for i in counted.size..entrants.size {
+    if stage is :comparing(progress) and progress.lab_id < "lab {i}" { break }
+    counted.push(Entrant { aims: entrants[i].aims, is_dismissed: not state.members.has("lab {i}") })
+  }
+}
+
+test "a laboratory gets all its overlaps if it's a member at its turn, and else is told that it wasn't" (
   tables: List<Listed>,
   entrants: Entrants,
   reversals: List<Reversal>,
   max_pairs: Small,
 ) {
   if entrants.is_empty() { return }
-  var state = sealed_state(tables, entrants), reversed = Set<Int>()
-  quarter = quarters[0]
+  var state = sealed_state(tables, entrants), counted = List<Entrant>()
   for reversal in reversals {
-    for _ in 0..reversal.steps_before { take_step(edit state, quarter, Moment.epoch(), max_pairs) }
-    if state.is_closed(quarter) { break }
+    for _ in 0..reversal.steps_before {
+      step_and_count(edit state, edit counted, entrants, max_pairs)
+    }
 
     lab = Int(reversal.lab) % entrants.size
-    reversed.add(lab)
     if state.members.has("lab {lab}") {
       state.members.remove("lab {lab}")
     } else {
@@ -193,12 +219,9 @@ test "a laboratory that's dismissed or admitted during closing gets all its over
     }
   }
 
-  while not state.is_closed(quarter) { take_step(edit state, quarter, Moment.epoch(), max_pairs) }
-
-  var counted = copy entrants
-  for lab in reversed {
-    counted[lab].is_dismissed = overlaps_of(state, lab, quarter).is_empty()
+  while not state.is_closed(quarters[0]) {
+    step_and_count(edit state, edit counted, entrants, max_pairs)
   }
 
-  expect_models_overlaps(state, quarter, tables, counted)
+  expect_models_overlaps(state, quarters[0], tables, counted)
 }

@@ -63,6 +63,16 @@ fn reply_for(state: State, caller: SignedIn<Text>, id: Str, overlap: Overlap) ->
   }
 }
 
+pub fn check_has_results(state: State, lab_id: Str, quarter: Str) {
+  if not state.entries.has((quarter, lab_id)) {
+    fail error.not_found("you have no entry in this round")
+  }
+
+  if not state.is_closed(quarter) {
+    fail error.conflict("overlaps are shown once the round has closed", code: "not_closed")
+  }
+}
+
 fn list(
   caller: SignedIn<Text>,
   request: Request,
@@ -70,14 +80,7 @@ fn list(
   wanted: Wanted,
 ) -> Listing<OverlapReply> {
   database.read(request, state => {
-    if not state.entries.has((quarter, caller.id)) {
-      fail error.not_found("you have no entry in this round")
-    }
-
-    if not state.is_closed(quarter) {
-      fail error.conflict("overlaps are shown once the round has closed", code: "not_closed")
-    }
-
+    check_has_results(state, caller.id, quarter)
     rows = state.overlaps.all_with_key(it => it.lab_and_quarter, (caller.id, quarter))
     page =
       rows.page(wanted.from, wanted.limit, (id, overlap) => reply_for(state, caller, id, overlap))

@@ -41,6 +41,9 @@ SPEC.md is a brief, so these were decided here. The owner may want another answe
    shares a position with me, we are both told, once.
 7. Nobody can make the store grow by sending the same requests again. When it's full, no member can
    seal an entry.
+8. An empty list of overlaps means that my entry was compared, and met none of the others that were.
+   The exception is a round that closed before `not_compared` was added, which answers as it did.
+9. No reply to another laboratory or to the curator shows that my entry was skipped.
 
 ## Other rules
 - A stretch that's shorter than `gene_territory` counts as that much, or single positions could probe
@@ -69,7 +72,7 @@ SPEC.md is a brief, so these were decided here. The owner may want another answe
   overlaps and introductions.
 - Closing takes the entries in the order that the laboratories joined, and an entry counts if its
   laboratory is a member when its turn comes. So one that's dismissed or admitted while a round is
-  closing gets all of its overlaps or none. If it was dismissed, it can't agree to any of them.
+  closing gets all of its overlaps or `not_compared`. If it was dismissed, it can't agree to any.
 - A laboratory's name can't be changed, its account can't be deleted, and there's no reset for a
   forgotten password, since whoever did the reset could read its plans.
 - Anyone can find out whether a login name is taken, so one shouldn't say more than its owner wants.

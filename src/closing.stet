@@ -10,8 +10,8 @@ import server/jobs
 import server/private_rows { Private }
 import ./access
 import ./closing_rules {
-  adds_only_exact_overlaps, adds_only_sealed_plans, do_meet, is_fair_change, is_finding_of, is_past,
-  overlap_count, should_overlap, stage_of, takes_part,
+  adds_only_exact_overlaps, adds_only_sealed_plans, do_meet, is_fair_change, is_finding_of,
+  is_marked, is_past, is_unresolved, overlap_count, should_overlap, stage_of, takes_part,
 }
 import ./matching { ResolvedPlan }
 import ./overlaps { Overlap }
@@ -80,7 +80,14 @@ fn resolve_next(edit state: State, quarter: Str, last_lab: Str) -> Stage {
     }
   }
 
+  claim if result is :closed {
+    marks_unresolved(old state, state, quarter)
+  } else {
+    identical(state.skipped, (old state).skipped)
+  }
+
   lab_id = next_member(state, quarter, last_lab) else {
+    mark_skipped(edit state, quarter)
     _ = state.resolved.remove_range(:under(quarter))
     return :closed
   }
@@ -89,6 +96,34 @@ fn resolve_next(edit state: State, quarter: Str, last_lab: Str) -> Stage {
   plan = matching.resolve(access.unseal_for_closing(stored), state.catalog)
   state.resolved.put((quarter, lab_id), Private(lab_id, plan))
   :comparing(Progress { lab_id, compared_through: "" })
+}
+
+// An entry that has no plan by the end wasn't compared, whatever its membership is by then.
+fn mark_skipped(edit state: State, quarter: Str) {
+  claim marks_unresolved(old state, state, quarter)
+
+  keys = state.entries.all().under(quarter).keys()
+  prove every key in keys { key.0 == quarter and state.entries.row(key) is not none }
+  prove every lab: Text {
+    if state.entries.row((quarter, lab)) is not none { keys.has((quarter, lab)) }
+  }
+
+  for done, key in keys {
+    invariant every of: Text, lab: Text {
+      is_marked(state, of, lab)
+        == (is_marked(old state, of, lab)
+          or (keys[..done].has((of, lab)) and state.resolved.row((of, lab)) is none))
+    }
+
+    if not state.resolved.has(key) { state.skipped.put(key, ()) }
+  }
+}
+
+spec fn marks_unresolved(before: State, after: State, quarter: Text) -> Bool {
+  every of: Text, lab: Text {
+    is_marked(after, of, lab)
+      == (is_marked(before, of, lab) or (of == quarter and is_unresolved(before, of, lab)))
+  }
 }
 
 // Returns the first member after `last_lab` that has an entry.

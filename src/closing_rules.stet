@@ -16,6 +16,7 @@ pub spec fn is_fair_change(before: State, after: State) -> Bool {
       is_on_track(after)
         and keeps_plans_until_closed(before, after)
         and closes_with_each_overlap_once(before, after)
+        and closes_with_skipped_entries_marked(before, after)
     }
 }
 
@@ -167,8 +168,31 @@ spec fn closes_with_each_overlap_once(before: State, after: State) -> Bool {
   }
 }
 
+// ## Those that weren't compared are told
+
+pub spec fn is_marked(state: State, quarter: Text, lab_id: Text) -> Bool {
+  state.skipped.row((quarter, lab_id)) is not none
+}
+
+pub spec fn is_unresolved(state: State, quarter: Text, lab_id: Text) -> Bool {
+  state.entries.row((quarter, lab_id)) is not none and state.resolved.row((quarter, lab_id)) is none
+}
+
+// When a round closes, each of its entries has either been compared or is marked, and never both.
+spec fn closes_with_skipped_entries_marked(before: State, after: State) -> Bool {
+  every quarter: Text, lab_id: Text {
+    if stage_of(before, quarter) is not :closed and stage_of(after, quarter) is :closed {
+      is_marked(after, quarter, lab_id) == is_unresolved(before, quarter, lab_id)
+    }
+  }
+}
+
+// ## Between steps
+
 // What's true between any two steps of closing, and so after a crash too.
-spec fn is_on_track(state: State) -> Bool { has_plans_so_far(state) and has_overlaps_so_far(state) }
+spec fn is_on_track(state: State) -> Bool {
+  has_plans_so_far(state) and has_overlaps_so_far(state) and has_no_early_marks(state)
+}
 
 spec fn has_plans_so_far(state: State) -> Bool {
   every quarter: Text, lab_id: Text {
@@ -188,5 +212,11 @@ spec fn has_overlaps_so_far(state: State) -> Bool {
       overlap_count(state, quarter, first, second)
         == Int(should_overlap(state, quarter, first, second))
     }
+  }
+}
+
+spec fn has_no_early_marks(state: State) -> Bool {
+  every quarter: Text, lab_id: Text {
+    if is_marked(state, quarter, lab_id) { stage_of(state, quarter) is :closed }
   }
 }

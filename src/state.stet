@@ -24,6 +24,7 @@ pub type State {
   pub rounds: store.Table<Text, Round, store.InMemory, RoundIndexes> = store.Table(),  // by quarter
   pub entries: store.Table<(Text, Text), Private<Entry>> = store.Table(),  // by quarter and lab
   pub resolved: store.Table<(Text, Text), Private<ResolvedPlan>> = store.Table(),  // while closing
+  pub skipped: store.Table<(Text, Text), ()> = store.Table(),  // entries that weren't compared
   pub overlaps: store.Table<Text, Overlap, store.InMemory, OverlapIndexes> = store.Table(),
 }
 
@@ -52,7 +53,7 @@ pub State is saved_state.Stored {
 
   fn rules(before: State, after: State, edit tx: Tx) {
     // A new table won't compile until it's listed here.
-    State { labs, members, catalog, rounds, entries, resolved: _, overlaps } = after
+    State { labs, members, catalog, rounds, entries, resolved: _, skipped, overlaps } = after
     is_curator = tx.role >= curator_role
 
     only_own_details = labs.all_changes(before.labs, (id, _, lab) => {
@@ -138,6 +139,16 @@ pub State is saved_state.Stored {
     kept_found_at_closing =
       tx.keeps_rule("an overlap is found at closing, and then stays", found_at_closing)
     proved require kept_found_at_closing
+
+    skipped_at_closing = skipped.all_changes(before.skipped, ((quarter, _), _, mark) => {
+      mark is not none and not before.is_closed(quarter) and after.is_closed(quarter)
+    })
+
+    kept_skipped_at_closing = tx.keeps_rule(
+      "an entry is marked as skipped when its round closes, and stays so",
+      skipped_at_closing,
+    )
+    proved require kept_skipped_at_closing
 
     only_own_agreement = overlaps.all_changes(before.overlaps, (_, old_overlap, new_overlap) => {
       overlap = new_overlap else return true

@@ -165,6 +165,21 @@ test "an overlap is found at closing, and then stays" {
   expect not is_allowed(closing, "", state => state.overlaps.remove("1"))
 }
 
+fn close_and_mark(edit state: State) {
+  _ = state.rounds.update("2027-Q1", round => { round.stage = :closed })
+  state.skipped.put(("2027-Q1", "ann"), ())
+}
+
+test "an entry is marked as skipped when its round closes, and stays so" {
+  var state = with_members(0s)
+  expect is_allowed(state, "", after => close_and_mark(edit after))
+  expect not is_allowed(state, "", after => after.skipped.put(("2027-Q1", "ann"), ()))
+
+  close_and_mark(edit state)
+  expect not is_allowed(state, "", after => after.skipped.put(("2027-Q1", "bo"), ()))
+  expect not is_allowed(state, "curator", after => after.skipped.remove(("2027-Q1", "ann")))
+}
+
 fn answer(edit state: State, lab: Str, has_agreed: Bool) {
   _ = state.overlaps.update("1", overlap => overlap.set_agreement(lab, has_agreed))
 }

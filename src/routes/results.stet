@@ -64,12 +64,25 @@ fn reply_for(state: State, caller: SignedIn<Text>, id: Str, overlap: Overlap) ->
 }
 
 pub fn check_has_results(state: State, lab_id: Str, quarter: Str) {
+  claim succeeds
+    == (state.entries.row((quarter, lab_id)) is not none
+      and state.rounds.row(quarter)?.stage == :closed
+      and state.skipped.row((quarter, lab_id)) is none)
+
   if not state.entries.has((quarter, lab_id)) {
     fail error.not_found("you have no entry in this round")
   }
 
   if not state.is_closed(quarter) {
     fail error.conflict("overlaps are shown once the round has closed", code: "not_closed")
+  }
+
+  // An empty list would say that nobody else plans the same.
+  if state.skipped.has((quarter, lab_id)) {
+    fail error.conflict(
+      "your entry wasn't compared, since your laboratory wasn't a member when the round was closed",
+      code: "not_compared",
+    )
   }
 }
 

@@ -398,6 +398,48 @@ test "an entry keeps the territory that it was sealed with, whatever becomes of 
   })
 }
 
+// ## Spellings
+
+fn expect_second_spelling(refusal: Reply, at: Int, first: Str) {
+  expect refusal.status() == 409 and refusal.text_at("error") == "name_taken"
+  message = refusal.text_at("message")
+  expect message.contains("chromosomes[{at}]") and message.contains("\"{first}\"")
+}
+
+test "a batch that brings in a second spelling is refused whole, and is told the first" {
+  with_server(() => {
+    curator = open_with_wide_genes()
+    listed = curator.get("/chromosomes").body
+    refusal = post_chromosomes(curator, [("IWGSC-2.1", "5B"), ("IWGSC-2.1", "4b ")])
+    expect_second_spelling(refusal, 1, "4B")
+    expect_second_spelling(post_chromosomes(curator, [("iwgsc-2.1", "3A")]), 0, "IWGSC-2.1")
+    for (first, second) in [("6B", "6b"), ("6B ", "\u{a0}6B"), (`Ü"{n}\`, `ü"{n}\`)] {
+      expect_second_spelling(post_chromosomes(curator, [("v3", first), ("v3", second)]), 1, first)
+      expect_second_spelling(post_chromosomes(curator, [(first, "1A"), (second, "2A")]), 1, first)
+    }
+
+    expect_second_spelling(
+      post_chromosomes(curator, [("IWGSC-2.1", "6B"), ("IWGSC-2.1", "6b")]),
+      1,
+      "6B",
+    )
+    expect curator.get("/chromosomes").body == listed
+  })
+}
+
+test "another reference may spell a name its own way, and a listed chromosome can be corrected" {
+  with_server(() => {
+    curator = open_with_wide_genes()
+    ann = member(curator, "ann")
+    expect post_chromosomes(curator, [("IWGSC-1.0", "4b")]).status() == 204
+    expect post_chromosomes(curator, [("IWGSC-2.1", "4B")], length: 500).status() == 204
+    seal(ann, [stretch(1, 500), stretch(1, 501, "4b", "IWGSC-1.0")])
+    for unlisted in [stretch(1, 501), stretch(1, 500, "4b"), stretch(1, 500, "4B", "iwgsc-2.1")] {
+      expect try_seal(ann, [unlisted]).text_at("error") == "unlisted_stretch"
+    }
+  })
+}
+
 // ## Closing
 
 const overlaps = "{round}/overlaps"
@@ -817,6 +859,20 @@ test "old entries keep their territory and are compared, and two old spellings s
     close_round()
     expect labs.map(lab => lab.get(overlaps).int_at("items.size")) == [1, 1, 0]
     expect labs[0].get(overlaps).json_at("items.0.own_targets") == "[{gene("wheat", "Yr9")}]"
+  })
+}
+
+test "either of two old spellings can be corrected, and a third is refused" {
+  with_old_data(() => {
+    curator = log_in("curator")
+    expect becomes_true(1m, () => curator.get("/rounds/2026-Q4").text_at("status") == "closed")
+    expect post_chromosomes(curator, [("IWGSC-2.1", "4B")], length: 500).status() == 204
+    expect post_chromosomes(curator, [("IWGSC-2.1", "4B ")], length: 600).status() == 204
+    expect_second_spelling(post_chromosomes(curator, [("IWGSC-2.1", "4b")]), 0, "4B")
+
+    listed = curator.get("/chromosomes")
+    expect listed.int_at("items.size") == 4
+    expect listed.int_at("items.2.length") == 500 and listed.int_at("items.3.length") == 600
   })
 }
 

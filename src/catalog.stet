@@ -107,12 +107,40 @@ pub fn Catalog.new() -> Catalog { Catalog {} }
 
 pub spec fn Catalog.lists(self, gene: Gene) -> Bool { @genes.row(gene.key()) == gene }
 
+spec fn Catalog.has_chromosome(self, reference: Text, name: Text) -> Bool {
+  @chromosomes.row((reference, name)) is not none
+}
+
+spec fn Catalog.has_reference(self, reference: Text) -> Bool {
+  any name: Text { @has_chromosome(reference, name) }
+}
+
+spec fn is_respelling(one: Text, other: Text) -> Bool {
+  one != other and unicode.name_key(one) == unicode.name_key(other)
+}
+
+// Stretches on two spellings never meet. So any two that are listed were both there already.
+spec fn Catalog.has_no_new_respelling(self, before: Catalog) -> Bool {
+  every reference: Text, name: Text, other_reference: Text, other_name: Text {
+    if @has_chromosome(reference, name) and @has_chromosome(other_reference, other_name) {
+      if reference == other_reference {
+        if is_respelling(name, other_name) { before.has_chromosome(reference, name) }
+      } else {
+        if is_respelling(reference, other_reference) { before.has_reference(reference) }
+      }
+    }
+  }
+}
+
 // A chromosome is never removed, since sealed entries may name it.
 pub fn Catalog.put_chromosome(edit self, chromosome: Chromosome) {
+  claim @has_no_new_respelling(old self)
+
   @chromosomes.put((chromosome.reference, chromosome.name), chromosome.length)
 }
 
 pub fn Catalog.put_chromosomes(edit self, chromosomes: [Chromosome]) {
+  claim @has_no_new_respelling(old self)
   claim every one in chromosomes { @chromosomes.row((one.reference, one.name)) is not none }
 
   for chromosome in chromosomes { @put_chromosome(chromosome) }

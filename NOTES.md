@@ -23,9 +23,6 @@ SPEC.md is a brief, so these were decided here. The owner may want another answe
 7. **May the curator know that a round has entries?** Its limits can't be changed once it has one,
    and that refusal tells the curator so. They could be fixed when the round opens instead, but then
    a mistake in them couldn't be corrected.
-8. **Are "4B", "4b" and "4B " one chromosome?** Not if the curator lists each, and stretches on them
-   then never meet. Since none can be removed, such a slip stays. The second spelling could be
-   refused instead.
 
 ## Rules that must always hold
 1. No other laboratory learns my name or my plans unless we have both agreed, and then only the
@@ -44,6 +41,7 @@ SPEC.md is a brief, so these were decided here. The owner may want another answe
 8. An empty list of overlaps means that my entry was compared, and met none of the others that were.
    The exception is a round that closed before `not_compared` was added, which answers as it did.
 9. No reply to another laboratory or to the curator shows that my entry was skipped.
+10. No reference or chromosome gains a second spelling.
 
 ## Other rules
 - A stretch that's shorter than `gene_territory` counts as that much, or single positions could probe
@@ -55,6 +53,9 @@ SPEC.md is a brief, so these were decided here. The owner may want another answe
 - A reference and a chromosome have to be spelled just as the curator lists them, and a stretch has
   to fit on its chromosome. A chromosome's length can be corrected, but it can't be removed.
   If a batch has it twice, the last length counts.
+- An accented letter that's typed as one character or as two is the same letter, so that too makes a
+  second spelling. Two spellings in old data stay apart, and each can still be corrected or, for a
+  reference, given more chromosomes. A refusal then quotes the one that sorts first.
 - A gene that isn't in the tables is accepted, and the reply lists it in `unlisted_genes`. If it's
   still unlisted at closing, it meets only the same name in the same crop.
 - A name or a synonym means one gene in its crop. A gene has up to 50 synonyms and 20 locations.

@@ -95,9 +95,20 @@ pub GeneIndexes is store.Indexes<GeneKey, Gene> {
   }
 }
 
+// These find a spelling whatever its case and spaces. Old data may have two, so neither is unique.
+pub data ChromosomeIndexes { reference: store.Index<Text>, name: store.Index<(Text, Text)> }
+
+pub ChromosomeIndexes is store.Indexes<(Text, Text), Position> {
+  fn add_keys(edit self, key: (Text, Text), _length: Position) {
+    @reference.add(unicode.name_key(key.0))
+    @name.add((key.0, unicode.name_key(key.1)))
+  }
+}
+
 pub type Catalog {
   // Each chromosome's length, by its reference and its name.
-  pub readonly chromosomes: store.Table<(Text, Text), Position> = store.Table(),
+  pub readonly chromosomes: store.Table<(Text, Text), Position, store.InMemory, ChromosomeIndexes> =
+    store.Table(),
   pub readonly genes: store.Table<GeneKey, Gene, store.InMemory, GeneIndexes> = store.Table(),
 }
 
@@ -132,18 +143,58 @@ spec fn Catalog.has_no_new_respelling(self, before: Catalog) -> Bool {
   }
 }
 
-// A chromosome is never removed, since sealed entries may name it.
-pub fn Catalog.put_chromosome(edit self, chromosome: Chromosome) {
-  claim @has_no_new_respelling(old self)
-
-  @chromosomes.put((chromosome.reference, chromosome.name), chromosome.length)
+// Whether this reference and name would be a second spelling of `first`.
+spec fn Catalog.respells(self, reference: Text, name: Text, first: Text) -> Bool {
+  if @has_reference(reference) {
+    not @has_chromosome(reference, name)
+      and @has_chromosome(reference, first)
+      and is_respelling(name, first)
+  } else {
+    @has_reference(first) and is_respelling(reference, first)
+  }
 }
 
+// Returns the listed spelling, of its reference or else of its name, that this one differs from.
+fn Catalog.first_spelling(self, reference: Text, name: Text) -> Text? {
+  claim if result is some(first) { @respells(reference, name, first) }
+  claim if result is none {
+    every first: Text { not @respells(reference, name, first) }
+  }
+
+  if @chromosomes.has((reference, name)) { return none }
+  if @chromosomes.count_under(reference) == 0 {
+    alike = @chromosomes.all_with_key(it => it.reference, unicode.name_key(reference))
+    (first, _) = try alike.limit(1).keys().first()
+    return first
+  }
+
+  alike = @chromosomes.all_with_key(it => it.name, (reference, unicode.name_key(name)))
+  (_, first) = try alike.limit(1).keys().first()
+  first
+}
+
+// `at` is the chromosome's position in its batch.
+pub data SecondSpelling { at: Int, first: Text }
+
+// Adds each chromosome, or corrects its length. None is ever removed, since sealed entries may name
+// it. If this fails, the change that it's in has to be given up.
 pub fn Catalog.put_chromosomes(edit self, chromosomes: [Chromosome]) {
   claim @has_no_new_respelling(old self)
-  claim every one in chromosomes { @chromosomes.row((one.reference, one.name)) is not none }
+  claim if fails SecondSpelling(second) {
+    chromosomes.get(second.at) is some(one) and @respells(one.reference, one.name, second.first)
+  }
 
-  for chromosome in chromosomes { @put_chromosome(chromosome) }
+  claim if succeeds {
+    every one in chromosomes { @chromosomes.row((one.reference, one.name)) is not none }
+  }
+
+  for at, chromosome in chromosomes {
+    invariant @has_no_new_respelling(old self)
+
+    Chromosome { reference, name, length } = chromosome
+    if @first_spelling(reference, name) is some(first) { fail SecondSpelling { at, first } }
+    @chromosomes.put((reference, name), length)
+  }
 }
 
 // Only stretches that pass this are accepted. Otherwise "chr4B" would quietly miss "4B".

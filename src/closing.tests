@@ -116,11 +116,9 @@ fn sealed_state(tables: [Listed], entrants: [Entrant]) -> State {
   var state = State {}
   for reference in Two.all {
     for chromosome in Two.all {
-      state.catalog.put_chromosome(Chromosome {
-        reference: reference.name,
-        name: chromosome.name,
-        length: 9,
-      })
+      state.catalog.put_chromosomes([
+        Chromosome { reference: reference.name, name: chromosome.name, length: 9 },
+      ])
     }
   }
 

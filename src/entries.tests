@@ -32,7 +32,7 @@ test "a gene counts as the larger of gene_territory and its extent" (spans: Span
   references: [names.Name; 3] = ["one", "two", "three"]
   var tables = Catalog(), locations = List<Stretch>(), totals = [0; 3]
   for reference in references {
-    tables.put_chromosome(catalog.Chromosome { reference, name: "4B", length: 999 })
+    tables.put_chromosomes([catalog.Chromosome { reference, name: "4B", length: 999 }])
   }
 
   for span in spans {
@@ -55,7 +55,7 @@ test "a gene counts as the larger of gene_territory and its extent" (spans: Span
 test "the widest genes add up without overflow" {
   var tables = Catalog()
   length = 1_000_000_000_000
-  tables.put_chromosome(catalog.Chromosome { reference: "IWGSC-2.1", name: "4B", length })
+  tables.put_chromosomes([catalog.Chromosome { reference: "IWGSC-2.1", name: "4B", length }])
   whole = Stretch { reference: "IWGSC-2.1", chromosome: "4B", start: 1, end: length }
   tables.put_genes([catalog.Gene { crop: "wheat", name: "Q", locations: List.filled(20, whole) }])
   widest = List.filled_by(max_targets, _ => gene())

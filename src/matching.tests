@@ -9,7 +9,7 @@ fn on_4b(start: Position, end: Position) -> Stretch {
 
 fn tables() -> Catalog {
   var tables = Catalog()
-  tables.put_chromosome(catalog.Chromosome { reference: "IWGSC-2.1", name: "4B", length: 9_000 })
+  tables.put_chromosomes([catalog.Chromosome { reference: "IWGSC-2.1", name: "4B", length: 9_000 }])
   tables.put_genes([
     Gene {
       crop: "wheat",

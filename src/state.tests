@@ -26,13 +26,11 @@ test "only the curator decides who is a member" {
 
 test "only the curator changes the tables, and not during a closing" {
   chromosome = catalog.Chromosome { reference: "IWGSC-2.1", name: "4B", length: 500 }
-  expect is_allowed(State {}, "curator", state => state.catalog.put_chromosome(chromosome))
-  expect not is_allowed(State {}, "ann", state => state.catalog.put_chromosome(chromosome))
-  expect not is_allowed(
-    with_round(0s),
-    "curator",
-    state => state.catalog.put_chromosome(chromosome),
-  )
+  expect is_allowed(State {}, "curator", state => state.catalog.put_chromosomes([chromosome]))
+  expect not is_allowed(State {}, "ann", state => state.catalog.put_chromosomes([chromosome]))
+  expect not is_allowed(with_round(0s), "curator", state => state.catalog.put_chromosomes([
+    chromosome,
+  ]))
 
   var listed = State {}
   gene = catalog.Gene { crop: "wheat", name: "Q" }
@@ -101,7 +99,9 @@ test "only a member can seal an entry, on its round's terms" {
 
 test "an entry is counted from the tables when it's sealed, and no change to them is refused for it" {
   var before = with_members(1h)
-  before.catalog.put_chromosome(catalog.Chromosome { reference: "v1", name: "4B", length: 5_000 })
+  before.catalog.put_chromosomes([
+    catalog.Chromosome { reference: "v1", name: "4B", length: 5_000 },
+  ])
   whole = stretches.Stretch { reference: "v1", chromosome: "4B", start: 1, end: 5_000 }
   wide = catalog.Gene { crop: "wheat", name: "Q", locations: [whole] }
   put_entry(edit before, "ann", "ann")

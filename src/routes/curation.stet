@@ -4,7 +4,7 @@ import json { Json }
 import server/http { Request, Response, SignedIn, Staff }
 import server/verbs { Verbs }
 import /src/access
-import /src/catalog { BadGene, Chromosome, Gene, GeneName }
+import /src/catalog { BadGene, Chromosome, Gene, GeneName, SecondSpelling }
 import /src/names { Name }
 import /src/state { State, database }
 import ./paging { Listing, Wanted }
@@ -36,9 +36,15 @@ data ChromosomeBatch is Json { chromosomes: ChromosomeList }
 fn put_chromosomes(curator: Staff<Text>, request: Request, batch: ChromosomeBatch) -> Response {
   database.write(request, curator, (state, tx) => {
     refuse_while_closing(state, tx.now)
-    state.catalog.put_chromosomes(batch.chromosomes)
+    state.catalog.put_chromosomes(batch.chromosomes) catch second { return name_taken(second) }
     http.empty(204)
   })
+}
+
+// An Error's message can't quote what someone typed. A 409 gives up the change, as failing would.
+fn name_taken(second: SecondSpelling) -> Response {
+  message = "chromosomes[{second.at}] differs from \"{second.first}\" only in case or in spaces"
+  http.json(409, json.object().put("error", "name_taken").put("message", message).finish())
 }
 
 data ChromosomeLine is Json { reference: Text, name: Text, length: Int }

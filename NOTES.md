@@ -1,32 +1,11 @@
 # Notes
 
 ## Open questions
-SPEC.md is a brief, so these were decided here. The owner may want another answer.
-
-1. **How much does a laboratory learn before an introduction?** It learns that an overlap exists,
-   one coarse grade, and which of its own targets are in it, since it can't agree to disclose them
-   without knowing which they are. That does tell it that some unnamed member works there, and the
-   top grade tells it that the trait and the method are the same as its own.
-3. **Does an introduction disclose the whole entry?** No, only the targets that are in the overlap.
-4. **Who is a member?** Whoever the curator admits, so the curator has to be trusted. The limit on
-   territory is for each account, and only stops fishing if each laboratory has one. A curator who
-   admits an account of their own, and dismisses all others but one for the closing, learns which of
-   200 guesses are in that laboratory's plan, with no agreement. Admissions and dismissals could
-   need a second person, or a round could need a least number of entries.
-5. **What if the curator dismisses or admits a laboratory while a round is closing?** Neither is
-   refused, since a dismissal shouldn't have to wait. Whether it counts for that round depends on
-   how far closing has got (see below), so a curator who wants to be sure acts before the deadline.
-6. **Should anyone be able to join?** Anyone can, at 600 accounts an hour from one address, and
-   nothing removes one. So strangers can bury real applicants in the curator's list, and slowly fill
-   the store. They can also copy a real laboratory's name and contact, so the curator should admit
-   only an id that the laboratory has confirmed. Joining could need an invitation instead.
-7. **May the curator know that a round has entries?** Its limits can't be changed once it has one,
-   and that refusal tells the curator so. They could be fixed when the round opens instead, but then
-   a mistake in them couldn't be corrected.
+None.
 
 ## Rules that must always hold
 1. No other laboratory learns my name or my plans unless we have both agreed, and then only the
-   targets that overlap. No route shows my plans to the curator (but see question 4).
+   targets that overlap. No route shows my plans to the curator, who is trusted all the same.
 2. Nobody agrees on my behalf, and nobody can look at my name and then take back their own.
 3. Two stretches overlap only if they share at least one position on the same chromosome of the
    same reference.
@@ -44,6 +23,14 @@ SPEC.md is a brief, so these were decided here. The owner may want another answe
 10. No reference or chromosome gains a second spelling.
 
 ## Other rules
+- Before an introduction, a laboratory learns that an overlap exists, its grade, and which of its own
+  targets are in it. That tells it that some unnamed member works there, and the top grade tells it
+  that the trait and the method are the same as its own.
+- An introduction discloses only the targets that are in the overlap, and not the whole entry.
+- A member is whoever the curator admits. That needs no second person, and a round needs no least
+  number of entries. The limit on territory is for each account.
+- Anyone can join, at 600 accounts an hour from one address, under any laboratory's name and contact.
+  Nothing removes an account, so strangers can crowd the curator's list and slowly fill the store.
 - A stretch that's shorter than `gene_territory` counts as that much, or single positions could probe
   the whole genome for almost nothing. Targets that cover the same ground each count, since each
   probes another trait or method.
@@ -64,7 +51,8 @@ SPEC.md is a brief, so these were decided here. The owner may want another answe
 - A stretch doesn't meet the equivalents of the genes in it. Two different genes that aren't
   equivalent don't meet, even if their locations do.
 - A round closes by itself at its deadline. Until then the curator can move the deadline to any time
-  in the future, but can change the limits only while the round has no entries.
+  in the future, but can change the limits only while the round has no entries. That refusal,
+  `limits_fixed`, tells the curator that it has one.
 - From a round's deadline until it has closed, the tables can't be changed.
 - Entries are compared only with others of the same round, and an agreement covers one overlap.
 - There's no way to decline. A laboratory just doesn't agree, and the other can't tell.
@@ -74,6 +62,7 @@ SPEC.md is a brief, so these were decided here. The owner may want another answe
 - Closing takes the entries in the order that the laboratories joined, and an entry counts if its
   laboratory is a member when its turn comes. So one that's dismissed or admitted while a round is
   closing gets all of its overlaps or `not_compared`. If it was dismissed, it can't agree to any.
+  Neither change is refused then, so a curator who wants to be sure acts before the deadline.
 - A laboratory's name can't be changed, its account can't be deleted, and there's no reset for a
   forgotten password, since whoever did the reset could read its plans.
 - Anyone can find out whether a login name is taken, so one shouldn't say more than its owner wants.

@@ -5,7 +5,8 @@ None.
 
 ## Rules that must always hold
 1. No other laboratory learns my name or my plans unless we have both agreed, and then only the
-   targets that overlap. No route shows my plans to the curator, who is trusted all the same.
+   targets that overlap, and whether that overlap continues. No route shows my plans to the curator,
+   who is trusted all the same.
 2. Nobody agrees on my behalf, and nobody can look at my name and then take back their own.
 3. Two stretches overlap only if they share at least one position on the same chromosome of the
    same reference.
@@ -14,13 +15,22 @@ None.
 5. Nobody but me can change my entry, and once the deadline has passed nobody can. No overlap is
    shown before then.
 6. If another member plans my gene, under any of its names or as its equivalent in another crop, or
-   shares a position with me, we are both told, once.
+   shares a position with me, we are both told, once in each round's list. That goes for sealed
+   targets and for the standing ones that closing takes.
 7. Nobody can make the store grow by sending the same requests again. When it's full, no member can
    seal an entry.
-8. An empty list of overlaps means that my entry was compared, and met none of the others that were.
-   The exception is a round that closed before `not_compared` was added, which answers as it did.
-9. No reply to another laboratory or to the curator shows that my entry was skipped.
+8. An empty list of overlaps, without `?new=true`, means that something of mine was compared, and met
+   none of the others that were. All of mine was, but for the `left_out` standing targets. The
+   exception is a round that closed before `not_compared` was added, which answers as it did.
+9. No reply to another laboratory or to the curator shows that I was skipped.
 10. No reference or chromosome gains a second spelling.
+11. What's compared for me in a round, sealed and standing together, is within that round's limit and
+    200 targets, and I can't change it after the deadline. The entry counts as it did when it was
+    sealed, and a standing target as it does at closing.
+12. An agreement never comes to cover a laboratory or a target that wasn't in the overlap when it was
+    given.
+13. Nobody else learns anything of my standing plan that they wouldn't learn if I had sealed its taken
+    targets.
 
 ## Other rules
 - Before an introduction, a laboratory learns that an overlap exists, its grade, and which of its own
@@ -54,13 +64,21 @@ None.
   in the future, but can change the limits only while the round has no entries. That refusal,
   `limits_fixed`, tells the curator that it has one.
 - From a round's deadline until it has closed, the tables can't be changed.
-- Entries are compared only with others of the same round, and an agreement covers one overlap.
+- Plans are compared only within a round. An agreement covers one overlap, in every round that lists it.
+- A standing plan may have targets whose `through` has passed. They stay in it until it's replaced.
+- `taken` and `left_out` have the targets as the plan did, with `through`, and with any repeats.
+- A forecast is what closing would do at that moment, so a laboratory that isn't a member has all of
+  its current targets left out. Its `territory` is then its entry's, or 0, as it is once it's skipped.
+- `PUT /me/standing` gets 403 before `round_closing`, and `DELETE` gets 404 before it.
+- A continued overlap shows its targets in the order, and with the repeats, of its first round.
+- An overlap continues from any round that has closed, even a later quarter's, and even after a gap.
+  It doesn't from one that's still closing, so rounds that share a deadline may each make their own.
 - There's no way to decline. A laboratory just doesn't agree, and the other can't tell.
-- A dismissed laboratory's entry is skipped at closing. Its pending agreements in every round are
-  withdrawn, and admitting it again doesn't bring them back. It can still read its own entries,
-  overlaps and introductions.
-- Closing takes the entries in the order that the laboratories joined, and an entry counts if its
-  laboratory is a member when its turn comes. So one that's dismissed or admitted while a round is
+- A dismissed laboratory is skipped at closing. Its pending agreements in every round are withdrawn,
+  and admitting it again doesn't bring them back. It keeps its standing plan, and can still read its
+  own entries, overlaps and introductions.
+- Closing takes the laboratories in the order that they joined, and one's entry and standing targets
+  count if it's a member when its turn comes. So one that's dismissed or admitted while a round is
   closing gets all of its overlaps or `not_compared`. If it was dismissed, it can't agree to any.
   Neither change is refused then, so a curator who wants to be sure acts before the deadline.
 - A laboratory's name can't be changed, its account can't be deleted, and there's no reset for a

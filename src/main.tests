@@ -838,14 +838,16 @@ test "Bo is told that he wasn't compared just if he wasn't a member at his turn"
 const old_header: [u8] = embed "../test/old_data/state.0"
 const old_journal: [u8] = embed "../test/old_data/state.1"
 
-fn with_old_data(scenario: fn()) {
+fn with_store(header: [u8], journal: [u8], scenario: fn()) {
   scenarios.run(
     main,
     settings: [curator_login[0], curator_login[1], "DATA=old"],
-    files: [("old/state.0", old_header), ("old/state.1", old_journal)],
+    files: [("old/state.0", header), ("old/state.1", journal)],
     scenario,
   )
 }
+
+fn with_old_data(scenario: fn()) { with_store(old_header, old_journal, scenario) }
 
 test "old entries keep their territory and are compared, and two old spellings stay apart" {
   with_old_data(() => {
@@ -889,6 +891,33 @@ test "a round that was closing in old data tells the laboratory that it had alre
     expect log_in("curator").put(membership_path(labs[0]), "").status() == 204
     wait(1m)
     expect labs.map(lab => overlap_count(lab, "/rounds/2026-Q4")) == [none, 1, 1]
+  })
+}
+
+// The build of saved/0005 wrote this one, also in a scene. Its five laboratories are members.
+// - 2027-Q1, 2026-Q3 and 2026-Q4 have closed, in that order.
+// - Ann and Bo sealed Rht-B1 in 2027-Q1, and were introduced. Cy has sealed nothing.
+// - Di and Ed sealed Vrn-A1 in all three, and have an overlap in each. Di agreed to that of
+//   2026-Q4.
+const overlaps_header: [u8] = embed "../test/old_overlaps/state.0"
+const overlaps_journal: [u8] = embed "../test/old_overlaps/state.1"
+
+fn with_old_overlaps(scenario: fn()) { with_store(overlaps_header, overlaps_journal, scenario) }
+
+test "old overlaps keep their rounds, their agreements and their introductions" {
+  with_old_overlaps(() => {
+    told = log_in("ann").get(overlaps)
+    expect told.int_at("items.size") == 1
+    expect told.text_at("items.0.partner.lab") == "The bo laboratory"
+    expect told.json_at("items.0.partner.targets") == "[{gene("wheat", "Rht-B1")}]"
+
+    di = log_in("di")
+    for quarter in ["2026-Q3", "2026-Q4", "2027-Q1"] {
+      listed = di.get("/rounds/{quarter}/overlaps")
+      expect listed.int_at("items.size") == 1 and listed.text_at("items.0.quarter") == quarter
+      expect listed.text_at("items.0.status")
+        == if quarter == "2026-Q4" { "agreed" } else { "undecided" }
+    }
   })
 }
 

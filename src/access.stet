@@ -4,6 +4,7 @@ import server/http { SignedIn, Staff }
 import server/private_rows { Private }
 import ./entries { Entry, Target }
 import ./overlaps { Overlap, View }
+import ./standing { StandingPlan }
 import ./state { Lab, State, curator_role }
 
 pub fn permit_member(state: State, lab_id: Str) {
@@ -40,6 +41,13 @@ pub fn own_entry(state: State, caller: SignedIn<Text>, quarter: Str) -> Entry {
 
   stored = error.found(state.entries.get((quarter, caller.id)))
   stored.read(private_rows.read_as(caller.id)) else panic("a laboratory owns its entry")
+}
+
+pub fn own_standing_plan(state: State, caller: SignedIn<Text>) -> StandingPlan? {
+  claim before private_rows.read_as(owner) { owner == caller.id }
+
+  stored = try state.standing.get(caller.id)
+  stored.read(private_rows.read_as(caller.id)) else panic("a laboratory owns its standing plan")
 }
 
 // package.stet lets only closing.stet call this.

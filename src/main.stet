@@ -17,6 +17,7 @@ import ./closing
 import ./routes/accounts
 import ./routes/curation
 import ./routes/membership
+import ./routes/planning
 import ./routes/results
 import ./routes/schedule
 import ./routes/sealing
@@ -27,6 +28,7 @@ claim never uses private_rows.read_as except [
   access.own_lab,
   access.lab_for_curator,
   access.own_entry,
+  access.own_standing_plan,
   access.introduction,
   access.unseal_for_closing,
   state.State.rules,
@@ -38,6 +40,7 @@ fn add_routes(edit router: http.Router<Text>) {
   curation.add_routes(edit router)
   schedule.add_routes(edit router)
   sealing.add_routes(edit router)
+  planning.add_routes(edit router)
   results.add_routes(edit router)
   closing.run_in_background(edit router)
   router.health("/healthz", () => true)

@@ -827,6 +827,110 @@ test "Bo is told that he wasn't compared just if he wasn't a member at his turn"
   })
 }
 
+// ## Standing plans
+
+const standing = "/me/standing"
+const third_round = "/rounds/2027-Q3"
+const rht = gene("wheat", "Rht-B1")
+
+fn through(quarter: Str, one_target: Str) -> Text {
+  "{one_target.trim_suffix("}")},\"through\":{json.quote(quarter)}}"
+}
+
+fn list_of(targets: [Text]) -> Text { "[{targets.join(",")}]" }
+
+fn try_stand(lab: TestClient, targets: [Text]) -> Reply {
+  lab.put(standing, `{"targets":` + list_of(targets) + "}")
+}
+
+fn stand(lab: TestClient, targets: [Text]) { expect try_stand(lab, targets).status() == 200 }
+
+fn put_quarter(curator: TestClient, path: Str, time_left: Duration) {
+  reply = put_round(curator, time_left, limit: 5_000_000, path: path, gene_territory: 100_000)
+  expect reply.status() is 200 | 201
+}
+
+// Returns the curator. Each `close_round` closes the next of Q1, Q2 and Q3.
+fn open_three_rounds() -> TestClient {
+  curator = log_in("curator")
+  expect post_chromosomes(curator, [("IWGSC-2.1", "4B")]).status() == 204
+  expect curator.post("/genes", genes).status() == 204
+  for i, path in [round, next_round, third_round] { put_quarter(curator, path, 1h * (i + 1)) }
+  curator
+}
+
+test "a standing plan can be replaced, read and removed, and survives a crash" {
+  with_server(() => {
+    ann = member(open_three_rounds(), "ann")
+    expect ann.get(standing).status() == 404 and ann.delete(standing).status() == 404
+    stand(ann, [through("2027-Q1", gene("wheat", "Vrn-A1"))])
+
+    targets =
+      [rht, gene("wheat", "Lr99"), stretch(1, 6_000_000)].map(one => through("2030-Q4", one))
+    reply = try_stand(ann, targets)
+    expect reply.body
+      == `{"targets":` + list_of(targets) + `,"unlisted_genes":[{"crop":"wheat","name":"Lr99"}]}`
+
+    kill()
+    start([])
+    expect ann.get(standing).body == reply.body and ann.get(entry).status() == 404
+    expect ann.delete(standing).status() == 204 and ann.get(standing).status() == 404
+  })
+}
+
+test "only a member can set a standing plan, and one that's dismissed can read and remove its own" {
+  with_server(() => {
+    curator = open_three_rounds()
+    (di, plan) = (member(curator, "di"), [through("2027-Q3", rht)])
+    stand(di, plan)
+    expect curator.delete(membership_path(di)).status() == 204
+    for outsider in [di, curator, join("bo")] {
+      refusal = try_stand(outsider, [through("2027-Q4", rht)])
+      expect refusal.status() == 403 and refusal.text_at("error") == "not_a_member"
+    }
+
+    expect di.get(standing).json_at("targets") == list_of(plan)
+    expect di.delete(standing).status() == 204
+  })
+}
+
+test "a refused standing plan leaves the earlier one in place" {
+  with_server(() => {
+    (ann, good) = (member(open_three_rounds(), "ann"), through("2027-Q3", rht))
+    stand(ann, List.filled(200, good))
+    earlier = ann.get(standing).body
+    for bad in [rht, through("2027-Q5", rht), through("2027-Q3", stretch(9, 8)), ""] {
+      expect try_stand(ann, [bad]).status() == 400
+    }
+
+    expect try_stand(ann, List.filled(201, good)).status() == 400
+    refusal = try_stand(ann, [good, through("2027-Q3", stretch(1, 700_000_001))])
+    expect refusal.status() == 422 and refusal.text_at("error") == "unlisted_stretch"
+    expect ann.get(standing).body == earlier
+  })
+}
+
+test "from a round's deadline until it has closed, no standing plan can change" {
+  with_server(() => {
+    curator = open_three_rounds()
+    (ann, plan) = (member(curator, "ann"), [through("2027-Q3", rht)])
+    stand(ann, plan)
+    for i in 0..6 { seal(member(curator, "lab{i}"), [rht]) }
+    put_quarter(curator, round, 1s)
+
+    set_disk_fault(:slow(1s))
+    wait(1s)
+    for refusal in [try_stand(ann, [through("2027-Q4", rht)]), ann.delete(standing)] {
+      expect refusal.status() == 409 and refusal.text_at("error") == "round_closing"
+    }
+
+    set_disk_fault(:ok)
+    wait(1m)
+    expect ann.get(standing).json_at("targets") == list_of(plan)
+    expect ann.delete(standing).status() == 204
+  })
+}
+
 // ## Old data
 
 // The build of saved/0002 wrote this store in a scene, so its passwords only work in one.
@@ -926,17 +1030,19 @@ test "old overlaps keep their rounds, their agreements and their introductions" 
 // Each of these runs in two worlds that differ in one secret. The outsiders then try every route,
 // and the test fails if they're sent anything different.
 
-// two_worlds can't make up a write that's always refused, so each scene ends by sending those.
-fn guess_passwords(outsiders: [TestClient]) {
+// two_worlds can't make up a standing plan, or a write that's always refused, so each scene ends by
+// sending those.
+fn send_guesses(outsiders: [TestClient]) {
   guess = `{"password":"a wrong guess","new_password":"another secret"}`
   for outsider in outsiders {
     expect outsider.post("/me/password", guess).status() is 401 | 403
+    expect try_stand(outsider, [through("2027-Q4", rht)]).status() is 200 | 401 | 403
   }
 }
 
 // `introduced` is an agreement that can no longer be withdrawn.
 fn try_writes_after_closing(outsiders: [TestClient], introduced: Str? = none) {
-  guess_passwords(outsiders)
+  send_guesses(outsiders)
   for outsider in outsiders {
     expect outsider.delete(entry).status() is 401 | 404 | 409
     if introduced is some(agreement) { expect outsider.delete(agreement).status() is 404 | 409 }
@@ -955,7 +1061,7 @@ test "before closing, nobody can tell what Ann has sealed, not even the curator"
       () => try_seal(ann, [gene("wheat", "Rht1")]),
       () => try_seal(ann, [stretch(1, 500_000), gene("rice", "Q")]),
     )
-    guess_passwords([bo, curator, anonymous()])
+    send_guesses([bo, curator, anonymous()])
   })
 }
 
@@ -1233,6 +1339,8 @@ fn set_up_customer(name: Str) -> Customer {
   (owner, spare) = (log_in(name), log_in(name))
   expect owner.get("/genes?crop=wheat&name=Rht1").status() == 200
   overlap_in_past_round(curator, owner, name)
+  stand(owner, [through("2027-Q4", stretch(1, 5))])
+  stand(owner, [through("2027-Q4", gene("wheat", "{name}-2"))])
   seal(owner, [stretch(1, 5)])
   seal(owner, [gene("wheat", "{name}-1")])
   Customer {
@@ -1275,6 +1383,7 @@ fn valid_body(route: Str, name: Str) -> Text {
     "PUT /rounds/:quarter" =>
       `{"closes_at":"2100-01-01T00:00:00Z","territory_limit":1000000,"gene_territory":10000}`
     "PUT /rounds/:quarter/entry" => `{"targets":[` + gene("wheat", "Q") + "]}"
+    "PUT /me/standing" => `{"targets":[` + through("2027-Q4", rht) + "]}"
     else => ""
   }
 }

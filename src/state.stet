@@ -9,6 +9,7 @@ import ./matching { ResolvedPlan }
 import ./names { Name }
 import ./overlaps { Overlap, OverlapIndexes }
 import ./rounds { Round, RoundIndexes }
+import ./standing { StandingPlan }
 
 pub type Contact = Text
   where it.size <= 400 and names.is_one_line(it), "must be one line of 1 to 400 bytes"
@@ -23,6 +24,7 @@ pub type State {
   pub catalog: Catalog = Catalog(),
   pub rounds: store.Table<Text, Round, store.InMemory, RoundIndexes> = store.Table(),  // by quarter
   pub entries: store.Table<(Text, Text), Private<Entry>> = store.Table(),  // by quarter and lab
+  pub standing: store.Table<Text, Private<StandingPlan>> = store.Table(),  // by lab
   pub resolved: store.Table<(Text, Text), Private<ResolvedPlan>> = store.Table(),  // while closing
   pub skipped: store.Table<(Text, Text), ()> = store.Table(),  // entries that weren't compared
   pub overlaps: store.Table<Text, Overlap, store.InMemory, OverlapIndexes> = store.Table(),
@@ -53,7 +55,8 @@ pub State is saved_state.Stored {
 
   fn rules(before: State, after: State, edit tx: Tx) {
     // A new table won't compile until it's listed here.
-    State { labs, members, catalog, rounds, entries, resolved: _, skipped, overlaps } = after
+    State { labs, members, catalog, rounds, entries, standing, resolved: _, skipped, overlaps } =
+      after
     is_curator = tx.role >= curator_role
 
     only_own_details = labs.all_changes(before.labs, (id, _, lab) => {
@@ -129,6 +132,18 @@ pub State is saved_state.Stored {
     kept_terms_are_fixed =
       tx.keeps_rule("a round's limits are fixed while it has entries", terms_are_fixed)
     proved require kept_terms_are_fixed
+
+    only_own_standing_plan = standing.all_changes(before.standing, (lab_id, _, plan) => {
+      lab_id == tx.user_id
+        and (plan is none or (plan?.owner == lab_id and members.has(lab_id)))
+        and not before.is_closing_any(tx.now)
+    })
+
+    kept_only_own_standing_plan = tx.keeps_rule(
+      "only a laboratory can change its standing plan, and not during a closing",
+      only_own_standing_plan,
+    )
+    proved require kept_only_own_standing_plan
 
     found_at_closing = overlaps.all_changes(before.overlaps, (_, old_overlap, new_overlap) => {
       overlap = new_overlap else return false

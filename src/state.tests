@@ -124,6 +124,31 @@ test "a round's limits are fixed while it has entries" {
   expect not is_allowed(before, "curator", state => state.rounds.put("2027-Q1", wider))
 }
 
+fn put_standing_plan(edit state: State, lab: Str, owner: Str) {
+  locus = entries.Locus.gene(catalog.GeneName { crop: "wheat", name: "Q" })
+  plan: StandingPlan = [
+    standing.StandingTarget { locus, trait_name: "height", method: "editing", through: "2027-Q4" },
+  ]
+
+  state.standing.put(lab, Private(owner, plan))
+}
+
+test "only a laboratory can change its standing plan, and not during a closing" {
+  var (open, closing) = (with_members(1ms), with_members(0s))
+  other = each("bo", "curator", "")
+  expect is_allowed(open, "ann", state => put_standing_plan(edit state, "ann", "ann"))
+  expect not is_allowed(open, other, state => put_standing_plan(edit state, "ann", "ann"))
+  expect not is_allowed(open, "ann", state => put_standing_plan(edit state, "ann", "bo"))
+  expect not is_allowed(open, "cy", state => put_standing_plan(edit state, "cy", "cy"))
+  expect not is_allowed(closing, "ann", state => put_standing_plan(edit state, "ann", "ann"))
+
+  put_standing_plan(edit open, "cy", "cy")
+  put_standing_plan(edit closing, "cy", "cy")
+  expect is_allowed(open, "cy", state => state.standing.remove("cy"))
+  expect not is_allowed(open, other, state => state.standing.remove("cy"))
+  expect not is_allowed(closing, "cy", state => state.standing.remove("cy"))
+}
+
 fn at_stage(take stage: rounds.Stage, time_left: Duration = 0s) -> State {
   var state = with_members(time_left)
   _ = state.rounds.update("2027-Q1", round => { round.stage = stage })

@@ -11,26 +11,36 @@ import /src/rounds { Quarter, Round }
 import /src/state { State, database }
 import ./schedule
 
+pub const max_plan_bytes = 512 << 10
+
 pub fn add_routes(edit router: http.Router<Text>) {
   router.read("GET /rounds/:quarter/entry", show)
   router.write("DELETE /rounds/:quarter/entry", withdraw)
-  router.with(http.Options { max_body: 512 << 10 }, group => {
+  router.with(http.Options { max_body: max_plan_bytes }, group => {
     // allow(mass-assignment): a laboratory sets every field of its targets.
     group.write("PUT /rounds/:quarter/entry", put)
   })
 }
 
-// `unlisted_genes` warns of names that the tables don't have yet, which may be misspelled. They
-// aren't refused, since a laboratory would give its plan away by asking the curator to add one.
 data EntryReply is Json { targets: List<Target>, territory: Int, unlisted_genes: List<GeneName> }
 
 fn reply_for(entry: Entry, tables: Catalog) -> EntryReply {
-  var unlisted_genes = List<GeneName>()
-  for target in entry.targets {
-    if target.locus is :gene(name) and tables.find_gene(name) is none { unlisted_genes.push(name) }
+  EntryReply {
+    targets: entry.targets,
+    territory: entry.territory,
+    unlisted_genes: unlisted_genes(entry.targets, tables),
+  }
+}
+
+// A reply warns of names that the tables don't have yet, which may be misspelled. They aren't
+// refused, since a laboratory would give its plan away by asking the curator to add one.
+pub fn unlisted_genes(targets: [Target], tables: Catalog) -> List<GeneName> {
+  var unlisted = List<GeneName>()
+  for target in targets {
+    if target.locus is :gene(name) and tables.find_gene(name) is none { unlisted.push(name) }
   }
 
-  EntryReply { targets: entry.targets, territory: entry.territory, unlisted_genes }
+  unlisted
 }
 
 fn show(caller: SignedIn<Text>, quarter: Quarter) -> EntryReply {
@@ -66,7 +76,7 @@ fn put(caller: SignedIn<Text>, request: Request, quarter: Quarter, plan: Plan) -
   })
 }
 
-fn check_stretches(targets: [Target], tables: Catalog) {
+pub fn check_stretches(targets: [Target], tables: Catalog) {
   for at, target in targets {
     if target.locus is :stretch(stretch) and not tables.has_stretch(stretch) {
       fail error.new(422, "targets[{at}] isn't on a listed chromosome", code: "unlisted_stretch")

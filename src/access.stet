@@ -4,7 +4,7 @@ import server/http { SignedIn, Staff }
 import server/private_rows { Private }
 import ./entries { Entry, Target }
 import ./overlaps { Overlap, View }
-import ./standing { StandingPlan }
+import ./standing { Selection, StandingPlan }
 import ./state { Lab, State, curator_role }
 
 pub fn permit_member(state: State, lab_id: Str) {
@@ -46,8 +46,23 @@ pub fn own_entry(state: State, caller: SignedIn<Text>, quarter: Str) -> Entry {
 pub fn own_standing_plan(state: State, caller: SignedIn<Text>) -> StandingPlan? {
   claim before private_rows.read_as(owner) { owner == caller.id }
 
-  stored = try state.standing.get(caller.id)
-  stored.read(private_rows.read_as(caller.id)) else panic("a laboratory owns its standing plan")
+  read_own(caller, try state.standing.get(caller.id))
+}
+
+// What closing would do with the caller's current targets if its turn came now.
+pub fn own_selection(state: State, caller: SignedIn<Text>, quarter: Str) -> Selection? {
+  claim before private_rows.read_as(owner) { owner == caller.id }
+
+  round = try state.rounds.get(quarter)
+  if round.stage is :closed { return none }
+  plan = try own_standing_plan(state, caller)
+  sealed = state.entries.get((quarter, caller.id)).map(stored => read_own(caller, stored))
+  is_member = state.members.has(caller.id)
+  standing.choose(plan, quarter, is_member, sealed, round.terms, state.catalog)?.selection
+}
+
+fn read_own<T>(caller: SignedIn<Text>, stored: Private<T>) -> read T {
+  stored.read(private_rows.read_as(caller.id)) else panic("a laboratory owns its rows")
 }
 
 // package.stet lets only closing.stet call this.

@@ -15,8 +15,8 @@ pub Target is Json { trait_name as "trait" }
 pub const max_targets = 200
 pub type Targets = List<Target> where 1 <= it.size <= max_targets
 
-// Only `seal` makes one. The rules in state.stet see that its terms are those of its round.
-// `territory` is as it was counted then, whatever has become of the tables.
+// Only `seal` and `try_add` make one. The rules in state.stet see that its terms are those of its
+// round. `territory` is as it was counted then, whatever has become of the tables.
 pub type Entry {
   pub readonly targets: Targets,
   pub readonly terms: Terms,
@@ -54,7 +54,7 @@ fn least_territory_of(target: Target, terms: Terms) -> rounds.Territory {
 }
 
 // A gene meets every stretch that touches its locations, so a wide one counts as its extent.
-fn territory_of(target: Target, terms: Terms, tables: Catalog) -> Extent {
+pub fn territory_of(target: Target, terms: Terms, tables: Catalog) -> Extent {
   claim result
     == if target.locus is :gene(name) and tables.find_gene(name) is some(gene) {
       max(gene.extent(), terms.gene_territory)
@@ -94,6 +94,44 @@ pub fn seal(take targets: Targets, terms: Terms, tables: Catalog) -> Entry {
   territory = targets.sum(target => territory_of(target, terms, tables))
   if territory > terms.territory_limit { fail OverLimit { territory } }
   Entry { targets, terms, territory }
+}
+
+// No entry is like one that has no targets.
+pub spec fn targets_in(entry: Entry?) -> [Target] {
+  if entry is some(one) { one.targets } else { [] }
+}
+
+pub spec fn territory_in(entry: Entry?) -> Int { entry?.territory else 0 }
+
+pub spec fn has_room_for(entry: Entry?, target: Target, terms: Terms, tables: Catalog) -> Bool {
+  targets_in(entry).size < 200
+    and territory_in(entry) + territory_of(target, terms, tables) <= terms.territory_limit
+}
+
+// Adds a target to an entry, or starts one with it. Returns false if there's no room. The targets
+// that were there aren't counted again.
+pub fn try_add(edit entry: Entry?, target: Target, terms: Terms, tables: Catalog) -> Bool {
+  require entry is none or entry?.terms == terms
+  claim result == has_room_for(old entry, target, terms, tables)
+  claim if result {
+    entry?.terms == terms
+      and targets_in(entry) == targets_in(old entry) + [target]
+      and territory_in(entry) == territory_in(old entry) + territory_of(target, terms, tables)
+  } else {
+    entry == old entry
+  }
+
+  territory = (entry?.territory else 0) + territory_of(target, terms, tables)
+  if territory > terms.territory_limit { return false }
+  if edit entry is some(growing) {
+    if growing.targets.size == max_targets { return false }
+    growing.targets.push(target)
+    growing.territory = territory
+  } else {
+    entry = Entry { targets: [target], terms, territory }
+  }
+
+  true
 }
 
 spec fn stretch_length(target: Target) -> Int {

@@ -29,6 +29,7 @@ claim never uses private_rows.read_as except [
   access.lab_for_curator,
   access.own_entry,
   access.own_standing_plan,
+  access.own_selection,
   access.introduction,
   access.unseal_for_closing,
   state.State.rules,

@@ -931,6 +931,35 @@ test "from a round's deadline until it has closed, no standing plan can change" 
   })
 }
 
+// ## What a round takes
+
+fn expect_selection(lab: TestClient, path: Str, taken: [Text], left_out: [Text], territory: Int) {
+  expect lab.get("{path}/standing").body
+    == "\{\"taken\":{list_of(taken)},\"left_out\":{list_of(left_out)},\"territory\":{territory}}"
+}
+
+test "a forecast follows the entry, the round's terms and the membership" {
+  with_server(() => {
+    curator = open_three_rounds()
+    (ann, wide, narrow) =
+      (member(curator, "ann"), through("2027-Q2", stretch(1, 4_000_000)), through("2027-Q1", rht))
+    expect ann.get("{round}/standing").status() == 404
+    stand(ann, [wide, narrow])
+    expect_selection(ann, round, [wide, narrow], [], 4_100_000)
+    expect_selection(ann, next_round, [wide], [], 4_000_000)
+    for path in [third_round, "/rounds/2026-Q4"] {
+      expect ann.get("{path}/standing").status() == 404
+    }
+
+    expect put_round(curator, 2h, path: next_round).status() == 200
+    expect_selection(ann, next_round, [], [wide], 0)
+    seal(ann, [stretch(1, 2_000_000)])
+    expect_selection(ann, round, [narrow], [wide], 2_100_000)
+    expect curator.delete(membership_path(ann)).status() == 204
+    expect_selection(ann, round, [], [wide, narrow], 2_000_000)
+  })
+}
+
 // ## Old data
 
 // The build of saved/0002 wrote this store in a scene, so its passwords only work in one.

@@ -1,4 +1,4 @@
-// The routes by which a laboratory keeps its standing plan.
+// The routes by which a laboratory keeps its standing plan, and sees what a round takes from it.
 import error
 import json { Json }
 import server/http { Request, Response, SignedIn }
@@ -6,12 +6,14 @@ import server/private_rows { Private }
 import server/verbs { Verbs }
 import /src/access
 import /src/catalog { Catalog, GeneName }
+import /src/rounds { Quarter }
 import /src/standing { StandingPlan, StandingTarget }
 import /src/state { State, database }
 import ./sealing
 
 pub fn add_routes(edit router: http.Router<Text>) {
   router.read("GET /me/standing", show)
+  router.read("GET /rounds/:quarter/standing", show_selection)
   router.write("DELETE /me/standing", remove)
   router.with(http.Options { max_body: sealing.max_plan_bytes }, group => {
     // allow(mass-assignment): a laboratory sets every field of its targets.
@@ -60,4 +62,15 @@ fn remove(caller: SignedIn<Text>, request: Request) -> Response {
     state.standing.remove(tx.user_id)
     http.empty(204)
   })
+}
+
+data SelectionReply is Json {
+  taken: List<StandingTarget>,
+  left_out: List<StandingTarget>,
+  territory: Int,
+}
+
+fn show_selection(caller: SignedIn<Text>, quarter: Quarter) -> SelectionReply {
+  own = error.found(access.own_selection(database.state(), caller, quarter))
+  SelectionReply { taken: own.taken, left_out: own.left_out, territory: own.territory }
 }

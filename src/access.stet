@@ -2,6 +2,7 @@
 import error
 import server/http { SignedIn, Staff }
 import server/private_rows { Private }
+import ./closing_rules { compared_row }
 import ./entries { Entry, Target }
 import ./overlaps { Overlap, View }
 import ./standing { Selection, StandingPlan }
@@ -43,15 +44,27 @@ pub fn own_entry(state: State, caller: SignedIn<Text>, quarter: Str) -> Entry {
   stored.read(private_rows.read_as(caller.id)) else panic("a laboratory owns its entry")
 }
 
+pub fn own_compared_entry(state: State, caller: SignedIn<Text>, quarter: Str) -> Entry {
+  claim before private_rows.read_as(owner) { owner == caller.id }
+  claim if succeeds {
+    compared_row(state, quarter, caller.id)?.read(private_rows.read_as(caller.id)) is some(compared)
+      and compared.targets == result.targets
+  }
+
+  read_own(caller, error.found(state.compared_entry(quarter, caller.id)))
+}
+
 pub fn own_standing_plan(state: State, caller: SignedIn<Text>) -> StandingPlan? {
   claim before private_rows.read_as(owner) { owner == caller.id }
 
   read_own(caller, try state.standing.get(caller.id))
 }
 
-// What closing would do with the caller's current targets if its turn came now.
+// What closing did with the caller's current targets, or else would do if its turn came now.
 pub fn own_selection(state: State, caller: SignedIn<Text>, quarter: Str) -> Selection? {
   claim before private_rows.read_as(owner) { owner == caller.id }
+
+  if state.selections.get((quarter, caller.id)) is some(stored) { return read_own(caller, stored) }
 
   round = try state.rounds.get(quarter)
   if round.stage is :closed { return none }
@@ -92,10 +105,10 @@ pub fn introduction(state: State, caller: SignedIn<Text>, id: Str) -> Introducti
   claim if result is some(told)
       and state.overlaps.row(id) is some(row)
       and row.partner_of(caller.id) is some(other) {
-    state.entries.row((row.quarter, other.lab_id))?.read(private_rows.read_as(other.lab_id))
-        is some(sealed)
+    compared_row(state, row.quarter, other.lab_id)?.read(private_rows.read_as(other.lab_id))
+        is some(compared)
       and told.targets.size == other.targets.size
-      and every i, at in other.targets { sealed.targets.get(at) == told.targets[i] }
+      and every i, at in other.targets { compared.targets.get(at) == told.targets[i] }
   }
 
   claim if result is some(told) and state.overlaps.row(id)?.partner_of(caller.id) is some(other) {
@@ -106,7 +119,7 @@ pub fn introduction(state: State, caller: SignedIn<Text>, id: Str) -> Introducti
   partner = try overlap.partner_of(caller.id)
   reader = private_rows.read_as(partner.lab_id)
   stored_lab = state.labs.get(partner.lab_id) else panic("a laboratory is never removed")
-  stored_entry = state.entries.get((overlap.quarter, partner.lab_id))
+  stored_entry = state.compared_entry(overlap.quarter, partner.lab_id)
     else panic("an entry that was compared is kept")
   lab = stored_lab.read(reader) else panic("a laboratory owns its details")
   entry = stored_entry.read(reader) else panic("a laboratory owns its entry")

@@ -1,5 +1,5 @@
-// Closes a round once its deadline has passed. Each member's entry in turn is resolved, and is then
-// compared with those that were resolved before it.
+// Closes a round once its deadline has passed. Each laboratory in turn has its standing targets
+// added to its entry, which is resolved, and is then compared with those resolved before it.
 //
 // That's done in short steps, each of which saves its place along with what it found. So other
 // writers get their turns, and a crash neither loses an overlap nor finds one twice.
@@ -16,6 +16,7 @@ import ./closing_rules {
 import ./matching { ResolvedPlan }
 import ./overlaps { Overlap }
 import ./rounds { Progress, Stage }
+import ./standing
 import ./state { State, database }
 
 // Two of the largest entries take about 3 ms to compare, and a change may take about a second.
@@ -56,7 +57,7 @@ pub fn take_step(edit state: State, quarter: Str, now: Moment, max_pairs: Int) {
   state.rounds.put(quarter, round)
 }
 
-// Moves on to the entry that follows `last_lab`'s, or ends the closing if there's none.
+// Moves on to the laboratory that follows `last_lab`, or ends the closing if there's none.
 fn resolve_next(edit state: State, quarter: Str, last_lab: Str) -> Stage {
   claim adds_only_sealed_plans(old state, state)
   claim every lab: Text {
@@ -86,16 +87,34 @@ fn resolve_next(edit state: State, quarter: Str, last_lab: Str) -> Stage {
     identical(state.skipped, (old state).skipped)
   }
 
-  lab_id = next_member(state, quarter, last_lab) else {
+  lab_id = next_turn(state, quarter, last_lab) else {
     mark_skipped(edit state, quarter)
     _ = state.resolved.remove_range(:under(quarter))
     return :closed
   }
 
-  stored = state.entries.get((quarter, lab_id)) else panic("its key was just listed")
+  take_standing_targets(edit state, quarter, lab_id)
+  nothing_to_compare = Progress { lab_id, compared_through: lab_id }
+  if not state.members.has(lab_id) { return :comparing(nothing_to_compare) }
+  stored = state.compared_entry(quarter, lab_id) else return :comparing(nothing_to_compare)
   plan = matching.resolve(access.unseal_for_closing(stored), state.catalog)
   state.resolved.put((quarter, lab_id), Private(lab_id, plan))
   :comparing(Progress { lab_id, compared_through: "" })
+}
+
+// Records what becomes of a laboratory's current targets, if it has any.
+fn take_standing_targets(edit state: State, quarter: Str, lab_id: Str) {
+  stored_plan = state.standing.get(lab_id) else return
+  plan = access.unseal_for_closing(stored_plan)
+  terms = state.rounds.get(quarter)?.terms else panic("a round that's closing is there")
+  sealed = state.entries.get((quarter, lab_id)).map(stored => access.unseal_for_closing(stored))
+  is_member = state.members.has(lab_id)
+  choice = standing.choose(plan, quarter, is_member, sealed, terms, state.catalog) else return
+
+  state.selections.insert((quarter, lab_id), Private(lab_id, choice.selection))
+  if choice.compared is some(entry) {
+    state.extended.insert((quarter, lab_id), Private(lab_id, entry))
+  }
 }
 
 // An entry that has no plan by the end wasn't compared, whatever its membership is by then.
@@ -124,6 +143,20 @@ spec fn marks_unresolved(before: State, after: State, quarter: Text) -> Bool {
     is_marked(after, of, lab)
       == (is_marked(before, of, lab) or (of == quarter and is_unresolved(before, of, lab)))
   }
+}
+
+// Returns the first laboratory after `last_lab` that has a current target, or is a member with an
+// entry. One with current targets gets a turn even if it's skipped, since recording all of those
+// in the last step could take more than one change may.
+fn next_turn(state: State, quarter: Str, last_lab: Str) -> Text? {
+  with_entry = next_member(state, quarter, last_lab)
+  planners = state.standing.all().after(last_lab).before(with_entry).keys()
+  planners.first_where(lab_id => is_standing(state, quarter, lab_id)) else with_entry
+}
+
+fn is_standing(state: State, quarter: Str, lab_id: Str) -> Bool {
+  state.standing.get(lab_id) is some(stored)
+    and access.unseal_for_closing(stored).any(one => one.is_current(quarter))
 }
 
 // Returns the first member after `last_lab` that has an entry.

@@ -157,7 +157,9 @@ fn overlaps_of(state: State, lab: Int, quarter: Str) -> List<Overlap> {
 
 // The code that a laboratory is given in place of its list, or else "".
 fn refusal_for(state: State, lab: Int, quarter: Str) -> Text {
-  results.check_has_results(state, "lab {lab}", quarter) catch refusal {
+  own = state.selections.get((quarter, "lab {lab}"))
+    .map(stored => access.unseal_for_closing(stored))
+  results.check_has_results(state, "lab {lab}", quarter, own) catch refusal {
     return refusal.client_code()
   }
 

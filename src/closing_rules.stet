@@ -66,6 +66,10 @@ pub spec fn takes_part(state: State, quarter: Text, lab_id: Text) -> Bool {
   state.members.row(lab_id) is not none and state.entries.row((quarter, lab_id)) is not none
 }
 
+pub spec fn compared_row(state: State, quarter: Text, lab_id: Text) -> Private<Entry>? {
+  state.extended.row((quarter, lab_id)) else state.entries.row((quarter, lab_id))
+}
+
 spec fn is_plan_of(plan: Private<ResolvedPlan>, entry: Private<Entry>, tables: Catalog) -> Bool {
   opaque
   plan.read(private_rows.read_as(plan.owner)) is some(resolved)
@@ -73,13 +77,13 @@ spec fn is_plan_of(plan: Private<ResolvedPlan>, entry: Private<Entry>, tables: C
     and matching.is_resolved_in_order(resolved, sealed, tables)
 }
 
-// A plan that's new is that of a member's own entry in the same round.
+// A plan that's new is that of a member's own entry in the same round, with any taken targets.
 pub spec fn adds_only_sealed_plans(before: State, after: State) -> Bool {
   every quarter: Text, lab_id: Text {
     if after.resolved.row((quarter, lab_id)) is some(plan)
         and not identical(before.resolved.row((quarter, lab_id)), some(plan)) {
       before.members.row(lab_id) is not none
-        and before.entries.row((quarter, lab_id)) is some(entry)
+        and compared_row(after, quarter, lab_id) is some(entry)
         and is_plan_of(plan, entry, before.catalog)
     }
   }
@@ -172,6 +176,11 @@ spec fn closes_with_each_overlap_once(before: State, after: State) -> Bool {
 
 pub spec fn is_marked(state: State, quarter: Text, lab_id: Text) -> Bool {
   state.skipped.row((quarter, lab_id)) is not none
+}
+
+// This is what lets a laboratory have a list of overlaps, once the round has closed.
+pub spec fn counts_as_compared(state: State, quarter: Text, lab_id: Text) -> Bool {
+  compared_row(state, quarter, lab_id) is not none and not is_marked(state, quarter, lab_id)
 }
 
 pub spec fn is_unresolved(state: State, quarter: Text, lab_id: Text) -> Bool {

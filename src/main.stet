@@ -28,6 +28,7 @@ claim never uses private_rows.read_as except [
   access.own_lab,
   access.lab_for_curator,
   access.own_entry,
+  access.own_compared_entry,
   access.own_standing_plan,
   access.own_selection,
   access.introduction,

@@ -960,6 +960,169 @@ test "a forecast follows the entry, the round's terms and the membership" {
   })
 }
 
+fn expect_not_compared(lab: TestClient, path: Str, reason: Str) {
+  refusal = lab.get("{path}/overlaps")
+  expect refusal.status() == 409 and refusal.text_at("error") == "not_compared"
+  expect refusal.text_at("message").contains(reason)
+}
+
+const empty_list = `{"items":[],"next":null,"left_out":0}`
+
+test "a standing target takes part in each round up to its last, with nothing sealed" {
+  with_server(() => {
+    curator = open_three_rounds()
+    (ann, bo) = (member(curator, "ann"), member(curator, "bo"))
+    stand(ann, [through("2027-Q2", rht)])
+    for path in [next_round, third_round] { seal(bo, [gene("wheat", "Rht1")], path) }
+    expect ann.get(overlaps).text_at("error") == "not_closed"
+    for path in [third_round, "/rounds/2026-Q4"] {
+      expect ann.get("{path}/overlaps").status() == 404
+    }
+
+    close_round()
+    expect ann.get(overlaps).body == empty_list and ann.get(entry).status() == 404
+    close_round()
+    for lab in [ann, bo] {
+      listed = lab.get("{next_round}/overlaps")
+      expect listed.int_at("items.size") == 1 and listed.text_at("items.0.grade") == "high"
+    }
+
+    close_round()
+    expect bo.get("{third_round}/overlaps").body == empty_list
+    for part in ["overlaps", "standing"] { expect ann.get("{third_round}/{part}").status() == 404 }
+  })
+}
+
+test "closing takes the standing targets that fit beside the entry, and compares no others" {
+  with_server(() => {
+    curator = open_three_rounds()
+    (ann, bo, cy) = (member(curator, "ann"), member(curator, "bo"), member(curator, "cy"))
+    (sealed, lr99) = (stretch(1, 4_000_000), gene("wheat", "Lr99"))
+    plan = [
+      sealed,
+      stretch(100_000_001, 101_000_001),
+      rht,
+      stretch(200_000_001, 200_900_000),
+      lr99,
+    ].map(one => through("2027-Q3", one))
+    seal(ann, [sealed])
+    stand(ann, plan)
+    seal(bo, [lr99])
+    seal(cy, [stretch(1, 10)])
+    sealed_reply = ann.get(entry)
+    for _ in 0..2 {
+      expect_selection(ann, round, [plan[0], plan[2], plan[3]], [plan[1], plan[4]], 5_000_000)
+      close_round()
+    }
+
+    expect sealed_reply.int_at("territory") == 4_000_000
+      and ann.get(entry).body == sealed_reply.body
+    expect bo.get(overlaps).body == empty_list
+    listed = ann.get(overlaps)
+    expect listed.int_at("items.size") == 1 and listed.int_at("left_out") == 2
+    expect listed.json_at("items.0.own_targets") == list_of([sealed])
+  })
+}
+
+test "a round takes 200 targets in all, and a standing plan doesn't fix its limits" {
+  with_server(() => {
+    curator = open_three_rounds()
+    ann = member(curator, "ann")
+    plan = ["First", "Second"].map(name => through("2027-Q1", gene("wheat", name)))
+    stand(ann, plan)
+    expect put_round(curator, 1h, limit: 50_000_000, gene_territory: 100_000).status() == 200
+    seal(ann, List.filled_by(199, i => gene("wheat", "Gene{i}")))
+    for _ in 0..2 {
+      expect_selection(ann, round, plan[..1], plan[1..], 20_000_000)
+      close_round()
+    }
+  })
+}
+
+test "a standing target is counted from the tables at each closing, and the record is for good" {
+  with_server(() => {
+    curator = open_three_rounds()
+    (ann, bo) = (member(curator, "ann"), member(curator, "bo"))
+    plan = [through("2027-Q3", gene("wheat", "Lr99"))]
+    stand(ann, plan)
+    close_round()
+
+    location = `{"reference":"IWGSC-2.1","chromosome":"4B","start":1,"end":240000000}`
+    lr99 = `{"genes":[{"crop":"wheat","name":"Lr99","locations":[` + location + "]}]}"
+    expect curator.post("/genes", lr99).status() == 204
+    seal(bo, [stretch(1, 10)], next_round)
+    close_round()
+    expect bo.get("{next_round}/overlaps").body == empty_list
+    for status in [204, 404] {
+      expect_selection(ann, round, plan, [], 100_000)
+      expect ann.get(overlaps).body == empty_list
+      expect_selection(ann, next_round, [], plan, 0)
+      expect_not_compared(ann, next_round, "over the round's limit")
+      expect ann.delete(standing).status() == status
+      kill()
+      start([])
+    }
+  })
+}
+
+test "a plan that's set after a round has closed has no part in it" {
+  with_server(() => {
+    ann = member(open_three_rounds(), "ann")
+    close_round()
+    stand(ann, [through("2027-Q3", rht)])
+    for part in ["overlaps", "standing"] { expect ann.get("{round}/{part}").status() == 404 }
+  })
+}
+
+test "a standing stretch that's over the limit is left out of every round" {
+  with_server(() => {
+    (ann, plan) = (member(open_three_rounds(), "ann"), [through("2027-Q3", stretch(1, 6_000_000))])
+    stand(ann, plan)
+    for path in [round, next_round, third_round] {
+      close_round()
+      expect_selection(ann, path, [], plan, 0)
+      expect_not_compared(ann, path, "over the round's limit")
+    }
+  })
+}
+
+test "a dismissed laboratory's targets are left out, and stand again once it's admitted" {
+  has_entry = each(false, true)
+  with_server(() => {
+    curator = open_three_rounds()
+    (di, cy, plan) = (member(curator, "di"), member(curator, "cy"), [through("2027-Q3", rht)])
+    stand(di, plan)
+    if has_entry { seal(di, [stretch(1, 200_000)]) }
+    for path in [round, next_round] { seal(cy, [gene("wheat", "Rht1")], path) }
+    expect curator.delete(membership_path(di)).status() == 204
+    close_round()
+
+    expect curator.put(membership_path(di), "").status() == 204
+    expect_not_compared(di, round, "wasn't a member")
+    expect_selection(di, round, [], plan, if has_entry { 200_000 } else { 0 })
+    expect cy.get(overlaps).body == empty_list
+    close_round()
+    expect [di, cy].map(lab => overlap_count(lab, next_round)) == [1, 1]
+  })
+}
+
+test "an introduction gives sealed and standing targets alike, as they were at closing" {
+  with_server(() => {
+    curator = open_three_rounds()
+    (ann, bo, vrn) = (member(curator, "ann"), member(curator, "bo"), gene("wheat", "Vrn-A1"))
+    seal(ann, [gene("wheat", "AnnsSecret"), vrn])
+    stand(ann, [stretch(1, 6_000_000), rht, vrn, rht].map(one => through("2027-Q1", one)))
+    seal(bo, [rht, vrn, stretch(1, 10)])
+    close_round()
+    stand(ann, [through("2027-Q3", gene("wheat", "Q"))])
+
+    _ = introduce(ann, bo)
+    expect bo.get(overlaps).json_at("items.0.partner.targets") == list_of([vrn, rht])
+    expect ann.get(overlaps).json_at("items.0.own_targets") == list_of([vrn, rht])
+    expect ann.get(overlaps).json_at("items.0.partner.targets") == list_of([rht, vrn])
+  })
+}
+
 // ## Old data
 
 // The build of saved/0002 wrote this store in a scene, so its passwords only work in one.

@@ -9,7 +9,7 @@ import ./matching { ResolvedPlan }
 import ./names { Name }
 import ./overlaps { Overlap, OverlapIndexes }
 import ./rounds { Round, RoundIndexes }
-import ./standing { StandingPlan }
+import ./standing { Selection, StandingPlan }
 
 pub type Contact = Text
   where it.size <= 400 and names.is_one_line(it), "must be one line of 1 to 400 bytes"
@@ -25,6 +25,10 @@ pub type State {
   pub rounds: store.Table<Text, Round, store.InMemory, RoundIndexes> = store.Table(),  // by quarter
   pub entries: store.Table<(Text, Text), Private<Entry>> = store.Table(),  // by quarter and lab
   pub standing: store.Table<Text, Private<StandingPlan>> = store.Table(),  // by lab
+  // Closing adds these two for a laboratory that has current targets: what became of them, and its
+  // entry with the taken ones added, unless nothing of its was compared.
+  pub selections: store.Table<(Text, Text), Private<Selection>> = store.Table(),
+  pub extended: store.Table<(Text, Text), Private<Entry>> = store.Table(),
   pub resolved: store.Table<(Text, Text), Private<ResolvedPlan>> = store.Table(),  // while closing
   pub skipped: store.Table<(Text, Text), ()> = store.Table(),  // entries that weren't compared
   pub overlaps: store.Table<Text, Overlap, store.InMemory, OverlapIndexes> = store.Table(),
@@ -34,6 +38,13 @@ pub State is store.Tables
 
 pub fn State.is_closed(self, quarter: Str) -> Bool {
   @rounds.get(quarter) is some(round) and round.stage is :closed
+}
+
+// The targets that closing compares for a laboratory, which are those that its overlaps refer to.
+pub fn State.compared_entry(self, quarter: Str, lab_id: Str) -> Private<Entry>? {
+  claim identical(result, closing_rules.compared_row(self, quarter, lab_id))
+
+  @extended.get((quarter, lab_id)) else @entries.get((quarter, lab_id))
 }
 
 // The tables hold still meanwhile, so that every entry is resolved from the same ones.
@@ -55,8 +66,20 @@ pub State is saved_state.Stored {
 
   fn rules(before: State, after: State, edit tx: Tx) {
     // A new table won't compile until it's listed here.
-    State { labs, members, catalog, rounds, entries, standing, resolved: _, skipped, overlaps } =
-      after
+    State {
+      labs,
+      members,
+      catalog,
+      rounds,
+      entries,
+      standing,
+      selections,
+      extended,
+      resolved: _,
+      skipped,
+      overlaps,
+    } = after
+
     is_curator = tx.role >= curator_role
 
     only_own_details = labs.all_changes(before.labs, (id, _, lab) => {
@@ -144,6 +167,33 @@ pub State is saved_state.Stored {
       only_own_standing_plan,
     )
     proved require kept_only_own_standing_plan
+
+    selected_at_closing = selections.all_changes(
+      before.selections,
+      ((quarter, lab_id), was, now) => {
+        was is none
+          and now?.owner == lab_id
+          and before.rounds.get(quarter)?.is_closing(tx.now) == true
+      },
+    )
+
+    kept_selected_at_closing = tx.keeps_rule(
+      "what a round takes is recorded at closing, and then stays",
+      selected_at_closing,
+    )
+    proved require kept_selected_at_closing
+
+    extended_at_closing = extended.all_changes(before.extended, ((quarter, lab_id), was, now) => {
+      entry = now?.read(private_rows.read_as(lab_id)) else return false
+      round = before.rounds.get(quarter) else return false
+      was is none and round.is_closing(tx.now) and entry.terms == round.terms
+    })
+
+    kept_extended_at_closing = tx.keeps_rule(
+      "an entry is extended at closing, on its round's terms, and then stays",
+      extended_at_closing,
+    )
+    proved require kept_extended_at_closing
 
     found_at_closing = overlaps.all_changes(before.overlaps, (_, old_overlap, new_overlap) => {
       overlap = new_overlap else return false

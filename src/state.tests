@@ -61,11 +61,14 @@ fn with_members(time_left: Duration) -> State {
   state
 }
 
-fn put_entry(edit state: State, lab: Str, owner: Str, on_terms: rounds.Terms = terms) {
-  locus = entries.Locus.gene(catalog.GeneName { crop: "wheat", name: "Q" })
+fn entry_of(name: Name, on_terms: rounds.Terms, tables: Catalog) -> Entry {
+  locus = entries.Locus.gene(catalog.GeneName { crop: "wheat", name })
   target = entries.Target { locus, trait_name: "height", method: "editing" }
-  entry = entries.seal([target], on_terms, state.catalog) catch _ { panic("one gene fits") }
-  state.entries.put(("2027-Q1", lab), Private(owner, entry))
+  entries.seal([target], on_terms, tables) catch _ { panic("one gene fits") }
+}
+
+fn put_entry(edit state: State, lab: Str, owner: Str, on_terms: rounds.Terms = terms) {
+  state.entries.put(("2027-Q1", lab), Private(owner, entry_of("Q", on_terms, state.catalog)))
 }
 
 test "only a laboratory can change its entry, until the deadline" {
@@ -169,6 +172,40 @@ test "closing begins at the deadline, and can't be undone even if the clock is s
   })
 
   expect not is_allowed(at_stage(:closed, 1h), "ann", state => put_entry(edit state, "ann", "ann"))
+}
+
+fn put_selection(edit state: State, owner: Str, territory: Int) {
+  selection = Selection { taken: [], left_out: [], territory, is_skipped: false }
+  state.selections.put(("2027-Q1", "ann"), Private(owner, selection))
+}
+
+test "what a round takes is recorded at closing, and then stays" {
+  var closing = with_members(0s)
+  other_time = each(with_members(1ms), at_stage(:closed))
+  expect is_allowed(closing, "", state => put_selection(edit state, "ann", 0))
+  expect not is_allowed(closing, "", state => put_selection(edit state, "bo", 0))
+  expect not is_allowed(other_time, "", state => put_selection(edit state, "ann", 0))
+
+  put_selection(edit closing, "ann", 0)
+  expect not is_allowed(closing, "", state => put_selection(edit state, "ann", 100))
+  expect not is_allowed(closing, "", state => state.selections.remove(("2027-Q1", "ann")))
+}
+
+fn put_extended(edit state: State, owner: Str, name: Name, on_terms: rounds.Terms = terms) {
+  state.extended.put(("2027-Q1", "ann"), Private(owner, entry_of(name, on_terms, state.catalog)))
+}
+
+test "an entry is extended at closing, on its round's terms, and then stays" {
+  var closing = with_members(0s)
+  other_time = each(with_members(1ms), at_stage(:closed))
+  expect is_allowed(closing, "", state => put_extended(edit state, "ann", "Q"))
+  expect not is_allowed(closing, "", state => put_extended(edit state, "bo", "Q"))
+  expect not is_allowed(closing, "", state => put_extended(edit state, "ann", "Q", wider_terms))
+  expect not is_allowed(other_time, "", state => put_extended(edit state, "ann", "Q"))
+
+  put_extended(edit closing, "ann", "Q")
+  expect not is_allowed(closing, "", state => put_extended(edit state, "ann", "Lr34"))
+  expect not is_allowed(closing, "", state => state.extended.remove(("2027-Q1", "ann")))
 }
 
 fn put_overlap(edit state: State, other_lab: Str = "bo") {

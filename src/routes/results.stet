@@ -4,12 +4,14 @@ import json { Json }
 import server/http { Request, Response, SignedIn }
 import server/verbs { Verbs }
 import /src/access
+import /src/closing_rules { compared_row }
 import /src/entries { Target }
 import /src/matching { Grade }
 import /src/overlaps { Overlap, Status }
 import /src/rounds { Quarter }
+import /src/standing { Selection }
 import /src/state { State, database }
-import ./paging { Listing, Wanted }
+import ./paging { Wanted }
 
 pub fn add_routes(edit router: http.Router<Text>) {
   router.read("GET /rounds/:quarter/overlaps", list)
@@ -32,7 +34,7 @@ data OverlapReply is Json {
 fn reply_for(state: State, caller: SignedIn<Text>, id: Str, overlap: Overlap) -> OverlapReply {
   claim if succeeds {
     access.overlap_view(state, caller.id, overlap) returns seen
-      and access.own_entry(state, caller, overlap.quarter) returns own
+      and access.own_compared_entry(state, caller, overlap.quarter) returns own
       and result.grade == seen.grade
       and result.status == seen.status
       and result.own_targets.size == seen.own_targets.size
@@ -48,7 +50,8 @@ fn reply_for(state: State, caller: SignedIn<Text>, id: Str, overlap: Overlap) ->
   }
 
   view = access.overlap_view(state, caller.id, overlap)
-  own_targets = access.own_entry(state, caller, overlap.quarter).targets_at(view.own_targets)
+  own_targets =
+    access.own_compared_entry(state, caller, overlap.quarter).targets_at(view.own_targets)
   partner = access.introduction(state, caller, id).map(told => {
     PartnerReply { lab: told.lab.name, contact: told.lab.contact, targets: told.targets }
   })
@@ -63,13 +66,14 @@ fn reply_for(state: State, caller: SignedIn<Text>, id: Str, overlap: Overlap) ->
   }
 }
 
-pub fn check_has_results(state: State, lab_id: Str, quarter: Str) {
+// `own` is the laboratory's selection for the round, if it has current targets.
+pub fn check_has_results(state: State, lab_id: Str, quarter: Str, own: Selection?) {
   claim succeeds
-    == (state.entries.row((quarter, lab_id)) is not none
+    == ((state.entries.row((quarter, lab_id)) is not none or own is not none)
       and state.rounds.row(quarter)?.stage == :closed
-      and state.skipped.row((quarter, lab_id)) is none)
+      and closing_rules.counts_as_compared(state, quarter, lab_id))
 
-  if not state.entries.has((quarter, lab_id)) {
+  if not state.entries.has((quarter, lab_id)) and own is none {
     fail error.not_found("you have no entry in this round")
   }
 
@@ -84,20 +88,33 @@ pub fn check_has_results(state: State, lab_id: Str, quarter: Str) {
       code: "not_compared",
     )
   }
+
+  if state.entries.has((quarter, lab_id)) or state.extended.has((quarter, lab_id)) { return }
+  if own?.is_skipped == true {
+    fail error.conflict(
+      "your plan wasn't compared, since your laboratory wasn't a member when the round was closed",
+      code: "not_compared",
+    )
+  }
+
+  fail error.conflict(
+    "your plan wasn't compared, since each current target is over the round's limit on territory",
+    code: "not_compared",
+  )
 }
 
-fn list(
-  caller: SignedIn<Text>,
-  request: Request,
-  quarter: Quarter,
-  wanted: Wanted,
-) -> Listing<OverlapReply> {
+// `left_out` counts the caller's standing targets that weren't compared.
+data OverlapPage { items: List<OverlapReply>, next: Text?, left_out: Int }
+OverlapPage is Json { writes_null = true }
+
+fn list(caller: SignedIn<Text>, request: Request, quarter: Quarter, wanted: Wanted) -> OverlapPage {
   database.read(request, state => {
-    check_has_results(state, caller.id, quarter)
+    own = access.own_selection(state, caller, quarter)
+    check_has_results(state, caller.id, quarter, own)
     rows = state.overlaps.all_with_key(it => it.lab_and_quarter, (caller.id, quarter))
     page =
       rows.page(wanted.from, wanted.limit, (id, overlap) => reply_for(state, caller, id, overlap))
-    Listing { items: page.items, next: page.next }
+    OverlapPage { items: page.items, next: page.next, left_out: own?.left_out.size else 0 }
   })
 }
 
@@ -141,8 +158,8 @@ fn outcome_of(state: State, caller: SignedIn<Text>, id: Str, overlap: Overlap) -
 }
 
 // Until both agree, the reply or the refusal is the same in any two worlds where the caller's own
-// entry, own side and grade are. All else may differ, such as who the other is, its contact, its
-// entry, and whether it has agreed. Nothing calls this.
+// compared targets, own side and grade are. All else may differ, such as who the other is, its
+// contact, its plans, and whether it has agreed. Nothing calls this.
 pub fn reply_hides_the_other(
   one: State,
   two: State,
@@ -153,7 +170,6 @@ pub fn reply_hides_the_other(
 
   in_one = one.overlaps.get(id) else return proof_only(true)
   in_two = two.overlaps.get(id) else return proof_only(true)
-  own_key = (in_one.quarter, caller.id)
   (from_one, from_two) = (outcome_of(one, caller, id, in_one), outcome_of(two, caller, id, in_two))
   proof_only(
     if not in_one.is_introduced()
@@ -161,7 +177,10 @@ pub fn reply_hides_the_other(
         and in_one.quarter == in_two.quarter
         and in_one.has_same_own_side(in_two, caller.id)
         and one.rounds.row(in_one.quarter) == two.rounds.row(in_one.quarter)
-        and identical(one.entries.row(own_key), two.entries.row(own_key)) {
+        and identical(
+          compared_row(one, in_one.quarter, caller.id),
+          compared_row(two, in_one.quarter, caller.id),
+        ) {
       identical(from_one, from_two)
     }
   )

@@ -72,7 +72,7 @@ None.
 - `PUT /me/standing` gets 403 before `round_closing`, and `DELETE` gets 404 before it.
 - A continued overlap shows its targets in the order, and with the repeats, of its first round.
 - An overlap continues from any round that has closed, even a later quarter's, and even after a gap.
-  It doesn't from one that's still closing, so rounds that share a deadline may each make their own.
+- Rounds close one at a time, in the order of their deadlines and then of their quarters.
 - There's no way to decline. A laboratory just doesn't agree, and the other can't tell.
 - A dismissed laboratory is skipped at closing. Its pending agreements in every round are withdrawn,
   and admitting it again doesn't bring them back. It keeps its standing plan, and can still read its

@@ -6,7 +6,7 @@ limits src/main.stet
   may read $BACKUP_SENT
   // `including` lets an operator link a subfolder to another disk, which they name in MORE_DATA.
   may edit ($DATA or data) including $MORE_DATA
-  only src/closing may use src/access.unseal_for_closing
+  only src/closing may use src/access.unseal_for_closing, src/overlaps.Overlap.finding_for_closing
   only src/access may use src/overlaps.Overlap.view_for, src/overlaps.Overlap.partner_of
   only src/routes/membership may use src/overlaps.Overlap.is_waiting_on_other
   only src/state may use src/overlaps.Overlap.all_new_answers, src/overlaps.Overlap.nobody_has_agreed

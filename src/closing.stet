@@ -13,7 +13,8 @@ import ./closing_rules {
   adds_only_exact_overlaps, adds_only_sealed_plans, do_meet, is_fair_change, is_finding_of,
   is_marked, is_past, is_unresolved, overlap_count, should_overlap, stage_of, takes_part,
 }
-import ./matching { ResolvedPlan }
+import ./entries { Target }
+import ./matching { Finding, ResolvedPlan }
 import ./overlaps { Overlap }
 import ./rounds { Progress, Stage }
 import ./standing
@@ -27,9 +28,32 @@ pub fn run_in_background(edit router: http.Router<Text>) {
     jobs.when_due(
       database,
       state => state.rounds.times(it => it.next_step),
-      (state, tx, quarter) => { take_step(edit state, quarter, tx.now, pairs_per_step) },
+      (state, tx, quarter) => { take_due_step(edit state, quarter, tx.now) },
     )
   })
+}
+
+// Rounds close one at a time. If two took turns, as they would after an outage, only the pairs that
+// were compared late could continue an overlap, which would also hint at who the other is.
+fn take_due_step(edit state: State, due: Str, now: Moment) {
+  claim is_fair_change(old state, state)
+
+  var round = state.rounds.get(due) else panic("a round that's due is there")
+  if not round.is_closing(now) { return }  // The clock has been set back, and it's tried again.
+
+  first = first_to_close(state, now) else panic("this one is closing")
+  take_step(edit state, first, now, pairs_per_step)
+  if first != due {
+    round.steps_taken += 1  // A step has to give its round another time.
+    state.rounds.put(due, round)
+  }
+}
+
+// Of the rounds that are closing, returns the one with the earliest deadline, and then quarter.
+fn first_to_close(state: State, now: Moment) -> Text? {
+  closing = state.rounds.all().to_list().filter(((_, round)) => round.is_closing(now))
+  (quarter, _) = try closing.min_by(((quarter, round)) => (round.closes_at, quarter[..]))
+  quarter
 }
 
 pub fn take_step(edit state: State, quarter: Str, now: Moment, max_pairs: Int) {
@@ -41,8 +65,8 @@ pub fn take_step(edit state: State, quarter: Str, now: Moment, max_pairs: Int) {
     is_past(stage_of(state, quarter), earlier.stage)
   }
 
-  var round = state.rounds.get(quarter) else panic("a round that's due is there")
-  if round.is_open(now) { return }  // The clock has been set back, and the step is tried again.
+  var round = state.rounds.get(quarter) else panic("a round is never removed")
+  if round.is_open(now) { return }
 
   round.stage = match round.stage {
     :sealing => resolve_next(edit state, quarter, "")
@@ -215,12 +239,51 @@ fn compare_next(edit state: State, quarter: Str, progress: Progress, max_pairs: 
     )
 
     found = matching.compare(plan, access.unseal_for_closing(other)) else continue
-
-    // An id from `tx.new_id()` would show the order of comparing, and so hint at who the other is.
-    state.overlaps.insert(codec.hex(Random.bytes(16)), Overlap(quarter, lab_id, other_id, found))
+    list_overlap(edit state, quarter, lab_id, other_id, found)
   }
 
   Progress { lab_id, compared_through: last_compared }
+}
+
+// Lists what was found in this round, as an overlap that the two already have or else as a new one.
+fn list_overlap(edit state: State, quarter: Str, first_lab: Str, second_lab: Str, found: Finding) {
+  if earlier_overlap(state, quarter, first_lab, second_lab, found) is some(id) {
+    _ = state.overlaps.update(id, overlap => overlap.continue_in(quarter))
+    return
+  }
+
+  // An id from `tx.new_id()` would show the order of comparing, and so hint at who the other is.
+  state.overlaps.insert(codec.hex(Random.bytes(16)), Overlap(quarter, first_lab, second_lab, found))
+}
+
+// Returns the id of the latest overlap, from a closed round, that says the same as `found`.
+fn earlier_overlap(
+  state: State,
+  quarter: Str,
+  first_lab: Str,
+  second_lab: Str,
+  found: Finding,
+) -> Text? {
+  theirs = state.overlaps.all_with_key(it => it.pair, (first_lab, second_lab)).to_list()
+  if theirs.is_empty() { return none }
+
+  first_targets = written_targets(state, quarter, first_lab, found.first)
+  second_targets = written_targets(state, quarter, second_lab, found.second)
+  alike = theirs.filter(((_, overlap)) => {
+    earlier = overlap.finding_for_closing()
+    state.is_closed(overlap.quarter)
+      and earlier.grade == found.grade
+      and written_targets(state, overlap.quarter, first_lab, earlier.first) == first_targets
+      and written_targets(state, overlap.quarter, second_lab, earlier.second) == second_targets
+  })
+
+  (id, _) = try alike.max_by(((_, overlap)) => overlap.quarter[..])
+  id
+}
+
+fn written_targets(state: State, quarter: Str, lab_id: Str, positions: [u8]) -> Set<Target> {
+  stored = state.compared_entry(quarter, lab_id) else panic("an entry that was compared is kept")
+  Set.of(access.unseal_for_closing(stored).targets_at(positions))
 }
 
 // Returns the first `limit` plans that the current one is still to be compared with, in order.

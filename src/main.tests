@@ -665,7 +665,8 @@ test "a dismissal withdraws each of its pending agreements in every round, and n
     [ann, bo, cy, dee] =
       ["ann", "bo", "cy", "dee"].map(name => member(curator, name)) else panic("there are four")
     for path in [round, next_round] {
-      for lab in [ann, bo, cy, dee] { seal(lab, [gene("wheat", "Q")], path) }
+      // The trait differs, or the first round's overlaps would continue.
+      for lab in [ann, bo, cy, dee] { seal(lab, [gene("wheat", "Q", path)], path) }
     }
 
     // Bo is on one side of his overlaps with Ann, and on the other side of those with Cy.
@@ -1123,6 +1124,186 @@ test "an introduction gives sealed and standing targets alike, as they were at c
   })
 }
 
+// ## An overlap continues
+
+fn only_overlap(lab: TestClient, path: Str, query: Str = "") -> Text {
+  listed = lab.get("{path}/overlaps{query}")
+  expect listed.int_at("items.size") == 1
+  listed.text_at("items.0.id")
+}
+
+// Ann has agreed to their overlap in Q1, and Bo has then added Lr34. Returns the overlap's id.
+fn ann_waits_for_bo(curator: TestClient) -> (TestClient, TestClient, Text) {
+  (ann, bo) = (member(curator, "ann"), member(curator, "bo"))
+  for lab in [ann, bo] { stand(lab, [through("2027-Q3", rht)]) }
+  close_round()
+  id = only_overlap(ann, round)
+  expect ann.put("/overlaps/{id}/agreement", "").text_at("status") == "agreed"
+  stand(bo, [rht, gene("wheat", "Lr34")].map(one => through("2027-Q3", one)))
+  (ann, bo, id)
+}
+
+fn expect_continued(ann: TestClient, bo: TestClient, id: Str) {
+  for (lab, status) in [(ann, "agreed"), (bo, "undecided")] {
+    listed = lab.get("{next_round}/overlaps")
+    expect only_overlap(lab, next_round) == id and listed.text_at("items.0.status") == status
+    expect listed.text_at("items.0.quarter") == "2027-Q1"
+    expect lab.get("{next_round}/overlaps?new=true").body == empty_list
+  }
+}
+
+test "an overlap keeps its id and its agreements until its targets change" {
+  with_server(() => {
+    (ann, bo, id) = ann_waits_for_bo(open_three_rounds())
+    close_round()
+    expect_continued(ann, bo, id)
+
+    expect bo.put("/overlaps/{id}/agreement", "").text_at("status") == "introduced"
+    for lab in [ann, bo] {
+      listed = lab.get(overlaps)
+      expect listed.text_at("items.0.status") == "introduced" and not listed.contains("through")
+      expect lab.get("{next_round}/overlaps").body == listed.body
+    }
+
+    both = [rht, gene("wheat", "Lr34")]
+    stand(ann, both.map(one => through("2027-Q3", one)))
+    close_round()
+    for lab in [ann, bo] {
+      new = lab.get("/overlaps/{only_overlap(lab, third_round)}")
+      expect not new.contains(id) and new.json_at("own_targets") == list_of(both)
+      expect new.text_at("status") == "undecided" and not new.contains("partner")
+      earlier = lab.get("/overlaps/{id}")
+      for part in ["own_targets", "partner.targets"] {
+        expect earlier.json_at(part) == list_of([rht])
+      }
+    }
+  })
+}
+
+test "whatever fails during closing, an overlap continues once" {
+  set_time_limit(5m)
+  with_server(() => {
+    curator = open_three_rounds()
+    (ann, bo, id) = ann_waits_for_bo(curator)
+    put_quarter(curator, next_round, 1s)
+    simulate(() => wait(2s))
+    expect becomes_true(5m, () => curator.get(next_round).text_at("status") == "closed")
+    expect_continued(ann, bo, id)
+    expect_selection(ann, next_round, [through("2027-Q3", rht)], [], 100_000)
+  })
+}
+
+test "a kill at any step of closing changes no answer" {
+  steps = each(0..5)
+  with_server(() => {
+    curator = open_three_rounds()
+    (ann, bo, id) = ann_waits_for_bo(curator)
+    put_quarter(curator, next_round, 1s)
+    set_disk_fault(:slow(1s))
+    wait(1500ms + 1s * steps)
+    kill()
+    set_disk_fault(:ok)
+    start([])
+    wait(1m)
+    expect_continued(ann, bo, id)
+  })
+}
+
+test "overlaps continue if the server was down for both deadlines, or they're the same" {
+  is_shared = each(false, true)
+  with_server(() => {
+    curator = open_three_rounds()
+    if is_shared {
+      terms = json.object()
+        .put("closes_at", curator.get(round).text_at("closes_at"))
+        .put("territory_limit", 5_000_000)
+        .put("gene_territory", 100_000)
+      expect curator.put(next_round, terms.finish()).status() == 200
+    }
+
+    labs = List.filled_by(4, i => member(curator, "lab{i}"))
+    for lab in labs { stand(lab, [through("2027-Q3", rht)]) }
+    if not is_shared { kill() }
+    wait(150m)
+    if not is_shared { start([]) }
+    wait(1m)
+    for lab in labs {
+      expect lab.get("{overlaps}?new=true").int_at("items.size") == 3
+      expect lab.get("{next_round}/overlaps").body == lab.get(overlaps).body
+    }
+  })
+}
+
+test "order, repeats and sealing don't make a new overlap, and another spelling or grade does" {
+  (vrn, other_name) = (gene("wheat", "Vrn-A1"), gene("wheat", "Rht-D1"))
+  change = each("nothing", "spelling", "grade")
+  with_server(() => {
+    curator = open_three_rounds()
+    (ann, bo) = (member(curator, "ann"), member(curator, "bo"))
+    equivalent = `{"genes":[{"crop":"wheat","name":"Rht-D1","group":"DELLA"}]}`
+    expect curator.post("/genes", equivalent).status() == 204
+    seal(ann, [other_name, gene("wheat", "Vrn-A1", "yield")])
+    stand(bo, [rht, vrn].map(one => through("2027-Q3", one)))
+    close_round()
+
+    again = gene("wheat", "Vrn-A1", if change == "spelling" { "Yield" } else { "yield" })
+    seal(ann, [gene("wheat", "Q"), again, again], next_round)
+    stand(ann, [through("2027-Q2", other_name)])
+    if change == "grade" {
+      expect curator.delete("/genes?crop=wheat&name=Rht-D1").status() == 204
+      merged = `{"genes":[{"crop":"wheat","name":"Rht-B1","synonyms":["Rht-D1"]}]}`
+      expect curator.post("/genes", merged).status() == 204
+    }
+
+    close_round()
+    expect (only_overlap(bo, next_round) == only_overlap(bo, round)) == (change == "nothing")
+  })
+}
+
+test "a dismissal withdraws a pending agreement from a continued overlap" {
+  with_server(() => {
+    curator = open_three_rounds()
+    (ann, bo, id) = ann_waits_for_bo(curator)
+    close_round()
+    expect curator.delete(membership_path(ann)).status() == 204
+    expect bo.put("/overlaps/{id}/agreement", "").text_at("status") == "agreed"
+    expect ann.get("{next_round}/overlaps").text_at("items.0.status") == "undecided"
+  })
+}
+
+// Follows `next` through pages of one overlap each.
+fn paged_ids(lab: TestClient, path: Str) -> List<Text> {
+  var ids = List<Text>(), cursor = ""
+  loop {
+    page = lab.get("{path}&limit=1&from={cursor}")
+    expect page.int_at("left_out") == 1
+    ids.push(page.text_at("items.0.id"))
+    if page.json_at("next") == "null" { return ids }
+    cursor = page.text_at("next")
+  }
+}
+
+test "a list's pages have its continued and its new overlaps, or with ?new=true just the new" {
+  with_server(() => {
+    curator = open_three_rounds()
+    ann = member(curator, "ann")
+    stand(ann, [rht, stretch(1, 6_000_000)].map(one => through("2027-Q3", one)))
+    for i in 0..3 { stand(member(curator, "old{i}"), [through("2027-Q3", rht)]) }
+    for i in 0..3 { seal(member(curator, "new{i}"), [rht], next_round) }
+    close_round()
+    close_round()
+
+    path = "{next_round}/overlaps"
+    (earlier, new) = (paged_ids(ann, "{overlaps}?new=true"), paged_ids(ann, "{path}?new=true"))
+    expect earlier.size == 3 and new.size == 3
+    expect paged_ids(ann, "{path}?new=false") == (earlier + new).sorted()
+    expect ann.get(path).body == ann.get("{path}?new=false").body
+    for bad in ["", "1", "0", "on", "yes", "TRUE", "true&new=1", "1&new=true"] {
+      expect ann.get("{path}?new={bad}").status() == 400
+    }
+  })
+}
+
 // ## Old data
 
 // The build of saved/0002 wrote this store in a scene, so its passwords only work in one.
@@ -1214,6 +1395,40 @@ test "old overlaps keep their rounds, their agreements and their introductions" 
       expect listed.text_at("items.0.status")
         == if quarter == "2026-Q4" { "agreed" } else { "undecided" }
     }
+  })
+}
+
+test "an overlap in old data continues, even after a gap, and only for the same two" {
+  with_old_overlaps(() => {
+    [curator, ann, bo, cy] =
+      ["curator", "ann", "bo", "cy"].map(name => log_in(name)) else panic("there are four")
+    put_quarter(curator, next_round, 1h)
+    put_quarter(curator, third_round, 2h)
+    for lab in [ann, cy] { seal(lab, [rht], next_round) }
+    close_round()
+    with_cy = only_overlap(ann, next_round, "?new=true")
+    expect only_overlap(ann, next_round) == with_cy
+    expect ann.get("/overlaps/{with_cy}").text_at("status") == "undecided"
+
+    seal(ann, [rht], third_round)
+    stand(bo, [through("2027-Q3", rht)])
+    seal(cy, [gene("wheat", "Rht1")], third_round)
+    close_round()
+    listed = ann.get("{third_round}/overlaps")
+    expect listed.int_at("items.size") == 2 and not listed.contains(with_cy)
+    expect listed.body.contains(ann.get(overlaps).json_at("items.0"))
+    new = ann.get("/overlaps/{only_overlap(ann, third_round, "?new=true")}")
+    expect new.text_at("quarter") == "2027-Q3" and new.text_at("status") == "undecided"
+  })
+}
+
+test "of several old overlaps that fit, the one with the latest quarter continues" {
+  with_old_overlaps(() => {
+    (di, ed) = (log_in("di"), log_in("ed"))
+    put_quarter(log_in("curator"), next_round, 1h)
+    for lab in [di, ed] { seal(lab, [gene("wheat", "Vrn-A1")], next_round) }
+    close_round()
+    expect di.get("{next_round}/overlaps").body == di.get(overlaps).body
   })
 }
 
@@ -1386,9 +1601,10 @@ test "the order of Bo's overlaps, and of their ids, doesn't follow who the other
     bo = member(curator, "bo")
     shared = List.filled_by(10, i => gene("wheat", "Gene{i}"))
     for path in [round, next_round] { seal(bo, shared, path) }
-    for i, one in shared {
+    for i in 0..shared.size {
+      // The trait differs, or the first round's overlaps would continue.
       other = member(curator, "lab{i}")
-      for path in [round, next_round] { seal(other, [one], path) }
+      for path in [round, next_round] { seal(other, [gene("wheat", "Gene{i}", path)], path) }
     }
 
     close_round()
@@ -1445,7 +1661,8 @@ test "a partner can't tell whether Ann has sealed an entry for the next quarter"
   })
 }
 
-test "a partner can't tell whether his overlap in another quarter is with Ann again" {
+// Ann writes her gene another way, so their overlap doesn't continue.
+test "a partner can't tell whether his new overlap in another quarter is with Ann again" {
   set_time_limit(5m)
   two_worlds.run(with_server, worlds => {
     curator = open_consortium()
@@ -1457,8 +1674,8 @@ test "a partner can't tell whether his overlap in another quarter is with Ann ag
     _ = worlds.secretly_either(
       owner: ann,
       outsiders: [bo, curator],
-      () => try_seal(ann, [gene("wheat", "Rht1")], next_round),
-      () => try_seal(cy, [gene("wheat", "Rht-B1")], next_round),
+      () => try_seal(ann, [gene("wheat", "Rht-B1")], next_round),
+      () => try_seal(cy, [gene("wheat", "Rht1")], next_round),
     )
     close_round()
     id = bo.get("{next_round}/overlaps").text_at("items.0.id")

@@ -4,11 +4,18 @@ import json { Json }
 import server/store
 import ./matching { Finding, Grade }
 
-// `targets` has the positions in that laboratory's entry of the targets that overlap.
+// `targets` has the positions of the targets that overlap, among those that were compared for that
+// laboratory in the overlap's first round.
 data Side { lab_id: Text, targets: List<u8>, has_agreed: Bool = false }
 
-pub type Overlap { pub readonly quarter: Text, grade: Grade, first: Side, second: Side }
-  where first.lab_id != second.lab_id
+// `quarter` is the round that first found it, and `continued_in` has those that found it again.
+pub type Overlap {
+  pub readonly quarter: Text,
+  grade: Grade,
+  first: Side,
+  second: Side,
+  pub readonly continued_in: List<Text> = [],
+} where first.lab_id != second.lab_id
 
 pub Overlap is store.Row
 
@@ -17,7 +24,7 @@ pub fn Overlap.new(quarter: Str, first_lab: Str, second_lab: Str, found: Finding
   claim result.quarter == quarter
     and result.first_lab() == first_lab
     and result.second_lab() == second_lab
-  claim result.finding() == found
+  claim result.finding() == found and result.continued_in.is_empty()
 
   Overlap {
     quarter,
@@ -27,24 +34,68 @@ pub fn Overlap.new(quarter: Str, first_lab: Str, second_lab: Str, found: Finding
   }
 }
 
-// Only claims can call these three, so they give nothing away.
+// Only claims can call these four, so they give nothing away.
 pub spec fn Overlap.first_lab(self) -> Text { @first.lab_id }
 pub spec fn Overlap.second_lab(self) -> Text { @second.lab_id }
+
+spec fn Overlap.involves(self, lab_id: Text) -> Bool {
+  lab_id == @first.lab_id or lab_id == @second.lab_id
+}
 
 pub spec fn Overlap.finding(self) -> Finding {
   Finding { grade: @grade, first: @first.targets, second: @second.targets }
 }
 
-pub data OverlapIndexes { lab_and_quarter: store.Index<(Text, Text)> }
+// package.stet lets only closing.stet call this.
+pub fn Overlap.finding_for_closing(self) -> Finding {
+  claim result == @finding()
+
+  Finding { grade: @grade, first: @first.targets, second: @second.targets }
+}
+
+pub spec fn Overlap.is_listed_in(self, quarter: Text) -> Bool {
+  @quarter == quarter or @continued_in.has(quarter)
+}
+
+pub fn Overlap.continue_in(edit self, quarter: Str) {
+  require @quarter != quarter and not @continued_in.has(quarter)
+
+  @continued_in.push(quarter)
+}
+
+pub data OverlapIndexes {
+  lab: store.Index<Text>,
+  pair: store.Index<(Text, Text)>,             // the first laboratory and the second
+  lab_and_quarter: store.Index<(Text, Text)>,  // for each round that lists it
+}
 
 pub OverlapIndexes is store.Indexes<Text, Overlap> {
   fn add_keys(edit self, _id: Text, overlap: Overlap) {
-    // Both laboratories have it in their lists.
-    claim @lab_and_quarter.has((overlap.first_lab(), overlap.quarter))
-    claim @lab_and_quarter.has((overlap.second_lab(), overlap.quarter))
+    claim every lab_id: Text {
+      @lab.has(lab_id) == ((old @lab).has(lab_id) or overlap.involves(lab_id))
+    }
 
-    @lab_and_quarter.add((overlap.first.lab_id, overlap.quarter))
-    @lab_and_quarter.add((overlap.second.lab_id, overlap.quarter))
+    claim every key: (Text, Text) {
+      @pair.has(key) == ((old @pair).has(key) or key == (overlap.first_lab(), overlap.second_lab()))
+    }
+
+    // Both laboratories have it in their lists, in just the rounds that found it.
+    claim every key: (Text, Text) {
+      @lab_and_quarter.has(key)
+        == ((old @lab_and_quarter).has(key)
+          or (overlap.involves(key.0) and overlap.is_listed_in(key.1)))
+    }
+
+    (first, second) = (overlap.first.lab_id, overlap.second.lab_id)
+    @lab.add(first)
+    @lab.add(second)
+    @pair.add((first, second))
+    @lab_and_quarter.add((first, overlap.quarter))
+    @lab_and_quarter.add((second, overlap.quarter))
+    for quarter in overlap.continued_in {
+      @lab_and_quarter.add((first, quarter))
+      @lab_and_quarter.add((second, quarter))
+    }
   }
 }
 

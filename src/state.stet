@@ -106,7 +106,8 @@ pub State is saved_state.Stored {
     curator_schedules = rounds.all_changes(before.rounds, (_, old_round, new_round) => {
       round = new_round else return false
       if old_round is some(earlier) and not earlier.is_open(tx.now) {
-        is_step_of_closing = earlier.stage is not :closed and round.stage is not :sealing
+        is_step_of_closing = earlier.stage is not :closed
+          and (round.stage is not :sealing or earlier.stage is :sealing)
         is_step_of_closing and round.terms == earlier.terms and round.closes_at == earlier.closes_at
       } else {
         is_curator and round.stage is :sealing
@@ -205,6 +206,22 @@ pub State is saved_state.Stored {
       tx.keeps_rule("an overlap is found at closing, and then stays", found_at_closing)
     proved require kept_found_at_closing
 
+    continued_at_closing = overlaps.all_changes(before.overlaps, (_, old_overlap, new_overlap) => {
+      overlap = new_overlap else return true
+      earlier = old_overlap else return overlap.continued_in.is_empty()
+      if overlap.continued_in == earlier.continued_in { return true }
+      quarter = overlap.continued_in.last() else return false
+      overlap.continued_in == earlier.continued_in + [quarter]
+        and before.is_closed(overlap.quarter)
+        and before.rounds.get(quarter)?.is_closing(tx.now) == true
+    })
+
+    kept_continued_at_closing = tx.keeps_rule(
+      "an overlap continues from a closed round into one that's closing, and stays listed",
+      continued_at_closing,
+    )
+    proved require kept_continued_at_closing
+
     skipped_at_closing = skipped.all_changes(before.skipped, ((quarter, _), _, mark) => {
       mark is not none and not before.is_closed(quarter) and after.is_closed(quarter)
     })
@@ -230,8 +247,10 @@ pub State is saved_state.Stored {
     proved require kept_only_own_agreement
 
     // Otherwise one could agree, read the other's name, and withdraw before the other had looked.
-    introductions_last =
-      overlaps.all_old_rows(before.overlaps, overlap => not overlap.is_introduced())
+    introductions_last = overlaps.all_changes(before.overlaps, (_, old_overlap, new_overlap) => {
+      old_overlap?.is_introduced() != true or new_overlap?.is_introduced() == true
+    })
+
     kept_introductions_last = tx.keeps_rule("an introduction is final", introductions_last)
     proved require kept_introductions_last
 

@@ -167,7 +167,8 @@ test "closing begins at the deadline, and can't be undone even if the clock is s
     _ = state.rounds.update("2027-Q1", round => { round.stage = :closed })
   })
 
-  expect not is_allowed(at_stage(:closed, 1h), "curator", state => {
+  begun = rounds.Stage.comparing(rounds.Progress { lab_id: "ann", compared_through: "" })
+  expect not is_allowed(at_stage(each(begun, :closed), 1h), "curator", state => {
     _ = state.rounds.update("2027-Q1", round => { round.stage = :sealing })
   })
 
@@ -225,6 +226,40 @@ test "an overlap is found at closing, and then stays" {
   put_overlap(edit closing)
   expect not is_allowed(closing, "", state => put_overlap(edit state, "cy"))
   expect not is_allowed(closing, "", state => state.overlaps.remove("1"))
+}
+
+fn continue_overlap(edit state: State) {
+  _ = state.overlaps.update("1", overlap => overlap.continue_in("2027-Q2"))
+}
+
+fn with_next_round(take state: State, time_left: Duration) -> State {
+  state.rounds.put("2027-Q2", Round { closes_at: Moment.epoch() + time_left, terms })
+  state
+}
+
+test "an overlap continues from a closed round into one that's closing, and stays listed" {
+  var closing = with_next_round(agreed_by([]), 0s)
+  var both_closing = with_next_round(with_members(0s), 0s)
+  expect is_allowed(closing, "", state => continue_overlap(edit state))
+  expect is_allowed(
+    with_next_round(agreed_by(["ann", "bo"]), 0s),
+    "",
+    state => continue_overlap(edit state),
+  )
+  expect not is_allowed(
+    with_next_round(agreed_by([]), 1ms),
+    "",
+    state => continue_overlap(edit state),
+  )
+  expect not is_allowed(both_closing, "", state => {
+    put_overlap(edit state)
+    continue_overlap(edit state)
+  })
+
+  put_overlap(edit both_closing)
+  expect not is_allowed(both_closing, "", state => continue_overlap(edit state))
+  continue_overlap(edit closing)
+  expect not is_allowed(closing, "", state => put_overlap(edit state))
 }
 
 fn close_and_mark(edit state: State) {

@@ -55,7 +55,7 @@ fn withdraw_pending_agreements(edit state: State, lab_id: Str) {
     withdraws_only(lab_id, (old state).overlaps.row(id), state.overlaps.row(id))
   }
 
-  ids = state.overlaps.all_by(it => it.lab_and_quarter).under(lab_id).keys()
+  ids = state.overlaps.all_with_key(it => it.lab, lab_id).keys()
   prove every id: Text {
     if state.overlaps.row(id)?.has_pending_agreement(lab_id) == true { ids.has(id) }
   }
@@ -80,5 +80,6 @@ spec fn withdraws_only(lab_id: Text, was: Overlap?, now: Overlap?) -> Bool {
       and earlier.has_pending_agreement(lab_id)
       and now is some(later)
       and later.has_same_finding(earlier)
+      and later.continued_in == earlier.continued_in
       and later.has_no_agreement())
 }

@@ -107,13 +107,27 @@ pub fn check_has_results(state: State, lab_id: Str, quarter: Str, own: Selection
 data OverlapPage { items: List<OverlapReply>, next: Text?, left_out: Int }
 OverlapPage is Json { writes_null = true }
 
-fn list(caller: SignedIn<Text>, request: Request, quarter: Quarter, wanted: Wanted) -> OverlapPage {
+type Flag = Text where it == "true" or it == "false", "must be true or false"
+
+// `?new=true` asks for just the overlaps that this round was the first to find.
+data Filter is http.Query { new: Flag = "false" }
+
+fn list(
+  caller: SignedIn<Text>,
+  request: Request,
+  quarter: Quarter,
+  wanted: Wanted,
+  filter: Filter,
+) -> OverlapPage {
   database.read(request, state => {
     own = access.own_selection(state, caller, quarter)
     check_has_results(state, caller.id, quarter, own)
     rows = state.overlaps.all_with_key(it => it.lab_and_quarter, (caller.id, quarter))
-    page =
-      rows.page(wanted.from, wanted.limit, (id, overlap) => reply_for(state, caller, id, overlap))
+    page = rows.page<OverlapReply>(wanted.from, wanted.limit, (id, overlap) => {
+      if filter.new == "true" and overlap.quarter != quarter { return none }
+      reply_for(state, caller, id, overlap)
+    })
+
     OverlapPage { items: page.items, next: page.next, left_out: own?.left_out.size else 0 }
   })
 }

@@ -4,6 +4,7 @@ import ./entries { Locus, Target }
 import ./matching { Grade }
 import ./rounds { Round, Terms }
 import ./routes/results
+import ./standing { StandingTarget }
 import ./stretches { Stretch }
 
 type Two = one | two
@@ -112,7 +113,7 @@ fn Listed.gene(self) -> Gene {
 // Every entrant seals the same plan in each of these, and the rounds close at the same time.
 const quarters: List<Text> = ["2027-Q1", "2027-Q2"]
 
-fn sealed_state(tables: [Listed], entrants: [Entrant]) -> State {
+fn state_with(tables: [Listed]) -> State {
   var state = State {}
   for reference in Two.all {
     for chromosome in Two.all {
@@ -123,7 +124,11 @@ fn sealed_state(tables: [Listed], entrants: [Entrant]) -> State {
   }
 
   for listed in tables { state.catalog.put_genes([listed.gene()]) }
+  state
+}
 
+fn sealed_state(tables: [Listed], entrants: [Entrant]) -> State {
+  var state = state_with(tables)
   terms = Terms { territory_limit: 100, gene_territory: 1 }
   for quarter in quarters {
     state.rounds.put(quarter, Round { closes_at: Moment.epoch(), terms })
@@ -160,7 +165,7 @@ fn refusal_for(state: State, lab: Int, quarter: Str) -> Text {
   own = state.selections.get((quarter, "lab {lab}"))
     .map(stored => access.unseal_for_closing(stored))
   results.check_has_results(state, "lab {lab}", quarter, own) catch refusal {
-    return refusal.client_code()
+    return if refusal.status == 404 { "not_found" } else { refusal.client_code() }
   }
 
   ""
@@ -224,4 +229,160 @@ test "a laboratory gets all its overlaps if it's a member at its turn, and else 
   }
 
   expect_models_overlaps(state, quarters[0], tables, counted)
+}
+
+// ## Standing plans, over several rounds
+
+// Everyone picks from the same few aims, so that they repeat within a plan and between rounds.
+type Picks = List<Small> where it.size <= 2
+data Stand { pick: Small, through: Three }
+type Stands = List<Stand> where it.size <= 4
+data Planner { sealed: [Picks; 3], standing: Stands, dismissed_in: Three? }
+
+const tight_terms = Terms { territory_limit: 8, gene_territory: 2 }
+
+fn quarter_of(round: Three) -> rounds.Quarter { "2027-Q{Int(round) + 1}" }
+
+fn model_cost(aim: Aim, tables: [Listed]) -> Int {
+  length = if aim.subject is :span(span) {
+    span.length
+  } else {
+    listing(aim.subject, tables)?.location?.length else 0
+  }
+
+  max(length, 2)
+}
+
+data Share { compared: List<Aim>, left_out: Int, territory: Int }
+
+fn Planner.model_share(self, round: Three, pool: [Aim], tables: [Listed]) -> Share {
+  current = @standing.filter(stand => Int(stand.through) >= Int(round))
+  compared = @sealed[Int(round)].map(pick => pool[pick - 1])
+  var share = Share {
+    compared,
+    left_out: 0,
+    territory: compared.sum(aim => model_cost(aim, tables)),
+  }
+
+  if @dismissed_in == round {
+    return Share { ..share, compared: [], left_out: current.size }
+  }
+
+  for stand in current {
+    aim = pool[stand.pick - 1]
+    if share.compared.has(aim) { continue }
+    if share.territory + model_cost(aim, tables) > 8 {
+      share.left_out += 1
+    } else {
+      share.compared.push(aim)
+      share.territory += model_cost(aim, tables)
+    }
+  }
+
+  share
+}
+
+// What two laboratories share in a round, whatever the order and the repeats.
+data Common { best: Int, own: Set<Target>, other: Set<Target> }
+
+fn model_common(own: [Aim], other: [Aim], tables: [Listed]) -> Common? {
+  var common = Common { best: 1, own: Set(), other: Set() }
+  for a in own {
+    for b in other {
+      common.best = max(common.best, points(a, b, tables) else continue)
+      _ = common.own.add(a.target())
+      _ = common.other.add(b.target())
+    }
+  }
+
+  if common.own.is_empty() { none } else { common }
+}
+
+fn play_round(edit state: State, round: Three, planners: [Planner], pool: [Aim], max_pairs: Int) {
+  quarter = quarter_of(round)
+  state.rounds.put(quarter, Round { closes_at: Moment.epoch(), terms: tight_terms })
+  for i, planner in planners {
+    lab = "lab {i}"
+    state.members.put(lab, Moment.epoch())
+    if planner.dismissed_in == round { state.members.remove(lab) }
+    sealed = planner.sealed[Int(round)].map(pick => pool[pick - 1].target())
+    if not sealed.is_empty() {
+      state.entries.put(
+        (quarter, lab),
+        Private(lab, entries.seal(sealed, tight_terms, state.catalog)),
+      )
+    }
+
+    plan = planner.standing.map(stand => {
+      Target { locus, trait_name, method } = pool[stand.pick - 1].target()
+      StandingTarget { locus, trait_name, method, through: quarter_of(stand.through) }
+    })
+
+    if standing.StandingPlan.of(plan) is some(valid) {
+      state.standing.put(lab, Private(lab, valid))
+    }
+  }
+
+  while not state.is_closed(quarter) { take_step(edit state, quarter, Moment.epoch(), max_pairs) }
+}
+
+fn shown_targets(state: State, overlap: Overlap, lab: Int) -> Set<Target> {
+  view = overlap.view_for("lab {lab}") else panic("it's one of the two")
+  stored = state.compared_entry(overlap.quarter, "lab {lab}") else panic("it was compared")
+  Set.of(access.unseal_for_closing(stored).targets_at(view.own_targets))
+}
+
+test "over three rounds, closing takes, finds and continues just what the model does" (
+  tables: List<Listed>,
+  pool: [Aim; 4],
+  planners: [Planner; 4],
+  max_pairs: Small,
+) {
+  var state = state_with(tables)
+  for round in Three.all { play_round(edit state, round, planners, pool, max_pairs) }
+
+  for i, own in planners {
+    for round in Three.all {
+      (quarter, share) = (quarter_of(round), own.model_share(round, pool, tables))
+      is_standing = own.standing.any(stand => Int(stand.through) >= Int(round))
+      expect state.selections.has((quarter, "lab {i}")) == is_standing
+      if state.selections.get((quarter, "lab {i}")) is some(stored) {
+        selection = access.unseal_for_closing(stored)
+        expect selection.left_out.size == share.left_out and selection.territory == share.territory
+      }
+
+      has_part = is_standing or not own.sealed[Int(round)].is_empty()
+      expect refusal_for(state, i, quarter)
+        == if not has_part {
+          "not_found"
+        } else if share.compared.is_empty() {
+          "not_compared"
+        } else {
+          ""
+        }
+    }
+
+    for j, other in planners {
+      if i == j { continue }
+      commons = Three.all.map(round => {
+        model_common(
+          own.model_share(round, pool, tables).compared,
+          other.model_share(round, pool, tables).compared,
+          tables,
+        )
+      })
+
+      for round in Three.all {
+        shared = overlaps_of(state, i, quarter_of(round))
+          .filter(one => one.view_for("lab {j}") is not none)
+        expect shared.size == Int(commons[Int(round)] is not none)
+        common = commons[Int(round)] else continue
+        first = Three.all.first_where(earlier => commons[Int(earlier)] == common)
+          else panic("this one is")
+        expect shared[0].quarter == quarter_of(first)
+        expect shared[0].view_for("lab {i}")?.grade == Grade.all[common.best - 1]
+        expect shown_targets(state, shared[0], i) == common.own
+      }
+    }
+  }
 }

@@ -1,5 +1,6 @@
 // These tests run the real server on a simulated network, disk and clock.
 import json
+import sim
 import tasks
 import server/access_test { Customer }
 import server/request_search
@@ -803,11 +804,19 @@ test "a laboratory whose entry was skipped is told so for good, and takes part i
 
 // On the slow disk, Ann's turn comes at the deadline and Bo's a second later.
 test "Bo is told that he wasn't compared just if he wasn't a member at his turn" {
-  (was_member, is_before_turn) = (each(true, false), each(true, false))
+  (was_member, is_before_turn, is_standing) =
+    (each(true, false), each(true, false), each(false, true))
   with_server(() => {
     curator = open_with_wide_genes()
     labs = ["ann", "bo", "cy"].map(name => member(curator, name))
-    for lab in labs { seal(lab, [gene("wheat", "Rht1")]) }
+    for lab in labs {
+      if is_standing {
+        stand(lab, [through("2027-Q1", rht)])
+      } else {
+        seal(lab, [gene("wheat", "Rht1")])
+      }
+    }
+
     bos = membership_path(labs[1])
     if not was_member { expect curator.delete(bos).status() == 204 }
     expect put_round(curator, 1s, limit: 5_000_000, gene_territory: 100_000).status() == 200
@@ -1190,6 +1199,35 @@ test "whatever fails during closing, an overlap continues once" {
     expect becomes_true(5m, () => curator.get(next_round).text_at("status") == "closed")
     expect_continued(ann, bo, id)
     expect_selection(ann, next_round, [through("2027-Q3", rht)], [], 100_000)
+  })
+}
+
+test "an agreement and a change of plan that race with closing each count wholly or not at all" {
+  set_time_limit(5m)
+  with_server(() => {
+    curator = open_three_rounds()
+    (ann, bo, id) = ann_waits_for_bo(curator)
+    put_quarter(curator, next_round, 1s)
+    (earlier, later) = ([through("2027-Q3", rht)], [through("2027-Q3", gene("wheat", "Q"))])
+    replies = simulate(only: [], () => {
+      wait(1s - 1ms * Sim.below(4))
+      tasks.map_index(2, i => {
+        if i == 0 { bo.put("/overlaps/{id}/agreement", "") } else { try_stand(ann, later) }
+      })
+    })
+
+    wait(1m)
+    expect replies[0].status() == 200
+      and ann.get("/overlaps/{id}").text_at("status") == "introduced"
+    if replies[1].status() != 200 { expect replies[1].text_at("error") == "round_closing" }
+    expect ann.get(standing).json_at("targets")
+      == list_of(if replies[1].status() == 200 { later } else { earlier })
+    if ann.get("{next_round}/standing").json_at("taken") == list_of(earlier) {
+      expect only_overlap(ann, next_round) == id
+    } else {
+      expect_selection(ann, next_round, later, [], 100_000)
+      expect overlap_count(ann, next_round) == 0
+    }
   })
 }
 
@@ -1721,6 +1759,80 @@ test "a third laboratory that overlaps with both learns nothing from their intro
     introduced = introduce(bo, cy)
     expect cy.put(agreement_between(cy, ann), "").text_at("status") == "agreed"
     try_writes_after_closing([cy, curator], introduced)
+  })
+}
+
+// ## Secrets of a standing plan
+
+test "before closing, nobody can tell that Ann has a standing plan" {
+  set_time_limit(5m)
+  two_worlds.run(with_server, worlds => {
+    curator = open_consortium()
+    (ann, bo) = (member(curator, "ann"), member(curator, "bo"))
+    stand(bo, [through("2027-Q3", rht)])
+    _ = worlds.secretly(owner: ann, outsiders: [bo, curator], () => try_stand(ann, [
+      through("2027-Q3", rht),
+    ]))
+    expect put_round(curator, 1h, limit: 2_000_000).status() == 200
+    send_guesses([bo, curator])
+  })
+}
+
+// Bo would meet both her target that's left out and the one that has expired.
+test "a partner can't tell a standing plan from an entry of its taken targets" {
+  set_time_limit(5m)
+  two_worlds.run(with_server, worlds => {
+    curator = open_consortium()
+    (ann, bo, vrn) = (member(curator, "ann"), member(curator, "bo"), gene("wheat", "Vrn-A1"))
+    seal(bo, [rht, vrn, stretch(1, 10)])
+    plan = [through("2026-Q4", vrn), through("2027-Q1", stretch(1, 6_000_000))]
+      + ["2027-Q1", "2030-Q4"].map(quarter => through(quarter, rht))
+    _ = worlds.secretly_either(
+      owner: ann,
+      outsiders: [bo, curator],
+      () => try_seal(ann, [rht]),
+      () => try_stand(ann, plan),
+    )
+    close_round()
+    try_writes_after_closing([bo, curator], introduce(ann, bo))
+  })
+}
+
+test "neither Cy nor the curator can tell that Di had a standing plan that was skipped" {
+  set_time_limit(5m)
+  two_worlds.run(with_server, worlds => {
+    curator = open_consortium()
+    (di, cy) = (member(curator, "di"), member(curator, "cy"))
+    seal(cy, [gene("wheat", "Rht1")])
+    _ = worlds.secretly(owner: di, outsiders: [cy, curator], () => try_stand(di, [
+      through("2027-Q3", rht),
+    ]))
+    expect curator.delete(membership_path(di)).status() == 204
+    close_round()
+    expect overlap_count(cy) == 0
+    try_writes_after_closing([cy, curator])
+  })
+}
+
+test "a continued overlap doesn't tell Bo how long Ann's target stands, or what else she added" {
+  set_time_limit(5m)
+  two_worlds.run(with_server, worlds => {
+    curator = open_consortium()
+    (ann, bo, path) = ann_and_bo(curator)
+    expect put_round(curator, 1h, path: next_round).status() == 201
+    seal(bo, [gene("rice", "SLR1", "lodging")], next_round)
+    _ = worlds.secretly_either(
+      owner: ann,
+      outsiders: [bo, curator],
+      () => try_seal(ann, [gene("wheat", "Rht1")], next_round),
+      () => try_stand(
+        ann,
+        [gene("wheat", "Q"), gene("wheat", "Rht1")].map(one => through("2030-Q4", one)),
+      ),
+    )
+    close_round()
+    expect "/overlaps/{only_overlap(bo, next_round)}" == path
+    try_writes_after_closing([bo, curator], introduce(ann, bo))
   })
 }
 

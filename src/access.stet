@@ -47,7 +47,8 @@ pub fn own_entry(state: State, caller: SignedIn<Text>, quarter: Str) -> Entry {
 pub fn own_compared_entry(state: State, caller: SignedIn<Text>, quarter: Str) -> Entry {
   claim before private_rows.read_as(owner) { owner == caller.id }
   claim if succeeds {
-    compared_row(state, quarter, caller.id)?.read(private_rows.read_as(caller.id)) is some(compared)
+    compared_row(state, (quarter, caller.id))?.read(private_rows.read_as(caller.id))
+        is some(compared)
       and compared.targets == result.targets
   }
 
@@ -105,7 +106,7 @@ pub fn introduction(state: State, caller: SignedIn<Text>, id: Str) -> Introducti
   claim if result is some(told)
       and state.overlaps.row(id) is some(row)
       and row.partner_of(caller.id) is some(other) {
-    compared_row(state, row.quarter, other.lab_id)?.read(private_rows.read_as(other.lab_id))
+    compared_row(state, (row.quarter, other.lab_id))?.read(private_rows.read_as(other.lab_id))
         is some(compared)
       and told.targets.size == other.targets.size
       and every i, at in other.targets { compared.targets.get(at) == told.targets[i] }

@@ -2,18 +2,21 @@
 // None of it runs, since checking a comparison would take as long as making it.
 import server/private_rows { Private }
 import ./catalog { Catalog }
-import ./entries { Entry }
+import ./entries { Entry, Target }
 import ./matching { Finding, ResolvedPlan }
 import ./overlaps { Overlap }
-import ./rounds { Stage }
+import ./rounds { Stage, Terms }
+import ./standing { Selection, StandingPlan }
 import ./state { State }
 
 pub spec fn is_fair_change(before: State, after: State) -> Bool {
   adds_only_sealed_plans(before, after)
     and adds_only_exact_overlaps(before, after)
+    and continues_only_the_same(before, after)
     and skips_no_member(before, after)
     and if is_on_track(before) {
       is_on_track(after)
+        and chooses_at_each_turn(before, after)
         and keeps_plans_until_closed(before, after)
         and closes_with_each_overlap_once(before, after)
         and closes_with_skipped_entries_marked(before, after)
@@ -23,13 +26,82 @@ pub spec fn is_fair_change(before: State, after: State) -> Bool {
 // So a server is always on track, since each change keeps it so.
 pub proof fn a_new_server_is_on_track() { claim is_on_track(State {}) }
 
+// What a route does: it may change an entry before closing begins, or an overlap's agreements.
+pub spec fn leaves_closing_alone(before: State, after: State) -> Bool {
+  identical(after.resolved, before.resolved)
+    and identical(after.skipped, before.skipped)
+    and identical(after.selections, before.selections)
+    and identical(after.extended, before.extended)
+    and (every quarter: Text { stage_of(after, quarter) == stage_of(before, quarter) })
+    and (every key: (Text, Text) {
+      stage_of(before, key.0) is :sealing
+        or identical(after.entries.row(key), before.entries.row(key))
+    })
+    and (every id: Text {
+      after.overlaps.row(id)?.quarter == before.overlaps.row(id)?.quarter
+        and after.overlaps.row(id)?.continued_in == before.overlaps.row(id)?.continued_in
+    })
+    and keeps_counts(before, after)
+}
+
+pub spec fn keeps_counts(before: State, after: State) -> Bool {
+  every quarter: Text, first: Text, second: Text {
+    overlap_count(after, quarter, first, second) == overlap_count(before, quarter, first, second)
+  }
+}
+
+pub proof fn leaving_closing_alone_is_fair(before: State, after: State) {
+  claim if leaves_closing_alone(before, after) { is_fair_change(before, after) }
+
+  if leaves_closing_alone(before, after) {
+    prove adds_only_sealed_plans(before, after)
+    prove adds_only_exact_overlaps(before, after)
+    prove continues_only_the_same(before, after)
+    prove skips_no_member(before, after)
+    if is_on_track(before) {
+      prove has_plans_so_far(after)
+      prove has_overlaps_so_far(after)
+      prove has_no_early_marks(after)
+      prove has_extended_so_far(after)
+      prove chooses_at_each_turn(before, after)
+      prove keeps_plans_until_closed(before, after)
+      prove closes_with_each_overlap_once(before, after)
+      prove closes_with_skipped_entries_marked(before, after)
+    }
+  }
+}
+
+// A change stays fair if it then alters rounds and leaves their stages as they were.
+pub proof fn only_stages_matter(before: State, after: State, later: State) {
+  require is_fair_change(before, after)
+  require identical(later, State { ..after, rounds: later.rounds })
+  require every quarter: Text { stage_of(later, quarter) == stage_of(after, quarter) }
+  claim is_fair_change(before, later)
+
+  prove adds_only_sealed_plans(before, later)
+  prove adds_only_exact_overlaps(before, later)
+  prove continues_only_the_same(before, later)
+  prove skips_no_member(before, later)
+
+  if is_on_track(before) {
+    prove has_plans_so_far(later)
+    prove has_overlaps_so_far(later)
+    prove has_no_early_marks(later)
+    prove has_extended_so_far(later)
+    prove chooses_at_each_turn(before, later)
+    prove keeps_plans_until_closed(before, later)
+    prove closes_with_each_overlap_once(before, later)
+    prove closes_with_skipped_entries_marked(before, later)
+  }
+}
+
 // ## How far closing has got
 
 pub spec fn stage_of(state: State, quarter: Text) -> Stage {
   state.rounds.row(quarter)?.stage else :sealing
 }
 
-spec fn has_reached(stage: Stage, lab_id: Text) -> Bool {
+pub spec fn has_reached(stage: Stage, lab_id: Text) -> Bool {
   match stage {
     :sealing => false
     :comparing(progress) => lab_id <= progress.lab_id
@@ -66,8 +138,8 @@ pub spec fn takes_part(state: State, quarter: Text, lab_id: Text) -> Bool {
   state.members.row(lab_id) is not none and state.entries.row((quarter, lab_id)) is not none
 }
 
-pub spec fn compared_row(state: State, quarter: Text, lab_id: Text) -> Private<Entry>? {
-  state.extended.row((quarter, lab_id)) else state.entries.row((quarter, lab_id))
+pub spec fn compared_row(state: State, key: (Text, Text)) -> Private<Entry>? {
+  state.extended.row(key) else state.entries.row(key)
 }
 
 spec fn is_plan_of(plan: Private<ResolvedPlan>, entry: Private<Entry>, tables: Catalog) -> Bool {
@@ -83,14 +155,14 @@ pub spec fn adds_only_sealed_plans(before: State, after: State) -> Bool {
     if after.resolved.row((quarter, lab_id)) is some(plan)
         and not identical(before.resolved.row((quarter, lab_id)), some(plan)) {
       before.members.row(lab_id) is not none
-        and compared_row(after, quarter, lab_id) is some(entry)
+        and compared_row(after, (quarter, lab_id)) is some(entry)
         and is_plan_of(plan, entry, before.catalog)
     }
   }
 }
 
 // Closing never passes a member's entry without resolving it. No account's id is empty.
-spec fn skips_no_member(before: State, after: State) -> Bool {
+pub spec fn skips_no_member(before: State, after: State) -> Bool {
   every quarter: Text, lab_id: Text {
     if lab_id != ""
         and takes_part(before, quarter, lab_id)
@@ -101,11 +173,86 @@ spec fn skips_no_member(before: State, after: State) -> Bool {
   }
 }
 
-spec fn keeps_plans_until_closed(before: State, after: State) -> Bool {
+pub spec fn keeps_plans_until_closed(before: State, after: State) -> Bool {
   every quarter: Text, lab_id: Text {
     if before.resolved.row((quarter, lab_id)) is some(plan)
         and stage_of(after, quarter) is not :closed {
       identical(after.resolved.row((quarter, lab_id)), some(plan))
+    }
+  }
+}
+
+// ## Which standing targets are taken
+
+pub spec fn stands_in(stored: Private<StandingPlan>, quarter: Text) -> Bool {
+  opaque
+  stored.read(private_rows.read_as(stored.owner)) is some(plan)
+    and any one in plan { quarter <= one.through }
+}
+
+pub spec fn has_current_target(state: State, quarter: Text, lab_id: Text) -> Bool {
+  state.standing.row(lab_id) is some(plan) and stands_in(plan, quarter)
+}
+
+pub spec fn opened(stored: Private<Entry>?) -> Entry? {
+  row = try stored
+  row.read(private_rows.read_as(row.owner))
+}
+
+pub spec fn is_choice_of(
+  recorded: Private<Selection>,
+  extended: Private<Entry>?,
+  stored: Private<StandingPlan>,
+  quarter: Text,
+  is_member: Bool,
+  sealed: Private<Entry>?,
+  terms: Terms,
+  tables: Catalog,
+) -> Bool {
+  opaque
+  quarter.size <= Size.max_items()
+    and recorded.read(private_rows.read_as(recorded.owner)) is some(selection)
+    and stored.read(private_rows.read_as(stored.owner)) is some(plan)
+    and (opened(sealed) is none or opened(sealed)?.terms == terms)
+    and if standing.choose(plan, quarter, is_member, opened(sealed), terms, tables) returns chosen {
+      chosen is some(choice)
+        and choice.selection == selection
+        and choice.compared == opened(extended)
+    }
+}
+
+// The records are of the laboratory's own plan and entry, on the round's terms and today's tables.
+pub spec fn records_choice(before: State, after: State, quarter: Text, lab_id: Text) -> Bool {
+  after.selections.row((quarter, lab_id)) is some(selection)
+    and before.standing.row(lab_id) is some(plan)
+    and before.rounds.row(quarter) is some(round)
+    and is_choice_of(
+      selection,
+      after.extended.row((quarter, lab_id)),
+      plan,
+      quarter,
+      before.members.row(lab_id) is not none,
+      before.entries.row((quarter, lab_id)),
+      round.terms,
+      before.catalog,
+    )
+}
+
+pub spec fn keeps_records(before: State, after: State, quarter: Text, lab_id: Text) -> Bool {
+  identical(after.selections.row((quarter, lab_id)), before.selections.row((quarter, lab_id)))
+    and identical(after.extended.row((quarter, lab_id)), before.extended.row((quarter, lab_id)))
+}
+
+// Closing never passes a current target without choosing, and nothing else writes the records.
+pub spec fn chooses_at_each_turn(before: State, after: State) -> Bool {
+  every quarter: Text, lab_id: Text {
+    if lab_id != ""
+        and has_current_target(before, quarter, lab_id)
+        and not has_reached(stage_of(before, quarter), lab_id)
+        and has_reached(stage_of(after, quarter), lab_id) {
+      records_choice(before, after, quarter, lab_id)
+    } else {
+      keeps_records(before, after, quarter, lab_id)
     }
   }
 }
@@ -139,6 +286,63 @@ pub spec fn adds_only_exact_overlaps(before: State, after: State) -> Bool {
   }
 }
 
+// ## Which overlaps continue
+
+pub spec fn is_among(target: Target, stored: Private<Entry>?, positions: [u8]) -> Bool {
+  opened(stored) is some(entry) and any at in positions { entry.targets.get(at) == target }
+}
+
+pub spec fn has_same_targets(
+  one: Private<Entry>?,
+  in_one: [u8],
+  other: Private<Entry>?,
+  in_other: [u8],
+) -> Bool {
+  opaque
+  every target: Target {
+    is_among(target, one, in_one) == is_among(target, other, in_other)
+  }
+}
+
+// Whether an overlap is from a closed round, and says just what this round found between its two.
+pub spec fn says_the_same(state: State, overlap: Overlap, quarter: Text, found: Finding) -> Bool {
+  (first, second, earlier) = (overlap.first_lab(), overlap.second_lab(), overlap.finding())
+  stage_of(state, overlap.quarter) is :closed
+    and earlier.grade == found.grade
+    and has_same_targets(
+      compared_row(state, (overlap.quarter, first)),
+      earlier.first,
+      compared_row(state, (quarter, first)),
+      found.first,
+    )
+    and has_same_targets(
+      compared_row(state, (overlap.quarter, second)),
+      earlier.second,
+      compared_row(state, (quarter, second)),
+      found.second,
+    )
+}
+
+pub spec fn is_found_again(state: State, overlap: Overlap, quarter: Text) -> Bool {
+  state.resolved.row((quarter, overlap.first_lab())) is some(first)
+    and state.resolved.row((quarter, overlap.second_lab())) is some(second)
+    and any found: Finding {
+      is_finding_of(found, first, second) and says_the_same(state, overlap, quarter, found)
+    }
+}
+
+// So an agreement is never carried into a round in which the two share anything else.
+pub spec fn continues_only_the_same(before: State, after: State) -> Bool {
+  every id: Text, quarter: Text {
+    if before.overlaps.row(id) is some(earlier)
+        and after.overlaps.row(id) is some(overlap)
+        and overlap.is_listed_in(quarter)
+        and not earlier.is_listed_in(quarter) {
+      overlap.continues(earlier, quarter) and is_found_again(before, earlier, quarter)
+    }
+  }
+}
+
 // ## Both are told, once
 
 pub spec fn do_meet(first: Private<ResolvedPlan>, second: Private<ResolvedPlan>) -> Bool {
@@ -157,13 +361,15 @@ pub spec fn should_overlap(state: State, quarter: Text, first: Text, second: Tex
 pub spec fn overlap_count(state: State, quarter: Text, first: Text, second: Text) -> Int {
   state.overlaps.sum(overlap => {
     Int(
-      overlap.quarter == quarter and overlap.first_lab() == first and overlap.second_lab() == second
+      overlap.is_listed_in(quarter)
+        and overlap.first_lab() == first
+        and overlap.second_lab() == second
     )
   })
 }
 
 // When a round closes, two laboratories have one overlap if their plans meet, and otherwise none.
-spec fn closes_with_each_overlap_once(before: State, after: State) -> Bool {
+pub spec fn closes_with_each_overlap_once(before: State, after: State) -> Bool {
   every quarter: Text, first: Text, second: Text {
     if stage_of(before, quarter) is not :closed and stage_of(after, quarter) is :closed {
       overlap_count(after, quarter, first, second)
@@ -180,7 +386,7 @@ pub spec fn is_marked(state: State, quarter: Text, lab_id: Text) -> Bool {
 
 // This is what lets a laboratory have a list of overlaps, once the round has closed.
 pub spec fn counts_as_compared(state: State, quarter: Text, lab_id: Text) -> Bool {
-  compared_row(state, quarter, lab_id) is not none and not is_marked(state, quarter, lab_id)
+  compared_row(state, (quarter, lab_id)) is not none and not is_marked(state, quarter, lab_id)
 }
 
 pub spec fn is_unresolved(state: State, quarter: Text, lab_id: Text) -> Bool {
@@ -188,10 +394,13 @@ pub spec fn is_unresolved(state: State, quarter: Text, lab_id: Text) -> Bool {
 }
 
 // When a round closes, each of its entries has either been compared or is marked, and never both.
-spec fn closes_with_skipped_entries_marked(before: State, after: State) -> Bool {
+// Just the laboratories that were compared will get a list.
+pub spec fn closes_with_skipped_entries_marked(before: State, after: State) -> Bool {
   every quarter: Text, lab_id: Text {
     if stage_of(before, quarter) is not :closed and stage_of(after, quarter) is :closed {
       is_marked(after, quarter, lab_id) == is_unresolved(before, quarter, lab_id)
+        and counts_as_compared(after, quarter, lab_id)
+          == (before.resolved.row((quarter, lab_id)) is not none)
     }
   }
 }
@@ -199,19 +408,32 @@ spec fn closes_with_skipped_entries_marked(before: State, after: State) -> Bool 
 // ## Between steps
 
 // What's true between any two steps of closing, and so after a crash too.
-spec fn is_on_track(state: State) -> Bool {
-  has_plans_so_far(state) and has_overlaps_so_far(state) and has_no_early_marks(state)
+pub spec fn is_on_track(state: State) -> Bool {
+  has_plans_so_far(state)
+    and has_overlaps_so_far(state)
+    and has_no_early_marks(state)
+    and has_extended_so_far(state)
 }
 
-spec fn has_plans_so_far(state: State) -> Bool {
+pub spec fn has_plans_so_far(state: State) -> Bool {
   every quarter: Text, lab_id: Text {
     if state.resolved.row((quarter, lab_id)) is not none {
-      stage_of(state, quarter) is :comparing(progress) and "" < lab_id <= progress.lab_id
+      stage_of(state, quarter) is :comparing(progress)
+        and "" < lab_id <= progress.lab_id
+        and compared_row(state, (quarter, lab_id)) is not none
     }
   }
 }
 
-spec fn has_overlaps_so_far(state: State) -> Bool {
+pub spec fn has_extended_so_far(state: State) -> Bool {
+  every quarter: Text, lab_id: Text {
+    if state.extended.row((quarter, lab_id)) is not none {
+      stage_of(state, quarter) is :closed or state.resolved.row((quarter, lab_id)) is not none
+    }
+  }
+}
+
+pub spec fn has_overlaps_so_far(state: State) -> Bool {
   every quarter: Text, first: Text, second: Text {
     if not has_compared(stage_of(state, quarter), first, second) {
       overlap_count(state, quarter, first, second) == 0
@@ -224,7 +446,7 @@ spec fn has_overlaps_so_far(state: State) -> Bool {
   }
 }
 
-spec fn has_no_early_marks(state: State) -> Bool {
+pub spec fn has_no_early_marks(state: State) -> Bool {
   every quarter: Text, lab_id: Text {
     if is_marked(state, quarter, lab_id) { stage_of(state, quarter) is :closed }
   }

@@ -57,8 +57,19 @@ pub spec fn Overlap.is_listed_in(self, quarter: Text) -> Bool {
   @quarter == quarter or @continued_in.has(quarter)
 }
 
+// It's listed in one more round, and has the same laboratories, targets and agreements.
+pub spec fn Overlap.continues(self, earlier: Overlap, quarter: Text) -> Bool {
+  not earlier.is_listed_in(quarter)
+    and @continued_in == earlier.continued_in + [quarter]
+    and @quarter == earlier.quarter
+    and @grade == earlier.grade
+    and @first == earlier.first
+    and @second == earlier.second
+}
+
 pub fn Overlap.continue_in(edit self, quarter: Str) {
   require @quarter != quarter and not @continued_in.has(quarter)
+  claim @continues(old self, quarter)
 
   @continued_in.push(quarter)
 }
@@ -92,7 +103,14 @@ pub OverlapIndexes is store.Indexes<Text, Overlap> {
     @pair.add((first, second))
     @lab_and_quarter.add((first, overlap.quarter))
     @lab_and_quarter.add((second, overlap.quarter))
-    for quarter in overlap.continued_in {
+    for at, quarter in overlap.continued_in {
+      invariant every key: (Text, Text) {
+        @lab_and_quarter.has(key)
+          == ((old @lab_and_quarter).has(key)
+            or (overlap.involves(key.0)
+              and (key.1 == overlap.quarter or overlap.continued_in[..at].has(key.1))))
+      }
+
       @lab_and_quarter.add((first, quarter))
       @lab_and_quarter.add((second, quarter))
     }

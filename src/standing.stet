@@ -55,6 +55,8 @@ pub fn choose(
     }
   }
 
+  claim if result?.compared is some(entry) { is_member and entry.terms == terms }
+
   current = plan.filter(one => one.is_current(quarter))
   if current.is_empty() { return none }
   if is_member { return take_what_fits(current, sealed, terms, tables) }

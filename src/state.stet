@@ -42,7 +42,7 @@ pub fn State.is_closed(self, quarter: Str) -> Bool {
 
 // The targets that closing compares for a laboratory, which are those that its overlaps refer to.
 pub fn State.compared_entry(self, quarter: Str, lab_id: Str) -> Private<Entry>? {
-  claim identical(result, closing_rules.compared_row(self, quarter, lab_id))
+  claim identical(result, closing_rules.compared_row(self, (quarter, lab_id)))
 
   @extended.get((quarter, lab_id)) else @entries.get((quarter, lab_id))
 }
@@ -256,7 +256,9 @@ pub State is saved_state.Stored {
 
     // The tests that break a rule on purpose skip these. package.stet lets no route do so.
     if not tx.skips_proof {
-      proved require closing_rules.is_fair_change(before, after)
+      // `leaving_closing_alone_is_fair` shows that the first implies the second.
+      proved require closing_rules.leaves_closing_alone(before, after)
+        or closing_rules.is_fair_change(before, after)
       proved require if before.only_members_are_waiting() {
         after.only_members_are_waiting() and introduces_only_members(before, after)
       }

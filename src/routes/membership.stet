@@ -4,6 +4,7 @@ import json { Json }
 import server/http { Request, Response, Staff }
 import server/verbs { Verbs }
 import /src/access
+import /src/closing_rules { keeps_counts }
 import /src/overlaps { Overlap }
 import /src/state { State, database }
 import ./paging { Listing, Wanted }
@@ -55,12 +56,15 @@ fn withdraw_pending_agreements(edit state: State, lab_id: Str) {
     withdraws_only(lab_id, (old state).overlaps.row(id), state.overlaps.row(id))
   }
 
+  claim keeps_counts(old state, state)
+
   ids = state.overlaps.all_with_key(it => it.lab, lab_id).keys()
   prove every id: Text {
     if state.overlaps.row(id)?.has_pending_agreement(lab_id) == true { ids.has(id) }
   }
 
   for done, id in ids {
+    invariant keeps_counts(old state, state)
     invariant every i in 0..done {
       state.overlaps.row(ids[i])?.has_pending_agreement(lab_id) != true
     }

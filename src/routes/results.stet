@@ -192,8 +192,8 @@ pub fn reply_hides_the_other(
         and in_one.has_same_own_side(in_two, caller.id)
         and one.rounds.row(in_one.quarter) == two.rounds.row(in_one.quarter)
         and identical(
-          compared_row(one, in_one.quarter, caller.id),
-          compared_row(two, in_one.quarter, caller.id),
+          compared_row(one, (in_one.quarter, caller.id)),
+          compared_row(two, (in_one.quarter, caller.id)),
         ) {
       identical(from_one, from_two)
     }

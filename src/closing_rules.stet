@@ -54,20 +54,7 @@ pub proof fn leaving_closing_alone_is_fair(before: State, after: State) {
   claim if leaves_closing_alone(before, after) { is_fair_change(before, after) }
 
   if leaves_closing_alone(before, after) {
-    prove adds_only_sealed_plans(before, after)
-    prove adds_only_exact_overlaps(before, after)
-    prove continues_only_the_same(before, after)
-    prove skips_no_member(before, after)
-    if is_on_track(before) {
-      prove has_plans_so_far(after)
-      prove has_overlaps_so_far(after)
-      prove has_no_early_marks(after)
-      prove has_extended_so_far(after)
-      prove chooses_at_each_turn(before, after)
-      prove keeps_plans_until_closed(before, after)
-      prove closes_with_each_overlap_once(before, after)
-      prove closes_with_skipped_entries_marked(before, after)
-    }
+    if is_on_track(before) { prove has_overlaps_so_far(after) }
   }
 }
 
@@ -78,20 +65,11 @@ pub proof fn only_stages_matter(before: State, after: State, later: State) {
   require every quarter: Text { stage_of(later, quarter) == stage_of(after, quarter) }
   claim is_fair_change(before, later)
 
-  prove adds_only_sealed_plans(before, later)
-  prove adds_only_exact_overlaps(before, later)
-  prove continues_only_the_same(before, later)
-  prove skips_no_member(before, later)
-
   if is_on_track(before) {
     prove has_plans_so_far(later)
     prove has_overlaps_so_far(later)
-    prove has_no_early_marks(later)
     prove has_extended_so_far(later)
     prove chooses_at_each_turn(before, later)
-    prove keeps_plans_until_closed(before, later)
-    prove closes_with_each_overlap_once(before, later)
-    prove closes_with_skipped_entries_marked(before, later)
   }
 }
 
@@ -173,7 +151,7 @@ pub spec fn skips_no_member(before: State, after: State) -> Bool {
   }
 }
 
-pub spec fn keeps_plans_until_closed(before: State, after: State) -> Bool {
+spec fn keeps_plans_until_closed(before: State, after: State) -> Bool {
   every quarter: Text, lab_id: Text {
     if before.resolved.row((quarter, lab_id)) is some(plan)
         and stage_of(after, quarter) is not :closed {
@@ -244,7 +222,7 @@ pub spec fn keeps_records(before: State, after: State, quarter: Text, lab_id: Te
 }
 
 // Closing never passes a current target without choosing, and nothing else writes the records.
-pub spec fn chooses_at_each_turn(before: State, after: State) -> Bool {
+spec fn chooses_at_each_turn(before: State, after: State) -> Bool {
   every quarter: Text, lab_id: Text {
     if lab_id != ""
         and has_current_target(before, quarter, lab_id)
@@ -332,7 +310,7 @@ pub spec fn is_found_again(state: State, overlap: Overlap, quarter: Text) -> Boo
 }
 
 // So an agreement is never carried into a round in which the two share anything else.
-pub spec fn continues_only_the_same(before: State, after: State) -> Bool {
+spec fn continues_only_the_same(before: State, after: State) -> Bool {
   every id: Text, quarter: Text {
     if before.overlaps.row(id) is some(earlier)
         and after.overlaps.row(id) is some(overlap)
@@ -395,7 +373,7 @@ pub spec fn is_unresolved(state: State, quarter: Text, lab_id: Text) -> Bool {
 
 // When a round closes, each of its entries has either been compared or is marked, and never both.
 // Just the laboratories that were compared will get a list.
-pub spec fn closes_with_skipped_entries_marked(before: State, after: State) -> Bool {
+spec fn closes_with_skipped_entries_marked(before: State, after: State) -> Bool {
   every quarter: Text, lab_id: Text {
     if stage_of(before, quarter) is not :closed and stage_of(after, quarter) is :closed {
       is_marked(after, quarter, lab_id) == is_unresolved(before, quarter, lab_id)

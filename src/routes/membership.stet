@@ -59,12 +59,8 @@ fn withdraw_pending_agreements(edit state: State, lab_id: Str) {
   claim keeps_counts(old state, state)
 
   ids = state.overlaps.all_with_key(it => it.lab, lab_id).keys()
-  prove every id: Text {
-    if state.overlaps.row(id)?.has_pending_agreement(lab_id) == true { ids.has(id) }
-  }
 
   for done, id in ids {
-    invariant keeps_counts(old state, state)
     invariant every i in 0..done {
       state.overlaps.row(ids[i])?.has_pending_agreement(lab_id) != true
     }

@@ -1,5 +1,5 @@
-// Takes the built server through a whole round, with entries of the largest size. It's killed as
-// the round closes, to show that the data is really on the disk.
+// Takes the built server through two rounds, with entries and then standing plans of the largest
+// size. It's killed as each round closes, to show that the data is really on the disk.
 import exec
 import json { Json }
 import settings
@@ -10,7 +10,6 @@ import web
 const lab_count = 25  // more than closing compares with in one step
 const max_targets = 200
 const max_batch = 1_000
-const round = "/rounds/2027-Q1"
 
 data Login is Json { name: Text, password: Text }
 data Application is Json { name: Text, password: Text, lab: Text, contact: Text }
@@ -20,6 +19,9 @@ data Locus { kind: Text, crop: Text, name: Text }
 Locus is Json { kind as "type" }
 data Target { locus: Locus, trait_name: Text, method: Text }
 Target is Json { trait_name as "trait" }
+data Standing { locus: Locus, trait_name: Text, method: Text, through: Text }
+Standing is Json { trait_name as "trait" }
+data Selection is Json { taken: List<Standing>, territory: Int }
 data Round is Json { status: Text }
 data Partner is Json { lab: Text, targets: List<Target> }
 data Overlap is Json { id: Text, grade: Text, partner: Partner? }
@@ -68,12 +70,23 @@ fn largest_plan(lab: Int) -> List<Target> {
   })
 }
 
-fn set_deadline(curator: web.Client, time_left: Duration) {
+fn standing_plan(lab: Int) -> List<Standing> {
+  largest_plan(lab).reversed().map(one => {
+    Standing {
+      locus: one.locus,
+      trait_name: one.trait_name,
+      method: one.method,
+      through: "2027-Q2",
+    }
+  })
+}
+
+fn set_deadline(curator: web.Client, quarter: Str, time_left: Duration) {
   terms = json.object()
     .put("closes_at", "{Clock.now() + time_left}")
     .put("territory_limit", max_targets)
     .put("gene_territory", 1)
-  put(curator, round, terms.finish())
+  put(curator, "/rounds/{quarter}", terms.finish())
 }
 
 fn seal_as_new_member(curator: web.Client, lab: Int) -> web.Client {
@@ -91,12 +104,25 @@ fn seal_as_new_member(curator: web.Client, lab: Int) -> web.Client {
   member
 }
 
-fn overlaps_of(member: web.Client) -> List<Overlap> {
+fn overlaps_of(member: web.Client, quarter: Str = "2027-Q1") -> List<Overlap> {
   var all = List<Overlap>(), cursor = ""
   loop {
-    page = member.get_json<Overlaps>("/rounds/2027-Q1/overlaps?from={cursor}")
+    page = member.get_json<Overlaps>("/rounds/{quarter}/overlaps?from={cursor}")
     all.extend(page.items)
     cursor = page.next else return all
+  }
+}
+
+fn close_with_a_kill(edit server: exec.Child, curator: web.Client, quarter: Str) {
+  round: Url = "/rounds/{quarter}"
+  set_deadline(curator, quarter, 3s)
+  while curator.get_json<Round>(round).status == "open" { _ = tasks.sleep(20ms) }
+  _ = exec.stop(server, :kill, 0s)
+  server = start()
+  give_up_at = Clock.monotonic() + 60s
+  while curator.get_json<Round>(round).status != "closed" {
+    if Clock.monotonic() > give_up_at { panic("the round didn't close") }
+    _ = tasks.sleep(100ms)
   }
 }
 
@@ -109,20 +135,11 @@ fn main() {
   })
 
   _ = curator.post("/genes", :json(json.object().put("genes", genes).finish()))
-  set_deadline(curator, 1h)
+  set_deadline(curator, "2027-Q1", 1h)
   var labs = List<web.Client>()
   for lab in 0..lab_count { labs.push(seal_as_new_member(curator, lab)) }
 
-  set_deadline(curator, 3s)
-  while curator.get_json<Round>(round).status == "open" { _ = tasks.sleep(20ms) }
-  _ = exec.stop(server, :kill, 0s)
-  server = start()
-  give_up_at = Clock.monotonic() + 60s
-  while curator.get_json<Round>(round).status != "closed" {
-    if Clock.monotonic() > give_up_at { panic("the round didn't close") }
-    _ = tasks.sleep(100ms)
-  }
-
+  close_with_a_kill(edit server, curator, "2027-Q1")
   for member in labs {
     found = overlaps_of(member)
     if found.size != lab_count - 1 { panic("an overlap is lost, or was found twice") }
@@ -140,6 +157,20 @@ fn main() {
   partners = overlaps_of(labs[0]).filter_map(overlap => overlap.partner)
   if partners != [Partner { lab: "Lab 1", targets: largest_plan(1) }] {
     panic("the wrong laboratories were introduced")
+  }
+
+  for lab, member in labs {
+    put(member, "/me/standing", json.object().put("targets", standing_plan(lab)).finish())
+  }
+
+  close_with_a_kill(edit server, curator, "2027-Q2")
+  for lab, member in labs {
+    selection = member.get_json<Selection>("/rounds/2027-Q2/standing")
+    if selection != (Selection { taken: standing_plan(lab), territory: max_targets }) {
+      panic("a standing target wasn't taken")
+    }
+
+    if overlaps_of(member, "2027-Q2") != overlaps_of(member) { panic("an overlap didn't continue") }
   }
 
   // On Windows, :term is a kill.

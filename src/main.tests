@@ -1,6 +1,5 @@
 // These tests run the real server on a simulated network, disk and clock.
 import json
-import sim
 import tasks
 import server/access_test { Customer }
 import server/request_search
@@ -1204,13 +1203,14 @@ test "whatever fails during closing, an overlap continues once" {
 
 test "an agreement and a change of plan that race with closing each count wholly or not at all" {
   set_time_limit(5m)
+  lead = each(0ms, 3ms, 10ms, 500ms)
   with_server(() => {
     curator = open_three_rounds()
     (ann, bo, id) = ann_waits_for_bo(curator)
     put_quarter(curator, next_round, 1s)
     (earlier, later) = ([through("2027-Q3", rht)], [through("2027-Q3", gene("wheat", "Q"))])
     replies = simulate(only: [], () => {
-      wait(1s - 1ms * Sim.below(4))
+      wait(1s - lead)
       tasks.map_index(2, i => {
         if i == 0 { bo.put("/overlaps/{id}/agreement", "") } else { try_stand(ann, later) }
       })

@@ -1,7 +1,11 @@
 # Notes
 
 ## Open questions
-None.
+- The ticket for `?order=grade` sorts each grade by the other laboratory's name. Before an introduction
+  that would break rule 1, since a place between "Oat Lab" and "Zea Group" narrows down who the other
+  is. So only a partner's name counts, and the overlaps that aren't introduced come first in their
+  grade, by `id`. Would the owner rather have them last? Then one that's introduced while its list is
+  being read could be missed, where now it can only come twice.
 
 ## Rules that must always hold
 1. No other laboratory learns my name or my plans unless we have both agreed, and then only the
@@ -31,6 +35,9 @@ None.
     given.
 13. Nobody else learns anything of my standing plan that they wouldn't learn if I had sealed its taken
     targets.
+14. If nothing changes while I read them, the pages with `?order=grade` have exactly the overlaps that
+    the plain list has, each once.
+15. With `?order=grade`, no overlap comes before one of a better grade.
 
 ## Other rules
 - Before an introduction, a laboratory learns that an overlap exists, its grade, and which of its own
@@ -72,6 +79,9 @@ None.
 - `PUT /me/standing` gets 403 before `round_closing`, and `DELETE` gets 404 before it.
 - A continued overlap shows its targets in the order, and with the repeats, of its first round.
 - An overlap continues from any round that has closed, even a later quarter's, and even after a gap.
+- `?order=grade` compares names in lower case, with "ß" as "ss". There, an accented letter that's typed
+  as two characters sorts as those two.
+- A `from` that isn't from the same list, in the same order, gets the first page.
 - Rounds close one at a time, in the order of their deadlines and then of their quarters.
 - There's no way to decline. A laboratory just doesn't agree, and the other can't tell.
 - A dismissed laboratory is skipped at closing. Its pending agreements in every round are withdrawn,

@@ -17,11 +17,11 @@ fn with_server(scenario: fn()) { scenarios.run(main, settings: curator_login, sc
 
 // ## Accounts
 
-fn join(name: Str) -> TestClient {
+fn join(name: Str, lab_name: Str? = none) -> TestClient {
   form = json.object()
     .put("name", name)
     .put("password", "{name} password")
-    .put("lab", "The {name} laboratory")
+    .put("lab", lab_name else "The {name} laboratory")
     .put("contact", "{name}@example.org")
   as_user(name).with_login(anonymous().post("/join", form.finish()))
 }
@@ -75,8 +75,8 @@ test "an applicant can't fill the store by setting its contact again and again" 
 
 fn membership_path(lab: TestClient) -> Text { "/labs/{lab.get("/me").text_at("id")}/membership" }
 
-fn member(curator: TestClient, name: Str) -> TestClient {
-  lab = join(name)
+fn member(curator: TestClient, name: Str, lab_name: Str? = none) -> TestClient {
+  lab = join(name, lab_name)
   expect curator.put(membership_path(lab), "").status() == 204
   lab
 }
@@ -1353,11 +1353,11 @@ test "a list's pages have its continued and its new overlaps, or with ?new=true 
 const old_header: [u8] = embed "../test/old_data/state.0"
 const old_journal: [u8] = embed "../test/old_data/state.1"
 
-fn with_store(header: [u8], journal: [u8], scenario: fn()) {
+fn with_store(state_0: [u8], state_1: [u8], scenario: fn()) {
   scenarios.run(
     main,
     settings: [curator_login[0], curator_login[1], "DATA=old"],
-    files: [("old/state.0", header), ("old/state.1", journal)],
+    files: [("old/state.0", state_0), ("old/state.1", state_1)],
     scenario,
   )
 }
@@ -1467,6 +1467,24 @@ test "of several old overlaps that fit, the one with the latest quarter continue
     for lab in [di, ed] { seal(lab, [gene("wheat", "Vrn-A1")], next_round) }
     close_round()
     expect di.get("{next_round}/overlaps").body == di.get(overlaps).body
+  })
+}
+
+// The build of saved/0009 wrote this one, also in a scene, and sent Ann the list that's beside it.
+// In 2027-Q1 she was introduced to "Zea Group", "barley lab" and "Oat Lab", whose overlaps are
+// high, and to "Avena Unit", whose overlap is medium.
+const introductions_0: [u8] = embed "../test/old_introductions/state.0"
+const introductions_1: [u8] = embed "../test/old_introductions/state.1"
+const introductions_list: [u8] = embed "../test/old_introductions/list.json"
+
+fn with_old_introductions(scenario: fn()) { with_store(introductions_0, introductions_1, scenario) }
+
+test "the plain list of old introductions is just what it was, and so is its `next`" {
+  with_old_introductions(() => {
+    ann = log_in("ann")
+    expect ann.get(overlaps).bytes() == introductions_list
+    expect ann.get("{overlaps}?limit=2").text_at("next")
+      == "EwHCYTRhMGU4M2NhNDE3Y2IwZmVhNmNkZTYyNTJkNzJjZTc5"
   })
 }
 

@@ -558,12 +558,16 @@ fn ann_and_bo(curator: TestClient) -> (TestClient, TestClient, Text) {
   (ann, bo, "/overlaps/{ann.get(overlaps).text_at("items.0.id")}")
 }
 
-// The agreement of the one overlap that two laboratories have in a round.
-fn agreement_between(one: TestClient, other: TestClient, path: Str = round) -> Text {
+// The id of the one overlap that two laboratories have in a round.
+fn overlap_between(one: TestClient, other: TestClient, path: Str = round) -> Text {
   (own, theirs) = (one.get("{path}/overlaps"), other.get("{path}/overlaps"))
   ids = List.filled_by(own.int_at("items.size"), i => own.text_at("items.{i}.id"))
   [id] = ids.filter(id => theirs.contains(id)) else panic("they have one overlap")
-  "/overlaps/{id}/agreement"
+  id
+}
+
+fn agreement_between(one: TestClient, other: TestClient, path: Str = round) -> Text {
+  "/overlaps/{overlap_between(one, other, path)}/agreement"
 }
 
 // Returns their agreement.
@@ -1342,6 +1346,150 @@ test "a list's pages have its continued and its new overlaps, or with ?new=true 
   })
 }
 
+// ## The best overlaps first
+
+const by_grade = "{overlaps}?order=grade"
+
+// Its overlap with `rht` has this grade.
+fn graded(grade: Str) -> Text {
+  match grade {
+    "high" => rht
+    "medium" => gene("wheat", "Rht-B1", "height", "mapping")
+    else => gene("wheat", "Rht-B1", "yield", "mapping")
+  }
+}
+
+// Closes a round in which Ann meets a laboratory of each name and grade. Returns her and them.
+fn ann_meets(labs: [(Str, Str)]) -> (TestClient, List<TestClient>) {
+  curator = open_consortium()
+  ann = member(curator, "ann")
+  seal(ann, [rht])
+  var others = List<TestClient>()
+  for i, (lab_name, grade) in labs {
+    other = member(curator, "lab{i}", lab_name)
+    seal(other, [graded(grade)])
+    others.push(other)
+  }
+
+  close_round()
+  (ann, others)
+}
+
+fn column(page: Reply, field: Str) -> List<Text> {
+  List.filled_by(page.int_at("items.size"), i => page.text_at("items.{i}.{field}"))
+}
+
+// Follows `next` to the end, and returns one field of each overlap.
+fn paged(lab: TestClient, path: Str, limit: Int, field: Str, left_out: Int = 0) -> List<Text> {
+  var all = List<Text>(), cursor = ""
+  loop {
+    page = lab.get("{path}&limit={limit}&from={cursor}")
+    expect page.int_at("left_out") == left_out and 1 <= page.int_at("items.size") <= limit
+    all.extend(column(page, field))
+    if page.json_at("next") == "null" { return all }
+    expect page.int_at("items.size") == limit
+    cursor = page.text_at("next")
+  }
+}
+
+test "?order=grade lists high, medium and low, on one page or on several" {
+  with_server(() => {
+    (ann, _) = ann_meets([("A", "low"), ("B", "high"), ("C", "medium")])
+    listed = ann.get(by_grade)
+    expect column(listed, "grade") == ["high", "medium", "low"]
+    for limit in 1..=4 {
+      expect paged(ann, by_grade, limit, "id") == column(listed, "id")
+    }
+
+    for i, id in column(listed, "id") {
+      expect listed.json_at("items.{i}") == ann.get("/overlaps/{id}").body
+    }
+  })
+}
+
+fn expect_cereal_order(ann: TestClient) {
+  expect column(ann.get(by_grade), "partner.lab")
+    == ["barley lab", "Oat Lab", "Zea Group", "Avena Unit"]
+  first = ann.get("{by_grade}&limit=2")
+  expect column(first, "partner.lab") == ["barley lab", "Oat Lab"]
+  kill()
+  start([])
+  second = ann.get("{by_grade}&limit=2&from={first.text_at("next")}")
+  expect column(second, "partner.lab") == ["Zea Group", "Avena Unit"]
+  expect second.json_at("next") == "null"
+}
+
+test "within a grade, partners go by name, also with a restart between the pages" {
+  with_server(() => {
+    (ann, others) = ann_meets([
+      ("Zea Group", "high"),
+      ("barley lab", "high"),
+      ("Oat Lab", "high"),
+      ("Avena Unit", "medium"),
+    ])
+    for other in others { _ = introduce(ann, other) }
+    expect_cereal_order(ann)
+  })
+}
+
+test "in a grade, names go by code point, and those that tie by the overlap's id" {
+  with_server(() => {
+    (ann, others) =
+      ann_meets([("Lab 9", "high"), ("oat lab", "high"), ("Lab 10", "high"), ("Oat Lab", "high")])
+    for other in others { _ = introduce(ann, other) }
+    ids = others.map(other => overlap_between(ann, other))
+    for limit in 1..=4 {
+      expect paged(ann, by_grade, limit, "id")
+        == [ids[2], ids[0], min(ids[1], ids[3]), max(ids[1], ids[3])]
+    }
+  })
+}
+
+test "a continued overlap takes its place by grade, and ?new=true leaves it out" {
+  with_server(() => {
+    curator = open_three_rounds()
+    ann = member(curator, "ann")
+    stand(ann, [rht, stretch(1, 6_000_000)].map(one => through("2027-Q3", one)))
+    stand(member(curator, "bo"), [through("2027-Q3", graded("medium"))])
+    seal(member(curator, "cy"), [graded("low")], next_round)
+    seal(member(curator, "di"), [graded("high")], next_round)
+    close_round()
+    close_round()
+
+    path = "{next_round}/overlaps?order=grade"
+    expect column(ann.get(path), "quarter") == ["2027-Q2", "2027-Q1", "2027-Q2"]
+    for limit in 1..=3 {
+      expect paged(ann, path, limit, "grade", left_out: 1) == ["high", "medium", "low"]
+      expect paged(ann, "{path}&new=true", limit, "grade", left_out: 1) == ["high", "low"]
+    }
+  })
+}
+
+test "any order but grade is refused, and the list's other refusals are as they were" {
+  with_server(() => {
+    curator = open_consortium()
+    (ann, bo, cy) = (member(curator, "ann"), member(curator, "bo"), member(curator, "cy"))
+    for lab in [ann, bo] { seal(lab, [rht]) }
+    expect curator.delete(membership_path(bo)).status() == 204
+    early = ann.get(by_grade)
+    expect early.status() == 409 and early.text_at("error") == "not_closed"
+
+    close_round()
+    for bad in ["name", "GRADE", "", "grade+", "grade&order=name", "name&order=grade"] {
+      expect ann.get("{overlaps}?order={bad}").status() == 400
+    }
+
+    for bad in ["limit=0", "limit=201", "new=", "new=1"] {
+      expect ann.get("{by_grade}&{bad}").status() == 400
+    }
+
+    skipped = bo.get(by_grade)
+    expect skipped.status() == 409 and skipped.text_at("error") == "not_compared"
+    expect cy.get(by_grade).status() == 404 and anonymous().get(by_grade).status() == 401
+    expect ann.get(by_grade).body == empty_list
+  })
+}
+
 // ## Old data
 
 // The build of saved/0002 wrote this store in a scene, so its passwords only work in one.
@@ -1486,6 +1634,10 @@ test "the plain list of old introductions is just what it was, and so is its `ne
     expect ann.get("{overlaps}?limit=2").text_at("next")
       == "EwHCYTRhMGU4M2NhNDE3Y2IwZmVhNmNkZTYyNTJkNzJjZTc5"
   })
+}
+
+test "old introductions are listed by grade and name" {
+  with_old_introductions(() => expect_cereal_order(log_in("ann")))
 }
 
 // ## Secrets

@@ -1,17 +1,20 @@
 // The routes by which a laboratory learns of its overlaps, and agrees to introductions.
+import bytes
 import error
 import json { Json }
 import server/http { Request, Response, SignedIn }
+import server/store
 import server/verbs { Verbs }
 import /src/access
 import /src/closing_rules { compared_row }
 import /src/entries { Target }
 import /src/matching { Grade }
+import /src/ordering { Place }
 import /src/overlaps { Overlap, Status }
 import /src/rounds { Quarter }
 import /src/standing { Selection }
 import /src/state { State, database }
-import ./paging { Wanted }
+import ./paging { PageSize, Wanted }
 
 pub fn add_routes(edit router: http.Router<Text>) {
   router.read("GET /rounds/:quarter/overlaps", list)
@@ -108,9 +111,15 @@ data OverlapPage { items: List<OverlapReply>, next: Text?, left_out: Int }
 OverlapPage is Json { writes_null = true }
 
 type Flag = Text where it == "true" or it == "false", "must be true or false"
+type Order = Text where it == "grade", "must be grade"
 
 // `?new=true` asks for just the overlaps that this round was the first to find.
-data Filter is http.Query { new: Flag = "false" }
+data Filter { new: Flag = "false", order: Order? }
+Filter is http.Query { null_is_none = false }  // so that an empty `order=` is refused
+
+fn Filter.keeps(self, overlap: Overlap, quarter: Str) -> Bool {
+  @new == "false" or overlap.quarter == quarter
+}
 
 fn list(
   caller: SignedIn<Text>,
@@ -123,13 +132,50 @@ fn list(
     own = access.own_selection(state, caller, quarter)
     check_has_results(state, caller.id, quarter, own)
     rows = state.overlaps.all_with_key(it => it.lab_and_quarter, (caller.id, quarter))
-    page = rows.page<OverlapReply>(wanted.from, wanted.limit, (id, overlap) => {
-      if filter.new == "true" and overlap.quarter != quarter { return none }
-      reply_for(state, caller, id, overlap)
-    })
+    page = if filter.order is none {
+      rows.page<OverlapReply>(wanted.from, wanted.limit, (id, overlap) => {
+        if not filter.keeps(overlap, quarter) { return none }
+        reply_for(state, caller, id, overlap)
+      })
+    } else {
+      kept = rows.to_list().filter(((_, overlap)) => filter.keeps(overlap, quarter))
+      places = kept.map(((id, overlap)) => place_for(state, caller, id, overlap))
+      first_page(state, caller, ordering.after(places, wanted.from), wanted.limit)
+    }
 
     OverlapPage { items: page.items, next: page.next, left_out: own?.left_out.size else 0 }
   })
+}
+
+// It has the other's name only if `reply_for` does.
+fn place_for(state: State, caller: SignedIn<Text>, id: Str, overlap: Overlap) -> Place {
+  grade = access.overlap_view(state, caller.id, overlap).grade
+  told = access.introduction(state, caller, id) else return Place(grade, none, id)
+  Place(grade, told.lab.name, id)
+}
+
+// A page ends early once its items take this much memory, as the store's own pages do.
+const max_page_bytes = 1 << 20
+
+fn first_page(
+  state: State,
+  caller: SignedIn<Text>,
+  places: [Place],
+  limit: PageSize,
+) -> store.Page<OverlapReply> {
+  var items = List<OverlapReply>(), size = 0
+  for at, place in places {
+    if at == limit or size >= max_page_bytes {
+      return store.Page { items, next: places[at - 1].cursor() }
+    }
+
+    overlap = state.overlaps.get(place.id) else panic("a place is that of a stored overlap")
+    reply = reply_for(state, caller, place.id, overlap)
+    size += bytes.memory_size(reply) else panic("a reply can be measured")
+    items.push(reply)
+  }
+
+  store.Page { items }
 }
 
 fn show(caller: SignedIn<Text>, id: Str) -> OverlapReply {

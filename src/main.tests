@@ -17,13 +17,17 @@ fn with_server(scenario: fn()) { scenarios.run(main, settings: curator_login, sc
 
 // ## Accounts
 
-fn join(name: Str, lab_name: Str? = none) -> TestClient {
+fn try_join(name: Str, lab_name: Str?) -> Reply {
   form = json.object()
     .put("name", name)
     .put("password", "{name} password")
     .put("lab", lab_name else "The {name} laboratory")
     .put("contact", "{name}@example.org")
-  as_user(name).with_login(anonymous().post("/join", form.finish()))
+  anonymous().post("/join", form.finish())
+}
+
+fn join(name: Str, lab_name: Str? = none) -> TestClient {
+  as_user(name).with_login(try_join(name, lab_name))
 }
 
 fn log_in(name: Str) -> TestClient {
@@ -1465,6 +1469,70 @@ test "a continued overlap takes its place by grade, and ?new=true leaves it out"
   })
 }
 
+// The model: pick out each grade in turn, first the strangers and then the partners by name.
+fn ids_in_grade_order(plain: Reply) -> List<Text> {
+  var ids = List<Text>()
+  for grade in ["high", "medium", "low"] {
+    var partners = List<(Text, Text)>()
+    for i, id in column(plain, "id") {
+      if plain.text_at("items.{i}.grade") != grade { continue }
+      if plain.text_at("items.{i}.status") == "introduced" {
+        partners.push((plain.text_at("items.{i}.partner.lab").trim().lower_ascii(), id))
+      } else {
+        ids.push(id)
+      }
+    }
+
+    for (_, id) in partners.sorted() { ids.push(id) }
+  }
+
+  ids
+}
+
+test "whoever has agreed, the pages by grade are the plain list in the model's order" {
+  with_server(() => {
+    names: List<Str> = ["Oat", " zea", "avena", "OAT ", "Oat Lab", "Lab 9", "Lab 10"]
+    grades: List<Str> = ["low", "high", "medium"]
+    (ann, others) = ann_meets(List.filled_by(15, i => (names[i % 7], grades[i % 3])))
+    for i, other in others {
+      agreement = agreement_between(ann, other)
+      if i % 5 != 0 { expect ann.put(agreement, "").status() == 200 }
+      if i % 4 != 0 { expect other.put(agreement, "").status() == 200 }
+      expect paged(ann, by_grade, i + 1, "id") == ids_in_grade_order(ann.get(overlaps))
+    }
+
+    expect paged(ann, by_grade, 1, "id") == ids_in_grade_order(ann.get(overlaps))
+  })
+}
+
+test "an introduction between two pages by grade may repeat its overlap, and skips none" {
+  (introduced, limit) = (each(0..3), each(1, 2))
+  with_server(() => {
+    (ann, others) = ann_meets([("Oat", "high"), ("Zea", "high"), ("Avena", "high")])
+    before = column(ann.get(by_grade), "id")
+    first = ann.get("{by_grade}&limit={limit}")
+    moved = overlap_between(ann, others[introduced])
+    _ = introduce(ann, others[introduced])
+    rest = ann.get("{by_grade}&from={first.text_at("next")}")
+    expect column(rest, "id") == before[limit..].filter(id => id != moved) + [moved]
+  })
+}
+
+test "a `from` of another order or another's list gets the first page by grade" {
+  with_server(() => {
+    (ann, others) = ann_meets([("Oat", "high"), ("Zea", "medium"), ("Avena", "low")])
+    whole = ann.get(by_grade)
+    not_hers = overlap_between(others[0], others[1])
+    plain_next = ann.get("{overlaps}?limit=1").text_at("next")
+    for cursor in [plain_next, "u{not_hers}", "n{not_hers}", "u", "%C3%A9"] {
+      expect ann.get("{by_grade}&from={cursor}").body == whole.body
+    }
+
+    ordered_next = ann.get("{by_grade}&limit=1").text_at("next")
+    expect ann.get("{overlaps}?from={ordered_next}").body == ann.get(overlaps).body
+  })
+}
+
 test "any order but grade is refused, and the list's other refusals are as they were" {
   with_server(() => {
     curator = open_consortium()
@@ -1827,6 +1895,41 @@ test "the order of Bo's overlaps, and of their ids, doesn't follow who the other
     expect orders[0] != orders[1]
     for order in orders { expect order != shared and order != shared.reversed() }
   })
+}
+
+// Bo knows the Maize Lab, and not yet the Oat Lab. Ann's name is before both or after both.
+test "until both agree, Bo can't tell Ann's name from his list by grade, or from its cursors" {
+  set_time_limit(5m)
+  has_bo_agreed = each(false, true)
+  two_worlds.run(
+    with_server,
+    worlds => {
+      curator = open_consortium()
+      (bo, cy) = (member(curator, "bo"), member(curator, "cy", "Maize Lab"))
+      di = member(curator, "di", "Oat Lab")
+      _ = worlds.secretly_either(
+        owner: curator,
+        outsiders: [bo],
+        () => try_join("ann", "Avena Unit"),
+        () => try_join("ann", "Zea Group"),
+      )
+      ann = log_in("ann")
+      expect curator.put(membership_path(ann), "").status() == 204
+      for lab in [ann, bo, cy, di] { seal(lab, [rht]) }
+      close_round()
+      introduced = introduce(bo, cy)
+      first_to_agree = if has_bo_agreed { bo } else { ann }
+      expect first_to_agree.put(agreement_between(ann, bo), "").text_at("status") == "agreed"
+
+      // These are all the cursors that he could be sent, or could forge.
+      cursors = column(bo.get(overlaps), "id").flat_map(id => ["u{id}", "n{id}"])
+      expect cursors.size == 6
+      worlds.also_get([by_grade, "{by_grade}&limit=1"])
+      worlds.also_get(cursors.map(cursor => "{by_grade}&limit=1&from={cursor}"))
+      try_writes_after_closing([bo], introduced)
+    },
+    except: if has_bo_agreed { [] } else { ["PUT /overlaps/:id/agreement"] },
+  )
 }
 
 // ## Secrets after an introduction

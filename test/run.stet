@@ -104,10 +104,22 @@ fn seal_as_new_member(curator: web.Client, lab: Int) -> web.Client {
   member
 }
 
-fn overlaps_of(member: web.Client, quarter: Str = "2027-Q1") -> List<Overlap> {
+fn page_of(member: web.Client, quarter: Str, is_by_grade: Bool, cursor: Str) -> Overlaps {
+  if is_by_grade {
+    member.get_json<Overlaps>("/rounds/{quarter}/overlaps?order=grade&from={cursor}")
+  } else {
+    member.get_json<Overlaps>("/rounds/{quarter}/overlaps?from={cursor}")
+  }
+}
+
+fn overlaps_of(
+  member: web.Client,
+  quarter: Str = "2027-Q1",
+  is_by_grade: Bool = false,
+) -> List<Overlap> {
   var all = List<Overlap>(), cursor = ""
   loop {
-    page = member.get_json<Overlaps>("/rounds/{quarter}/overlaps?from={cursor}")
+    page = page_of(member, quarter, is_by_grade, cursor)
     all.extend(page.items)
     cursor = page.next else return all
   }
@@ -158,6 +170,12 @@ fn main() {
   if partners != [Partner { lab: "Lab 1", targets: largest_plan(1) }] {
     panic("the wrong laboratories were introduced")
   }
+
+  // All are high, so only the partner moves. Overlaps this large end a page before its limit.
+  plain = overlaps_of(labs[0])
+  partner_last = plain.sorted_by(overlap => overlap.partner is not none)
+  if overlaps_of(labs[0], is_by_grade: true) != partner_last { panic("the order is wrong") }
+  if page_of(labs[0], "2027-Q1", true, "").next is none { panic("a page is too large") }
 
   for lab, member in labs {
     put(member, "/me/standing", json.object().put("targets", standing_plan(lab)).finish())

@@ -131,24 +131,81 @@ fn list(
   database.read(request, state => {
     own = access.own_selection(state, caller, quarter)
     check_has_results(state, caller.id, quarter, own)
-    rows = state.overlaps.all_with_key(it => it.lab_and_quarter, (caller.id, quarter))
     page = if filter.order is none {
+      rows = state.overlaps.all_with_key(it => it.lab_and_quarter, (caller.id, quarter))
       rows.page<OverlapReply>(wanted.from, wanted.limit, (id, overlap) => {
         if not filter.keeps(overlap, quarter) { return none }
         reply_for(state, caller, id, overlap)
       })
     } else {
-      kept = rows.to_list().filter(((_, overlap)) => filter.keeps(overlap, quarter))
-      places = kept.map(((id, overlap)) => place_for(state, caller, id, overlap))
-      first_page(state, caller, ordering.after(places, wanted.from), wanted.limit)
+      page_by_grade(state, caller, quarter, wanted, filter)
     }
 
     OverlapPage { items: page.items, next: page.next, left_out: own?.left_out.size else 0 }
   })
 }
 
-// It has the other's name only if `reply_for` does.
+fn page_by_grade(
+  state: State,
+  caller: SignedIn<Text>,
+  quarter: Str,
+  wanted: Wanted,
+  filter: Filter,
+) -> store.Page<OverlapReply> {
+  claim if succeeds {
+    every j in 0..result.items.size, i in 0..j {
+      Int(result.items[i].grade) >= Int(result.items[j].grade)
+    }
+  }
+
+  places = places_in(state, caller, quarter, filter)
+  first_page(state, caller, ordering.after(places, wanted.from), wanted.limit)
+}
+
+spec fn has_stored_grade(state: State, place: Place) -> Bool {
+  state.overlaps.row(place.id) is some(overlap)
+    and place.rank == Int(Grade.high) - Int(overlap.finding().grade)
+}
+
+fn places_in(state: State, caller: SignedIn<Text>, quarter: Str, filter: Filter) -> List<Place> {
+  claim if succeeds { result.all_distinct(place => place.id) }
+  claim if succeeds {
+    every place in result { has_stored_grade(state, place) }
+  }
+
+  claim if succeeds {
+    every id: Text {
+      result.any(place => place.id == id)
+        == (state.overlaps.row(id) is some(overlap)
+          and (caller.id == overlap.first_lab() or caller.id == overlap.second_lab())
+          and overlap.is_listed_in(quarter)
+          and (filter.new == "false" or overlap.quarter == quarter))
+    }
+  }
+
+  rows = state.overlaps.all_with_key(it => it.lab_and_quarter, (caller.id, quarter)).to_list()
+  kept = rows.filter(((_, overlap)) => filter.keeps(overlap, quarter))
+  prove every row in rows {
+    if filter.keeps(row.1, quarter) { kept.has(row) }
+  }
+
+  places = kept.map(((id, overlap)) => place_for(state, caller, id, overlap))
+  prove every at, row in kept { places[at].id == row.0 }
+  prove every row in rows {
+    if filter.keeps(row.1, quarter) { places.any(place => place.id == row.0) }
+  }
+
+  places
+}
+
 fn place_for(state: State, caller: SignedIn<Text>, id: Str, overlap: Overlap) -> Place {
+  claim if succeeds {
+    result.id == id and result.rank == Int(Grade.high) - Int(overlap.finding().grade)
+  }
+
+  // Until both agree, there's nothing else in it, so the order can't hint at who the other is.
+  claim if succeeds and state.overlaps.row(id)?.is_introduced() != true { result.name == "" }
+
   grade = access.overlap_view(state, caller.id, overlap).grade
   told = access.introduction(state, caller, id) else return Place(grade, none, id)
   Place(grade, told.lab.name, id)
@@ -163,8 +220,27 @@ fn first_page(
   places: [Place],
   limit: PageSize,
 ) -> store.Page<OverlapReply> {
+  claim if succeeds {
+    result.items.size <= min(limit, places.size) and every at, item in result.items {
+      item.id == places[at].id and state.overlaps.row(item.id)?.finding().grade == item.grade
+    }
+  }
+
+  claim if succeeds {
+    if result.items.size == places.size {
+      result.next is none
+    } else {
+      result.items.size > 0 and result.next == places[result.items.size - 1].cursor()
+    }
+  }
+
   var items = List<OverlapReply>(), size = 0
   for at, place in places {
+    invariant items.size == at and at <= limit and (at > 0 or size == 0)
+    invariant every i, item in items {
+      item.id == places[i].id and state.overlaps.row(item.id)?.finding().grade == item.grade
+    }
+
     if at == limit or size >= max_page_bytes {
       return store.Page { items, next: places[at - 1].cursor() }
     }

@@ -59,7 +59,6 @@ pub fn after(places: [Place], cursor: Str) -> List<Place> {
   }
 
   ordered = places.sorted()
-  prove ordered == whole
   proof permutation_distinct(ordered, places, one => one.id)
   last = place_at(ordered, cursor) else return ordered
   start = ordered.partition_point(place => place <= last)

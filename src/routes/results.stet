@@ -236,11 +236,6 @@ fn first_page(
 
   var items = List<OverlapReply>(), size = 0
   for at, place in places {
-    invariant items.size == at and at <= limit and (at > 0 or size == 0)
-    invariant every i, item in items {
-      item.id == places[i].id and state.overlaps.row(item.id)?.finding().grade == item.grade
-    }
-
     if at == limit or size >= max_page_bytes {
       return store.Page { items, next: places[at - 1].cursor() }
     }

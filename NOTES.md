@@ -81,7 +81,8 @@
 - An overlap continues from any round that has closed, even a later quarter's, and even after a gap.
 - `?order=grade` compares names in lower case, with "ß" as "ss". There, an accented letter that's typed
   as two characters sorts as those two.
-- A `from` that isn't from the same list, in the same order, gets the first page.
+- With `?order=grade`, a `from` that's from the plain list, or whose overlap isn't in this one, gets
+  the first page.
 - Rounds close one at a time, in the order of their deadlines and then of their quarters.
 - There's no way to decline. A laboratory just doesn't agree, and the other can't tell.
 - A dismissed laboratory is skipped at closing. Its pending agreements in every round are withdrawn,

@@ -1,12 +1,5 @@
 # Notes
 
-## Open questions
-- The ticket for `?order=grade` sorts each grade by the other laboratory's name. Before an introduction
-  that would break rule 1, since a place between "Oat Lab" and "Zea Group" narrows down who the other
-  is. So only a partner's name counts, and the overlaps that aren't introduced come first in their
-  grade, by `id`. Would the owner rather have them last? Then one that's introduced while its list is
-  being read could be missed, where now it can only come twice.
-
 ## Rules that must always hold
 1. No other laboratory learns my name or my plans unless we have both agreed, and then only the
    targets that overlap, and whether that overlap continues. No route shows my plans to the curator,

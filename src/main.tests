@@ -30,10 +30,11 @@ fn join(name: Str, lab_name: Str? = none) -> TestClient {
   as_user(name).with_login(try_join(name, lab_name))
 }
 
-fn log_in(name: Str) -> TestClient {
-  as_user(name)
-    .with_login(anonymous().post("/login", "name={name}&password={name}+password", :form))
+fn try_log_in(name: Str) -> Reply {
+  anonymous().post("/login", "name={name}&password={name}+password", :form)
 }
+
+fn log_in(name: Str) -> TestClient { as_user(name).with_login(try_log_in(name)) }
 
 test "a laboratory's account survives a crash" {
   with_server(() => {
@@ -98,6 +99,45 @@ test "the curator admits and dismisses a laboratory, and nobody else can" {
     expect curator.delete(path).status() == 204
     expect ann.get("/me").json_at("is_member") == "false"
     expect curator.put("/labs/nobody/membership", "").status() == 404
+  })
+}
+
+// ## Replacing the curator
+
+// An empty name is as if it weren't set.
+fn restart_naming(name: Str) {
+  start(["CURATOR_NAME={name}", "CURATOR_PASSWORD={name} password"])
+}
+
+// The service has just started with Carol's name. `former` has a token of the first curator's.
+fn expect_only_carol_curates(former: TestClient, bo: TestClient) {
+  for i, next_name in ["", "curator", "bo", "Carol", ""] {
+    _ = member(log_in("carol"), "lab{i}")
+    expect try_log_in("curator").status() == 401
+    expect former.delete(membership_path(bo)).status() == 401
+    expect bo.get("/me").json_at("is_member") == "true"
+    expect log_in("bo").get("/labs").status() == 403
+    restart_naming(next_name)
+  }
+}
+
+test "a restart with a new curator's name shuts the former one out for good" {
+  with_server(() => {
+    former = log_in("curator")
+    bo = member(former, "bo")
+    restart_naming("carol")
+    expect_only_carol_curates(former, bo)
+  })
+}
+
+test "a curator outlasts a new password alone, and a new name with no usable password" {
+  (name, password) = each(("curator", "another password"), ("carol", ""), ("carol", "x"))
+  with_server(() => {
+    curator = log_in("curator")
+    start(["CURATOR_NAME={name}", "CURATOR_PASSWORD={password}"])
+    for client in [curator, log_in("curator")] { expect client.get("/labs").status() == 200 }
+    form = json.object().put("name", name).put("password", "another password")
+    expect anonymous().post("/login", form.finish()).status() == 401
   })
 }
 
@@ -1706,6 +1746,28 @@ test "the plain list of old introductions is just what it was, and so is its `ne
 
 test "old introductions are listed by grade and name" {
   with_old_introductions(() => expect_cereal_order(log_in("ann")))
+}
+
+// The build of saved/0009 wrote this one too. "curator" admitted Bo, and a restart added "carol".
+const curators_0: [u8] = embed "../test/old_curators/state.0"
+const curators_1: [u8] = embed "../test/old_curators/state.1"
+
+test "of two curators in old data, both stay until a start names one" {
+  is_named_at_once = each(true, false)
+  former =
+    as_user("curator").with_header("authorization", "Bearer [REDACTED]")
+  bo = as_user("bo").with_header("authorization", "Bearer [REDACTED]")
+  files: List<(Str, [u8])> = [("old/state.0", curators_0), ("old/state.1", curators_1)]
+  scenarios.run(main, autostart: false, settings: ["DATA=old"], files: files, () => {
+    if not is_named_at_once {
+      start([])
+      restart_naming("bo")
+      for curator in [former, log_in("carol")] { expect curator.get("/labs").status() == 200 }
+    }
+
+    restart_naming("carol")
+    expect_only_carol_curates(former, bo)
+  })
 }
 
 // ## Secrets

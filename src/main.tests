@@ -141,6 +141,43 @@ test "a curator outlasts a new password alone, and a new name with no usable pas
   })
 }
 
+type Named = nobody | curator | carol | dan | bo
+
+fn expect_shut_out(name: Str, former: TestClient, ids: [Text]) {
+  expect try_log_in(name).status() == 401 and try_join(name, none).status() == 409
+  for (method, pattern) in served_routes() {
+    if pattern is "/join" | "/login" | "/healthz" { continue }
+    for path in fill_in_path(pattern, ids) {
+      expect former.call(method, path, valid_body("{method} {pattern}", name)).status() == 401
+    }
+  }
+}
+
+test "whatever names the service starts with, one curator works and the former ones can do nothing" {
+  set_time_limit(5m)
+  restarts = [each(Named.all), each(Named.all), each(Named.curator, Named.carol)]
+  with_server(() => {
+    var curators: List<(Text, TestClient)> = [("curator", log_in("curator"))]
+    bo = member(curators[0].1, "bo")
+    ids: List<Text> = ["2027-Q1", bo.get("/me").text_at("id")]
+    for named in restarts {
+      kill()
+      restart_naming(if named is :nobody { "" } else { named.name })
+      if named is not :nobody | :bo and not curators.any(((name, _)) => name == named.name) {
+        curators.push((named.name, log_in(named.name)))
+      }
+
+      for at, (_, curator) in curators {
+        expect curator.get("/labs").status() == if at == curators.size - 1 { 200 } else { 401 }
+      }
+
+      expect bo.get("/rounds").status() == 200 and bo.get("/labs").status() == 403
+    }
+
+    for (name, former) in curators[..curators.size - 1] { expect_shut_out(name, former, ids) }
+  })
+}
+
 // ## The curator's tables
 
 const chromosomes = """

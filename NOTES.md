@@ -31,6 +31,7 @@
 14. If nothing changes while I read them, the pages with `?order=grade` have exactly the overlaps that
     the plain list has, each once.
 15. With `?order=grade`, no overlap comes before one of a better grade.
+16. A curator who has been replaced can do nothing.
 
 ## Other rules
 - Before an introduction, a laboratory learns that an overlap exists, its grade, and which of its own
@@ -87,6 +88,7 @@
   Neither change is refused then, so a curator who wants to be sure acts before the deadline.
 - A laboratory's name can't be changed, its account can't be deleted, and there's no reset for a
   forgotten password, since whoever did the reset could read its plans.
+- A former curator's login name stays taken. `CURATOR_NAME` is compared without regard to case.
 - Anyone can find out whether a login name is taken, so one shouldn't say more than its owner wants.
 - An `idempotency-key` header is ignored. A write that's sent twice in a row leaves what it would
   once, but a late retry counts as new, so a client shouldn't retry an agreement that it has since

@@ -14,6 +14,7 @@ import server/private_rows
 import server/saved_state
 import ./access
 import ./closing
+import ./curators
 import ./routes/accounts
 import ./routes/curation
 import ./routes/membership
@@ -67,7 +68,7 @@ fn main() {
   // Check the settings first, since opening the data may upgrade it, and that can't be undone.
   http_config.validate(host)
   with saved_state.Store = database.open(store_options) {
-    members.add_admin_from_env("CURATOR_NAME", "CURATOR_PASSWORD", database, curator_role)
+    curators.appoint_from_env()
     cores.each(config.core_count(port), _ => {
       http.serve(
         host,

@@ -1217,6 +1217,72 @@ test "an introduction gives sealed and standing targets alike, as they were at c
   })
 }
 
+// ## Lowering a limit
+
+// Returns the curator. The tables are `genes`, on a reference that's called R.
+fn load_reference_r() -> TestClient {
+  curator = log_in("curator")
+  expect post_chromosomes(curator, [("R", "4B")]).status() == 204
+  expect curator.post("/genes", genes.replace("IWGSC-2.1", "R")).status() == 204
+  curator
+}
+
+// Its trait and method are those of a `gene`.
+fn on_r(first: Int, last: Int, reference: Str = "R") -> Text {
+  stretch(first, last, "4B", reference).replace("mapping", "editing")
+}
+
+fn put_limit(curator: TestClient, limit: Int, path: Str = round) -> Reply {
+  put_round(curator, 1h, limit: limit, path: path, gene_territory: 1_000)
+}
+
+const slr1 = gene("rice", "SLR1")
+const standing_slr1 = through("2027-Q4", slr1)
+const dees_stretch = through("2027-Q4", on_r(1, 6_000_000))
+
+fn plan_under_mistyped_limit(
+  curator: TestClient,
+) -> (TestClient, TestClient, TestClient, TestClient) {
+  expect put_limit(curator, 5_000_000_000).status() == 201
+  [ann, bo, cy, dee] =
+    ["ann", "bo", "cy", "dee"].map(name => member(curator, name)) else panic("there are four")
+  seal(ann, [on_r(1, 700_000_000)])
+  stand(ann, [standing_slr1])
+  stand(bo, [through("2027-Q4", on_r(500_000_000, 500_000_100))])
+  seal(cy, [on_r(496_000_001, 501_000_000)])
+  stand(dee, [dees_stretch, standing_slr1])
+  (ann, bo, cy, dee)
+}
+
+test "a mistyped limit can be lowered, and closing skips a laboratory whose entry is over it" {
+  with_server(() => {
+    curator = load_reference_r()
+    (ann, bo, cy, dee) = plan_under_mistyped_limit(curator)
+    lowered = put_limit(curator, 5_000_000)
+    expect lowered.status() == 200 and lowered.int_at("territory_limit") == 5_000_000
+    refusals = [
+      put_limit(curator, 5_000_001),
+      put_round(curator, 1h, limit: 5_000_000, gene_territory: 999),
+      put_round(curator, 1h, limit: 4_000_000, gene_territory: 1_001),
+    ]
+
+    for refusal in refusals {
+      expect refusal.status() == 409 and refusal.text_at("error") == "limits_fixed"
+    }
+
+    for _ in 0..2 {
+      expect ann.get(entry).int_at("territory") == 700_000_000
+      expect_selection(ann, round, [], [standing_slr1], 700_000_000)
+      expect_selection(dee, round, [standing_slr1], [dees_stretch], 1_000)
+      close_round()
+    }
+
+    expect only_overlap(bo, round) == only_overlap(cy, round)
+    expect dee.get(overlaps).body == `{"items":[],"next":null,"left_out":1}`
+    expect_not_compared(ann, round, "limit")
+  })
+}
+
 // ## An overlap continues
 
 fn only_overlap(lab: TestClient, path: Str, query: Str = "") -> Text {
@@ -1804,6 +1870,26 @@ test "of two curators in old data, both stay until a start names one" {
 
     restart_naming("carol")
     expect_only_carol_curates(former, bo)
+  })
+}
+
+// And this one, by `plan_under_mistyped_limit`.
+const limit_0: [u8] = embed "../test/old_limit/state.0"
+const limit_1: [u8] = embed "../test/old_limit/state.1"
+
+test "a limit in old data can be lowered, and an entry that's over it can be sealed again" {
+  with_store(limit_0, limit_1, () => {
+    [ann, bo, cy, dee] =
+      ["ann", "bo", "cy", "dee"].map(name => log_in(name)) else panic("there are four")
+    expect put_limit(log_in("curator"), 5_000_000).status() == 200
+    expect try_seal(ann, [on_r(1, 700_000_000)]).text_at("error") == "too_much_territory"
+    seal(ann, [rht])
+    close_round()
+
+    expect_selection(ann, round, [standing_slr1], [], 3_456)
+    expect only_overlap(ann, round) == only_overlap(dee, round)
+    expect ann.get(overlaps).text_at("items.0.grade") == "high"
+    expect only_overlap(bo, round) == only_overlap(cy, round)
   })
 }
 

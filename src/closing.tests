@@ -239,7 +239,9 @@ data Stand { pick: Small, through: Three }
 type Stands = List<Stand> where it.size <= 4
 data Planner { sealed: [Picks; 3], standing: Stands, dismissed_in: Three? }
 
+// Entries are sealed on these terms, and the limit may then be lowered.
 const tight_terms = Terms { territory_limit: 8, gene_territory: 2 }
+type Lowering = Int where 0 <= it <= 6
 
 fn quarter_of(round: Three) -> rounds.Quarter { "2027-Q{Int(round) + 1}" }
 
@@ -255,7 +257,7 @@ fn model_cost(aim: Aim, tables: [Listed]) -> Int {
 
 data Share { compared: List<Aim>, left_out: Int, territory: Int }
 
-fn Planner.model_share(self, round: Three, pool: [Aim], tables: [Listed]) -> Share {
+fn Planner.model_share(self, round: Three, limit: Int, pool: [Aim], tables: [Listed]) -> Share {
   current = @standing.filter(stand => Int(stand.through) >= Int(round))
   compared = @sealed[Int(round)].map(pick => pool[pick - 1])
   var share = Share {
@@ -264,14 +266,14 @@ fn Planner.model_share(self, round: Three, pool: [Aim], tables: [Listed]) -> Sha
     territory: compared.sum(aim => model_cost(aim, tables)),
   }
 
-  if @dismissed_in == round {
+  if @dismissed_in == round or share.territory > limit {
     return Share { ..share, compared: [], left_out: current.size }
   }
 
   for stand in current {
     aim = pool[stand.pick - 1]
     if share.compared.has(aim) { continue }
-    if share.territory + model_cost(aim, tables) > 8 {
+    if share.territory + model_cost(aim, tables) > limit {
       share.left_out += 1
     } else {
       share.compared.push(aim)
@@ -298,9 +300,16 @@ fn model_common(own: [Aim], other: [Aim], tables: [Listed]) -> Common? {
   if common.own.is_empty() { none } else { common }
 }
 
-fn play_round(edit state: State, round: Three, planners: [Planner], pool: [Aim], max_pairs: Int) {
+fn play_round(
+  edit state: State,
+  round: Three,
+  terms: Terms,
+  planners: [Planner],
+  pool: [Aim],
+  max_pairs: Int,
+) {
   quarter = quarter_of(round)
-  state.rounds.put(quarter, Round { closes_at: Moment.epoch(), terms: tight_terms })
+  state.rounds.put(quarter, Round { closes_at: Moment.epoch(), terms })
   for i, planner in planners {
     lab = "lab {i}"
     state.members.put(lab, Moment.epoch())
@@ -337,13 +346,18 @@ test "over three rounds, closing takes, finds and continues just what the model 
   pool: [Aim; 4],
   planners: [Planner; 4],
   max_pairs: Small,
+  lowering: Lowering?,
 ) {
   var state = state_with(tables)
-  for round in Three.all { play_round(edit state, round, planners, pool, max_pairs) }
+  limit = tight_terms.territory_limit - (lowering else 0)
+  terms = Terms { ..tight_terms, territory_limit: limit }
+  for round in Three.all {
+    play_round(edit state, round, terms, planners, pool, max_pairs)
+  }
 
   for i, own in planners {
     for round in Three.all {
-      (quarter, share) = (quarter_of(round), own.model_share(round, pool, tables))
+      (quarter, share) = (quarter_of(round), own.model_share(round, limit, pool, tables))
       is_standing = own.standing.any(stand => Int(stand.through) >= Int(round))
       expect state.selections.has((quarter, "lab {i}")) == is_standing
       if state.selections.get((quarter, "lab {i}")) is some(stored) {
@@ -366,8 +380,8 @@ test "over three rounds, closing takes, finds and continues just what the model 
       if i == j { continue }
       commons = Three.all.map(round => {
         model_common(
-          own.model_share(round, pool, tables).compared,
-          other.model_share(round, pool, tables).compared,
+          own.model_share(round, limit, pool, tables).compared,
+          other.model_share(round, limit, pool, tables).compared,
           tables,
         )
       })

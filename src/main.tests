@@ -1283,6 +1283,64 @@ test "a mistyped limit can be lowered, and closing skips a laboratory whose entr
   })
 }
 
+// Every target has position 1, so an overlap with the witness lists all that was compared.
+test "whatever has been sealed, a limit can be lowered, and just what's within it is compared" {
+  limit = each(1_000, 2_999, 3_000, 3_999, 4_000, 5_000)
+  with_server(() => {
+    curator = load_reference_r()
+    expect put_limit(curator, 9_000).status() == 201
+    (witness, extra) = (member(curator, "witness"), on_r(1, 1_000))
+    seal(witness, [on_r(1, 1)])
+    plans = [(0, true), (3_000, false), (3_000, true), (4_000, false), (4_000, true)]
+    labs = List.filled_by(plans.size, i => member(curator, "lab{i}"))
+    for i, (length, is_standing) in plans {
+      if length > 0 { seal(labs[i], [on_r(1, length)]) }
+      if is_standing { stand(labs[i], [through("2027-Q1", extra)]) }
+    }
+
+    for lower in [6_000, limit] { expect put_limit(curator, lower).status() == 200 }
+    close_round()
+    expect overlap_count(witness) == plans.count(((length, _)) => length <= limit)
+    for i, (length, is_standing) in plans {
+      if length > limit {
+        expect_not_compared(labs[i], round, "limit")
+        continue
+      }
+
+      var within = List<Text>()
+      if length > 0 { within.push(on_r(1, length)) }
+      if is_standing and length + 1_000 <= limit { within.push(extra) }
+      shown = labs[i].get("/overlaps/{overlap_between(labs[i], witness)}")
+      expect shown.json_at("own_targets") == list_of(within)
+    }
+  })
+}
+
+test "a wide entry that races with the lowering of the limit is never compared" {
+  set_time_limit(5m)
+  with_server(() => {
+    curator = load_reference_r()
+    expect put_limit(curator, 5_000_000_000).status() == 201
+    (ann, bo) = (member(curator, "ann"), member(curator, "bo"))
+    seal(bo, [rht])
+    replies = simulate(only: [], () => {
+      tasks.map_index(2, i => {
+        if i == 0 { try_seal(ann, [on_r(1, 700_000_000)]) } else { put_limit(curator, 5_000_000) }
+      })
+    })
+
+    expect replies[1].status() == 200
+    close_round()
+    expect bo.get(overlaps).body == empty_list
+    if replies[0].status() == 200 {
+      expect_not_compared(ann, round, "limit")
+    } else {
+      expect replies[0].text_at("error") == "too_much_territory"
+        and ann.get(overlaps).status() == 404
+    }
+  })
+}
+
 // ## An overlap continues
 
 fn only_overlap(lab: TestClient, path: Str, query: Str = "") -> Text {
@@ -2022,6 +2080,28 @@ test "neither Cy nor the curator can tell that Di had an entry that was skipped"
       gene("wheat", "Rht-B1"),
     ]))
     expect curator.delete(membership_path(di)).status() == 204
+    close_round()
+    expect overlap_count(cy) == 0
+    try_writes_after_closing([cy, curator])
+  })
+}
+
+// In the other world she has sealed nothing that Cy meets, or nothing at all.
+test "neither Cy nor the curator can tell that Ann's entry is over a lowered limit" {
+  set_time_limit(5m)
+  is_other_empty = each(false, true)
+  two_worlds.run(with_server, worlds => {
+    curator = open_consortium()
+    (ann, cy) = (member(curator, "ann"), member(curator, "cy"))
+    seal(cy, [rht])
+    seal(ann, [stretch(1, 5)])
+    _ = worlds.secretly_either(
+      owner: ann,
+      outsiders: [cy, curator],
+      () => try_seal(ann, [rht, stretch(1, 500_000)]),
+      () => if is_other_empty { ann.delete(entry) } else { try_seal(ann, [stretch(1, 9)]) },
+    )
+    expect put_round(curator, 1h, limit: 100_000).status() == 200
     close_round()
     expect overlap_count(cy) == 0
     try_writes_after_closing([cy, curator])

@@ -13,7 +13,7 @@
    shown before then.
 6. If another member plans my gene, under any of its names or as its equivalent in another crop, or
    shares a position with me, we are both told, once in each round's list. That goes for sealed
-   targets and for the standing ones that closing takes.
+   targets and for the standing ones that closing takes, unless closing skips one of us.
 7. Nobody can make the store grow by sending the same requests again. When it's full, no member can
    seal an entry.
 8. An empty list of overlaps, without `?new=true`, means that something of mine was compared, and met
@@ -21,9 +21,9 @@
    exception is a round that closed before `not_compared` was added, which answers as it did.
 9. No reply to another laboratory or to the curator shows that I was skipped.
 10. No reference or chromosome gains a second spelling.
-11. What's compared for me in a round, sealed and standing together, is within that round's limit and
-    200 targets, and I can't change it after the deadline. The entry counts as it did when it was
-    sealed, and a standing target as it does at closing.
+11. What's compared for me in a round, sealed and standing together, is within 200 targets and the
+    limit that the round has at its deadline, and I can't change it after that. The entry counts as it
+    did when it was sealed, and a standing target as it does at closing.
 12. An agreement never comes to cover a laboratory or a target that wasn't in the overlap when it was
     given.
 13. Nobody else learns anything of my standing plan that they wouldn't learn if I had sealed its taken
@@ -62,13 +62,14 @@
 - A stretch doesn't meet the equivalents of the genes in it. Two different genes that aren't
   equivalent don't meet, even if their locations do.
 - A round closes by itself at its deadline. Until then the curator can move the deadline to any time
-  in the future, but can change the limits only while the round has no entries. That refusal,
-  `limits_fixed`, tells the curator that it has one.
+  in the future, and can lower its limit as far as `gene_territory`. Any other change to its terms
+  needs a round with no entries, so `limits_fixed` tells the curator that it has one.
+- A laboratory that's dismissed and also has an entry over the limit is given the limit as the reason.
 - From a round's deadline until it has closed, the tables can't be changed.
 - Plans are compared only within a round. An agreement covers one overlap, in every round that lists it.
 - A standing plan may have targets whose `through` has passed. They stay in it until it's replaced.
 - `taken` and `left_out` have the targets as the plan did, with `through`, and with any repeats.
-- A forecast is what closing would do at that moment, so a laboratory that isn't a member has all of
+- A forecast is what closing would do at that moment, so a laboratory that would be skipped has all of
   its current targets left out. Its `territory` is then its entry's, or 0, as it is once it's skipped.
 - `PUT /me/standing` gets 403 before `round_closing`, and `DELETE` gets 404 before it.
 - A continued overlap shows its targets in the order, and with the repeats, of its first round.

@@ -33,14 +33,14 @@ pub fn lab_for_curator(_curator: Staff<Text>, stored: Private<Lab>) -> Lab {
   stored.read(private_rows.read_as(stored.owner)) else panic("an owner can read their row")
 }
 
-pub fn own_entry(state: State, caller: SignedIn<Text>, quarter: Str) -> Entry {
+pub fn own_entry(state: State, caller: SignedIn<Text>, quarter: Str) -> Entry? {
   claim before private_rows.read_as(owner) { owner == caller.id }
-  claim if succeeds {
+  claim if result is some(entry) {
     state.entries.row((quarter, caller.id))?.read(private_rows.read_as(caller.id)) is some(sealed)
-      and sealed.targets == result.targets
+      and sealed.targets == entry.targets
   }
 
-  stored = error.found(state.entries.get((quarter, caller.id)))
+  stored = try state.entries.get((quarter, caller.id))
   stored.read(private_rows.read_as(caller.id)) else panic("a laboratory owns its entry")
 }
 

@@ -13,12 +13,12 @@ import ./closing_rules {
   adds_only_exact_overlaps, adds_only_sealed_plans, do_meet, is_fair_change, is_finding_of,
   compared_row, has_current_target, has_same_targets, is_among, is_choice_of, is_found_again,
   keeps_records, records_choice, says_the_same, stands_in, is_marked, is_past, is_unresolved,
-  overlap_count, should_overlap, stage_of, takes_part,
+  is_within_limit, overlap_count, should_overlap, stage_of, takes_part,
 }
 import ./entries { Entry, Target }
 import ./matching { Finding, ResolvedPlan }
 import ./overlaps { Overlap }
-import ./rounds { Progress, Stage }
+import ./rounds { Progress, Stage, Terms }
 import ./standing
 import ./state { State, database }
 
@@ -139,7 +139,7 @@ fn resolve_next(edit state: State, quarter: Str, last_lab: Str) -> Stage {
     :sealing => false
     :comparing(next) => last_lab < next.lab_id
       and if state.members.row(next.lab_id) is not none
-          and compared_row(state, (quarter, next.lab_id)) is not none {
+          and is_within_limit(compared_row(state, (quarter, next.lab_id)), old state, quarter) {
             next.compared_through == ""
               and state.resolved.row((quarter, next.lab_id)) is not none
               and state.resolved.differs_only_at((old state).resolved, (quarter, next.lab_id))
@@ -170,9 +170,15 @@ fn resolve_next(edit state: State, quarter: Str, last_lab: Str) -> Stage {
   nothing_to_compare = Progress { lab_id, compared_through: lab_id }
   if not state.members.has(lab_id) { return :comparing(nothing_to_compare) }
   stored = state.compared_entry(quarter, lab_id) else return :comparing(nothing_to_compare)
-  plan = matching.resolve(access.unseal_for_closing(stored), state.catalog)
+  entry = access.unseal_for_closing(stored)
+  if not entry.is_within(terms_of(state, quarter)) { return :comparing(nothing_to_compare) }
+  plan = matching.resolve(entry, state.catalog)
   state.resolved.put((quarter, lab_id), Private(lab_id, plan))
   :comparing(Progress { lab_id, compared_through: "" })
+}
+
+fn terms_of(state: State, quarter: Str) -> Terms {
+  state.rounds.get(quarter)?.terms else panic("a round that's closing is there")
 }
 
 // Records what becomes of a laboratory's current targets, if it has any.
@@ -182,7 +188,7 @@ fn take_standing_targets(edit state: State, quarter: Str, lab_id: Str) {
 
   stored_plan = state.standing.get(lab_id) else return
   plan = access.unseal_for_closing(stored_plan)
-  terms = state.rounds.get(quarter)?.terms else panic("a round that's closing is there")
+  terms = terms_of(state, quarter)
   sealed = state.entries.get((quarter, lab_id)).map(stored => access.unseal_for_closing(stored))
   is_member = state.members.has(lab_id)
   choice = standing.choose(plan, quarter, is_member, sealed, terms, state.catalog) else return

@@ -164,7 +164,9 @@ fn overlaps_of(state: State, lab: Int, quarter: Str) -> List<Overlap> {
 fn refusal_for(state: State, lab: Int, quarter: Str) -> Text {
   own = state.selections.get((quarter, "lab {lab}"))
     .map(stored => access.unseal_for_closing(stored))
-  results.check_has_results(state, "lab {lab}", quarter, own) catch refusal {
+  sealed =
+    state.entries.get((quarter, "lab {lab}")).map(stored => access.unseal_for_closing(stored))
+  results.check_has_results(state, "lab {lab}", quarter, sealed, own) catch refusal {
     return if refusal.status == 404 { "not_found" } else { refusal.client_code() }
   }
 

@@ -120,6 +120,13 @@ pub spec fn compared_row(state: State, key: (Text, Text)) -> Private<Entry>? {
   state.extended.row(key) else state.entries.row(key)
 }
 
+// The limit is the round's own, and not the one that the entry was sealed under.
+pub spec fn is_within_limit(stored: Private<Entry>?, state: State, quarter: Text) -> Bool {
+  opened(stored) is some(entry)
+    and state.rounds.row(quarter) is some(round)
+    and entry.territory <= round.terms.territory_limit
+}
+
 spec fn is_plan_of(plan: Private<ResolvedPlan>, entry: Private<Entry>, tables: Catalog) -> Bool {
   opaque
   plan.read(private_rows.read_as(plan.owner)) is some(resolved)
@@ -127,23 +134,27 @@ spec fn is_plan_of(plan: Private<ResolvedPlan>, entry: Private<Entry>, tables: C
     and matching.is_resolved_in_order(resolved, sealed, tables)
 }
 
-// A plan that's new is that of a member's own entry in the same round, with any taken targets.
+// A plan that's new is that of a member's own entry in the same round, with any taken targets, and
+// is within the limit.
 pub spec fn adds_only_sealed_plans(before: State, after: State) -> Bool {
   every quarter: Text, lab_id: Text {
     if after.resolved.row((quarter, lab_id)) is some(plan)
         and not identical(before.resolved.row((quarter, lab_id)), some(plan)) {
       before.members.row(lab_id) is not none
         and compared_row(after, (quarter, lab_id)) is some(entry)
+        and is_within_limit(entry, before, quarter)
         and is_plan_of(plan, entry, before.catalog)
     }
   }
 }
 
-// Closing never passes a member's entry without resolving it. No account's id is empty.
+// Closing never passes a member's entry that's within the limit without resolving it. One that it
+// extends is always resolved, by `has_extended_so_far`. No account's id is empty.
 pub spec fn skips_no_member(before: State, after: State) -> Bool {
   every quarter: Text, lab_id: Text {
     if lab_id != ""
         and takes_part(before, quarter, lab_id)
+        and is_within_limit(compared_row(after, (quarter, lab_id)), before, quarter)
         and not has_reached(stage_of(before, quarter), lab_id)
         and has_reached(stage_of(after, quarter), lab_id) {
       after.resolved.row((quarter, lab_id)) is not none
@@ -191,7 +202,7 @@ pub spec fn is_choice_of(
   quarter.size <= Size.max_items()
     and recorded.read(private_rows.read_as(recorded.owner)) is some(selection)
     and stored.read(private_rows.read_as(stored.owner)) is some(plan)
-    and (opened(sealed) is none or opened(sealed)?.terms == terms)
+    and (opened(sealed) is none or opened(sealed)?.terms.gene_territory == terms.gene_territory)
     and if standing.choose(plan, quarter, is_member, opened(sealed), terms, tables) returns chosen {
       chosen is some(choice)
         and choice.selection == selection

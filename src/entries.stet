@@ -15,8 +15,9 @@ pub Target is Json { trait_name as "trait" }
 pub const max_targets = 200
 pub type Targets = List<Target> where 1 <= it.size <= max_targets
 
-// Only `seal` and `try_add` make one. The rules in state.stet see that its terms are those of its
-// round. `territory` is as it was counted then, whatever has become of the tables.
+// Only this module makes one. The rules in state.stet see that it's stored on its round's terms,
+// though their limit may be lowered later. `territory` is as it was counted then, whatever has
+// become of the tables.
 pub type Entry {
   pub readonly targets: Targets,
   pub readonly terms: Terms,
@@ -70,6 +71,16 @@ pub fn territory_of(target: Target, terms: Terms, tables: Catalog) -> Extent {
 
 pub fn Entry.is_counted_from(self, tables: Catalog) -> Bool {
   @territory == @targets.sum(target => territory_of(target, @terms, tables))
+}
+
+pub fn Entry.is_within(self, terms: Terms) -> Bool { @territory <= terms.territory_limit }
+
+// Returns the same entry under the limit that its round has now.
+pub fn Entry.under(self, terms: Terms) -> Entry {
+  require terms.gene_territory == @terms.gene_territory and @is_within(terms)
+  claim result.targets == @targets and result.territory == @territory and result.terms == terms
+
+  Entry { targets: @targets, terms, territory: @territory }
 }
 
 pub fn Entry.targets_at(self, positions: [u8]) -> List<Target> { positions.map(at => @targets[at]) }

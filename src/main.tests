@@ -361,7 +361,7 @@ test "a refused entry leaves the earlier one in place" {
   })
 }
 
-test "only a member can seal an entry, and that fixes the round's limits" {
+test "only a member can seal an entry, and then the round's limit can't be raised" {
   with_server(() => {
     curator = open_consortium()
     for outsider in [curator, join("bo")] {
@@ -369,7 +369,7 @@ test "only a member can seal an entry, and that fixes the round's limits" {
     }
 
     seal(member(curator, "ann"), [gene("wheat", "Q")])
-    expect put_round(curator, 1h, limit: 20_000).text_at("error") == "limits_fixed"
+    expect put_round(curator, 1h, limit: 1_000_001).text_at("error") == "limits_fixed"
     expect put_round(curator, 2h).status() == 200
   })
 }
@@ -1280,6 +1280,20 @@ test "a mistyped limit can be lowered, and closing skips a laboratory whose entr
     expect only_overlap(bo, round) == only_overlap(cy, round)
     expect dee.get(overlaps).body == `{"items":[],"next":null,"left_out":1}`
     expect_not_compared(ann, round, "limit")
+  })
+}
+
+test "an entry that's over a lowered limit can be withdrawn, and a dismissal hides no reason" {
+  with_server(() => {
+    curator = load_reference_r()
+    (ann, bo, cy, dee) = plan_under_mistyped_limit(curator)
+    seal(bo, [on_r(1, 10)])
+    expect put_limit(curator, 4_999_999).status() == 200 and ann.delete(entry).status() == 204
+    for lab in [bo, cy] { expect curator.delete(membership_path(lab)).status() == 204 }
+    close_round()
+    expect only_overlap(ann, round) == only_overlap(dee, round)
+    expect_not_compared(bo, round, "wasn't a member")
+    expect_not_compared(cy, round, "over the round's limit")
   })
 }
 

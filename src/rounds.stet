@@ -16,6 +16,11 @@ pub type Territory = Int where 1 <= it <= 1_000_000_000_000
 // An entry may cover `territory_limit` in all, and a gene counts as `gene_territory`.
 pub data Terms { territory_limit: Territory, gene_territory: Territory }
 
+// Once a round has entries, all that can change is for its limit to be lowered.
+pub fn Terms.may_become(self, new: Terms) -> Bool {
+  new.gene_territory == @gene_territory and new.territory_limit <= @territory_limit
+}
+
 // `lab_id`'s entry has been compared with those of the ids up to `compared_through`.
 pub data Progress { lab_id: Text, compared_through: Text }
 

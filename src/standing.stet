@@ -24,7 +24,7 @@ pub fn StandingTarget.target(self) -> Target {
 pub fn StandingTarget.is_current(self, quarter: Str) -> Bool { quarter <= @through }
 
 // What a round did with a laboratory's current targets. `territory` includes the entry's, and
-// `is_skipped` says that the laboratory wasn't a member.
+// `is_skipped` says that the laboratory wasn't a member, or that its entry was over the limit.
 pub data Selection {
   taken: List<StandingTarget>,
   left_out: List<StandingTarget>,
@@ -44,11 +44,11 @@ pub fn choose(
   terms: Terms,
   tables: Catalog,
 ) -> Choice? {
-  require sealed is none or sealed?.terms == terms
+  require sealed is none or sealed?.terms.gene_territory == terms.gene_territory
   claim (result is none) == every one in plan { one.through < quarter }
   claim if result is some(choice) {
     current = plan.filter(one => one.is_current(quarter))
-    if is_member {
+    if is_member and territory_in(sealed) <= terms.territory_limit {
       choice.takes_what_fits(current, sealed, terms, tables)
     } else {
       choice.skips(current, sealed)
@@ -59,7 +59,9 @@ pub fn choose(
 
   current = plan.filter(one => one.is_current(quarter))
   if current.is_empty() { return none }
-  if is_member { return take_what_fits(current, sealed, terms, tables) }
+  if is_member and sealed?.is_within(terms) != false {
+    return take_what_fits(current, sealed.map(entry => entry.under(terms)), terms, tables)
+  }
 
   territory = sealed?.territory else 0
   selection = Selection { taken: [], left_out: current, territory, is_skipped: true }

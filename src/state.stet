@@ -75,7 +75,7 @@ pub State is saved_state.Stored {
       standing,
       selections,
       extended,
-      resolved: _,
+      resolved,
       skipped,
       overlaps,
     } = after
@@ -129,7 +129,7 @@ pub State is saved_state.Stored {
       tx.keeps_rule("only a laboratory can change its entry, until the deadline", only_own_entry)
     proved require kept_only_own_entry
 
-    // An Entry is within the limit in its own terms, so those have to be the round's, and stay so.
+    // An Entry is within the limit in its own terms, so those have to be the round's.
     on_rounds_terms = entries.all_changes(before.entries, ((quarter, lab_id), _, new_entry) => {
       stored = new_entry else return true
       entry = stored.read(private_rows.read_as(lab_id)) else return false
@@ -150,12 +150,28 @@ pub State is saved_state.Stored {
     proved require kept_counted_from_tables
 
     terms_are_fixed = rounds.all_changes(before.rounds, (quarter, old_round, new_round) => {
-      old_round is none or old_round?.terms == new_round?.terms or entries.count_under(quarter) == 0
+      earlier = old_round?.terms else return true
+      terms = new_round?.terms else return false
+      is_no_looser = terms.territory_limit <= earlier.territory_limit
+        and terms.gene_territory == earlier.gene_territory
+      is_no_looser or entries.count_under(quarter) == 0
     })
 
     kept_terms_are_fixed =
-      tx.keeps_rule("a round's limits are fixed while it has entries", terms_are_fixed)
+      tx.keeps_rule("while a round has entries, its limit can only be lowered", terms_are_fixed)
     proved require kept_terms_are_fixed
+
+    compared_within_limit = resolved.all_changes(before.resolved, ((quarter, lab_id), _, plan) => {
+      if plan is none { return true }
+      stored = after.compared_entry(quarter, lab_id) else return false
+      entry = stored.read(private_rows.read_as(stored.owner)) else return false
+      round = before.rounds.get(quarter) else return false
+      entry.territory <= round.terms.territory_limit
+    })
+
+    kept_compared_within_limit =
+      tx.keeps_rule("what's compared is within its round's limit", compared_within_limit)
+    proved require kept_compared_within_limit
 
     only_own_standing_plan = standing.all_changes(before.standing, (lab_id, _, plan) => {
       lab_id == tx.user_id

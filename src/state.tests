@@ -119,12 +119,27 @@ test "an entry is counted from the tables when it's sealed, and no change to the
   expect not is_allowed(before, "ann", state => state.entries.put(("2027-Q1", "ann"), narrow))
 }
 
-test "a round's limits are fixed while it has entries" {
+test "while a round has entries, its limit can only be lowered" {
   var before = with_members(1h)
   wider = Round { closes_at: Moment.epoch() + 1h, terms: wider_terms }
   expect is_allowed(before, "curator", state => state.rounds.put("2027-Q1", wider))
   put_entry(edit before, "ann", "ann")
   expect not is_allowed(before, "curator", state => state.rounds.put("2027-Q1", wider))
+
+  gene_territory = each(99, 100, 101)
+  lower = Round { ..wider, terms: rounds.Terms { territory_limit: 999, gene_territory } }
+  expect is_allowed(before, "curator", state => state.rounds.put("2027-Q1", lower))
+    == (gene_territory == 100)
+}
+
+test "what's compared is within its round's limit" {
+  (territory_limit, lab) = (each(99, 100), each("ann", "bo"))
+  var before = with_members(0s)
+  put_entry(edit before, "ann", "ann")
+  _ = before.rounds.update("2027-Q1", round => { round.terms.territory_limit = territory_limit })
+  plan = matching.resolve(entry_of("Q", terms, before.catalog), before.catalog)
+  expect is_allowed(before, "", state => state.resolved.put(("2027-Q1", lab), Private(lab, plan)))
+    == (territory_limit == 100 and lab == "ann")
 }
 
 fn put_standing_plan(edit state: State, lab: Str, owner: Str) {

@@ -7,7 +7,7 @@ import server/store
 import server/verbs { Verbs }
 import /src/access
 import /src/closing_rules { compared_row }
-import /src/entries { Target }
+import /src/entries { Entry, Target }
 import /src/matching { Grade }
 import /src/ordering { Place }
 import /src/overlaps { Overlap, Status }
@@ -69,8 +69,8 @@ fn reply_for(state: State, caller: SignedIn<Text>, id: Str, overlap: Overlap) ->
   }
 }
 
-// `own` is the laboratory's selection for the round, if it has current targets.
-pub fn check_has_results(state: State, lab_id: Str, quarter: Str, own: Selection?) {
+// `sealed` is the laboratory's entry, and `own` its selection if it has current targets.
+pub fn check_has_results(state: State, lab_id: Str, quarter: Str, sealed: Entry?, own: Selection?) {
   claim succeeds
     == ((state.entries.row((quarter, lab_id)) is not none or own is not none)
       and state.rounds.row(quarter)?.stage == :closed
@@ -86,6 +86,13 @@ pub fn check_has_results(state: State, lab_id: Str, quarter: Str, own: Selection
 
   // An empty list would say that nobody else plans the same.
   if state.skipped.has((quarter, lab_id)) {
+    if state.rounds.get(quarter) is some(round) and sealed?.is_within(round.terms) == false {
+      fail error.conflict(
+        "your entry wasn't compared, since it's over the round's limit on territory, which was lowered",
+        code: "not_compared",
+      )
+    }
+
     fail error.conflict(
       "your entry wasn't compared, since your laboratory wasn't a member when the round was closed",
       code: "not_compared",
@@ -130,7 +137,7 @@ fn list(
 ) -> OverlapPage {
   database.read(request, state => {
     own = access.own_selection(state, caller, quarter)
-    check_has_results(state, caller.id, quarter, own)
+    check_has_results(state, caller.id, quarter, access.own_entry(state, caller, quarter), own)
     page = if filter.order is none {
       rows = state.overlaps.all_with_key(it => it.lab_and_quarter, (caller.id, quarter))
       rows.page<OverlapReply>(wanted.from, wanted.limit, (id, overlap) => {

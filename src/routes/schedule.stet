@@ -67,7 +67,7 @@ fn put(curator: Staff<Text>, request: Request, quarter: Quarter, new: NewRound) 
     earlier = state.rounds.get(quarter)
     if earlier is some(current) and not current.is_open(tx.now) { fail round_closed() }
     if earlier is some(current)
-        and current.terms != terms
+        and not current.terms.may_become(terms)
         and state.entries.count_under(quarter) > 0 {
       fail error.conflict(
         "entries have been sealed under this round's limits",

@@ -45,7 +45,7 @@ pub fn unlisted_genes(targets: [Target], tables: Catalog) -> List<GeneName> {
 
 fn show(caller: SignedIn<Text>, quarter: Quarter) -> EntryReply {
   state = database.state()
-  reply_for(access.own_entry(state, caller, quarter), state.catalog)
+  reply_for(error.found(access.own_entry(state, caller, quarter)), state.catalog)
 }
 
 fn open_round(state: State, quarter: Str, now: Moment) -> Round {

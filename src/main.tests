@@ -289,6 +289,32 @@ test "a round needs a quarter, a deadline to come, and room for a gene" {
   })
 }
 
+fn expect_quarter_passed(curator: TestClient, path: Str) {
+  refusal = put_round(curator, 1h, path: path)
+  expect refusal.status() == 409 and refusal.text_at("error") == "quarter_passed"
+  expect curator.get(path).status() == 404
+}
+
+test "a round can't be opened once a later quarter has begun and closed, and an open one goes on" {
+  with_server(() => {
+    curator = log_in("curator")
+    expect put_round(curator, 1h, path: "/rounds/2026-Q1").status() == 201
+    for path in ["/rounds/2026-Q3", "/rounds/2072-Q1"] {
+      expect put_round(curator, 1s, path: path).status() == 201
+    }
+
+    wait(2s)
+    for path in ["/rounds/2025-Q4", "/rounds/2026-Q2"] { expect_quarter_passed(curator, path) }
+    expect put_round(curator, 1s, path: "/rounds/2026-Q1").status() == 200
+    for path in ["/rounds/2026-Q4", round] {
+      expect put_round(curator, 1h, path: path).status() == 201
+    }
+
+    wait(2s)
+    expect curator.get("/rounds/2026-Q1").text_at("status") == "closed"
+  })
+}
+
 // ## Entries
 
 const entry = "{round}/entry"
@@ -1084,6 +1110,19 @@ test "a standing target takes part in each round up to its last, with nothing se
     close_round()
     expect bo.get("{third_round}/overlaps").body == empty_list
     for part in ["overlaps", "standing"] { expect ann.get("{third_round}/{part}").status() == 404 }
+  })
+}
+
+test "a standing target that has expired isn't compared again in a round for a past quarter" {
+  with_server(() => {
+    curator = log_in("curator")
+    (ann, bo) = (member(curator, "ann"), member(curator, "bo"))
+    stand(bo, [through("2026-Q2", rht)])
+    put_quarter(curator, "/rounds/2026-Q3", 1h)
+    seal(ann, [rht], "/rounds/2026-Q3")
+    close_round()
+    expect overlap_count(ann, "/rounds/2026-Q3") == 0
+    expect_quarter_passed(curator, "/rounds/2025-Q4")
   })
 }
 

@@ -1,4 +1,5 @@
 // A round is one quarter's sealing and comparing of plans.
+import time
 import server/store
 
 pub type Quarter = Text where is_quarter(it), "must look like 2027-Q1"
@@ -9,6 +10,12 @@ fn is_quarter(text: Str) -> Bool {
 
 expect is_quarter(each("2027-Q1", "2027-Q4"))
 expect not is_quarter(each("", "2027-Q0", "2027-Q5", "2027-q1", "27-Q1", "+027-Q1", "2027-Q11"))
+
+// The quarter that a time is in, by the calendar in UTC.
+pub fn quarter_at(now: Moment) -> Text {
+  today = time.date(now)
+  "{today.year.zero_pad(4)}-Q{today.month.ceil_div(3)}"
+}
 
 // A number of positions.
 pub type Territory = Int where 1 <= it <= 1_000_000_000_000

@@ -57,6 +57,19 @@ pub fn State.is_closing_any(self, now: Moment) -> Bool {
   @rounds.all().values().any(round => round.is_closing(now))
 }
 
+// A new round for such a quarter would compare standing targets that have since expired.
+pub fn State.has_passed(self, quarter: Str, now: Moment) -> Bool {
+  // The route and the rule on opening a round both ask this.
+  claim result == any later: Text {
+    quarter < later <= rounds.quarter_at(now)
+      and @rounds.row(later) is some(round)
+      and not round.is_open(now)
+  }
+
+  begun = @rounds.all().after(quarter).through(rounds.quarter_at(now))
+  begun.values().any(round => not round.is_open(now))
+}
+
 pub const curator_role = 1
 
 pub const database = saved_state.Database<State>.new()
@@ -117,6 +130,14 @@ pub State is saved_state.Stored {
     kept_curator_schedules =
       tx.keeps_rule("only the curator sets a round's terms, until its deadline", curator_schedules)
     proved require kept_curator_schedules
+
+    opened_in_time = rounds.all_changes(before.rounds, (quarter, old_round, _) => {
+      old_round is not none or not before.has_passed(quarter, tx.now)
+    })
+
+    kept_opened_in_time =
+      tx.keeps_rule("no round is opened for a quarter that has passed", opened_in_time)
+    proved require kept_opened_in_time
 
     only_own_entry = entries.all_changes(before.entries, ((quarter, lab_id), _, entry) => {
       lab_id == tx.user_id

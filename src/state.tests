@@ -55,6 +55,22 @@ test "only the curator sets a round's terms, until its deadline" {
   expect not is_allowed(with_round(1ms), "curator", state => state.rounds.remove("2027-Q1"))
 }
 
+// The epoch is in 1970-Q1.
+test "no round is opened for a quarter that has passed" {
+  quarters: List<Text> = ["1968-Q4", "1969-Q4", "1970-Q1", "1970-Q2"]
+  (listed, opened, time_left) = (each(0..4), each(0..4), each(0ms, 1ms))
+  if listed == opened { return }
+  var before = State {}
+  before.rounds.put(quarters[listed], Round { closes_at: Moment.epoch() + time_left, terms })
+  new = Round { closes_at: Moment.epoch() + 1h, terms }
+  has_passed = opened < listed <= 2 and time_left == 0ms
+  expect is_allowed(before, "curator", state => state.rounds.put(quarters[opened], new))
+    != has_passed
+
+  before.rounds.put(quarters[opened], Round { ..new, closes_at: Moment.epoch() + 1m })
+  expect is_allowed(before, "curator", state => state.rounds.put(quarters[opened], new))
+}
+
 fn with_members(time_left: Duration) -> State {
   var state = with_round(time_left)
   for lab in ["ann", "bo"] { state.members.put(lab, Moment.epoch()) }

@@ -32,6 +32,7 @@
     the plain list has, each once.
 15. With `?order=grade`, no overlap comes before one of a better grade.
 16. A curator who has been replaced can do nothing.
+17. No round is opened once a later quarter has begun and its deadline has passed.
 
 ## Other rules
 - Before an introduction, a laboratory learns that an overlap exists, its grade, and which of its own
@@ -65,6 +66,7 @@
   in the future, and can lower its limit as far as `gene_territory`. Any other change to its terms
   needs a round with no entries, so `limits_fixed` tells the curator that it has one.
 - A laboratory that's dismissed and also has an entry over the limit is given the limit as the reason.
+- Opening a round gets `quarter_passed` before `deadline_passed`.
 - From a round's deadline until it has closed, the tables can't be changed.
 - Plans are compared only within a round. An agreement covers one overlap, in every round that lists it.
 - A standing plan may have targets whose `through` has passed. They stay in it until it's replaced.

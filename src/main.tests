@@ -315,6 +315,18 @@ test "a round can't be opened once a later quarter has begun and closed, and an 
   })
 }
 
+// The scene begins on 1 March.
+test "a round that closed early blocks earlier quarters once its own has begun" {
+  with_server(() => {
+    expect put_round(log_in("curator"), 1s, path: next_round).status() == 201
+    wait(2s)
+    scenarios.move_clock(24h * 30)
+    expect put_round(log_in("curator"), 48h, path: "/rounds/2026-Q4").status() == 201
+    scenarios.move_clock(24h)
+    expect_quarter_passed(log_in("curator"), round)
+  })
+}
+
 // ## Entries
 
 const entry = "{round}/entry"

@@ -66,6 +66,13 @@ fn put(curator: Staff<Text>, request: Request, quarter: Quarter, new: NewRound) 
   database.write(request, curator, (state, tx) => {
     earlier = state.rounds.get(quarter)
     if earlier is some(current) and not current.is_open(tx.now) { fail round_closed() }
+    if earlier is none and state.has_passed(quarter, tx.now) {
+      fail error.conflict(
+        "a later quarter has begun, and its round's deadline has passed",
+        code: "quarter_passed",
+      )
+    }
+
     if earlier is some(current)
         and not current.terms.may_become(terms)
         and state.entries.count_under(quarter) > 0 {

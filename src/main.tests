@@ -559,6 +559,57 @@ test "another reference may spell a name its own way, and a listed chromosome ca
   })
 }
 
+// ## Correcting a gene
+
+fn post_genes(curator: TestClient, rows: [Text]) -> Reply {
+  curator.post("/genes", `{"genes":` + list_of(rows) + "}")
+}
+
+fn read_wheat(client: TestClient, name: Str) -> Reply {
+  client.get("/genes?crop=wheat&name={name}")
+}
+
+const new_locations = `[{"reference":"R","chromosome":"4B","start":33614435,"end":33616900}]`
+
+test "a row with only a location keeps the gene's synonyms and group, until a row clears them" {
+  with_server(() => {
+    curator = load_reference_r()
+    moved = `{"crop":"wheat","name":"RHT-B1","locations":` + new_locations + "}"
+    expect post_genes(curator, [moved]).status() == 204
+    listed = read_wheat(curator, "Rht1")
+    expect listed.status() == 200 and listed.json_at("locations") == new_locations
+    expect listed.json_at("synonyms") == `["Rht1"]` and listed.text_at("group") == "DELLA"
+
+    expect put_limit(curator, 5_000_000).status() == 201
+    (ann, bo) = (member(curator, "ann"), member(curator, "bo"))
+    seal(ann, [gene("wheat", "Rht1")])
+    seal(bo, [slr1])
+    close_round()
+    expect only_overlap(ann, round) == only_overlap(bo, round)
+
+    expect post_genes(curator, [`{"crop":"wheat","name":"Rht-B1","synonyms":[]}`]).status() == 204
+    expect read_wheat(curator, "Rht1").status() == 404
+    expect read_wheat(curator, "Rht-B1").text_at("group") == "DELLA"
+    expect post_genes(curator, [`{"crop":"wheat","name":"Rht-B1","group":null}`]).status() == 204
+    expect read_wheat(curator, "Rht-B1").body
+      == `{"crop":"wheat","name":"Rht-B1","synonyms":[],"locations":` + new_locations + "}"
+  })
+}
+
+test "removing a synonym is refused, and names the gene" {
+  with_server(() => {
+    curator = load_reference_r()
+    listed = read_wheat(curator, "Rht1").body
+    refusal = curator.delete("/genes?crop=wheat&name=Rht1")
+    expect refusal.status() == 409 and refusal.text_at("error") == "is_synonym"
+    expect refusal.text_at("message").contains("Rht-B1")
+    expect read_wheat(curator, "Rht1").body == listed
+
+    expect curator.delete("/genes?crop=wheat&name=rht-b1").status() == 204
+    for name in ["Rht1", "Rht-B1"] { expect read_wheat(curator, name).status() == 404 }
+  })
+}
+
 // ## Closing
 
 const overlaps = "{round}/overlaps"

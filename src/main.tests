@@ -610,6 +610,61 @@ test "removing a synonym is refused, and names the gene" {
   })
 }
 
+type Sent = left_out | cleared | replaced
+
+// Adds a field to a row, and returns what the gene should then have.
+fn Sent.add_to(self, edit row: Text, field: Str, listed: Str, cleared: Str, replaced: Str) -> Text {
+  if self is :left_out { return listed }
+  value = if self is :cleared { cleared } else { replaced }
+  row.add(",\"{field}\":{value}")
+  value
+}
+
+test "a row changes just the fields that it gives, and a new gene has none but those" {
+  with_server(() => {
+    curator = load_reference_r()
+    whole = read_wheat(curator, "Rht-B1")
+    for is_listed in [true, false] {
+      for choice in 0..27 {
+        expect post_genes(curator, [whole.body]).status() == 204
+        if not is_listed {
+          expect curator.delete("/genes?crop=wheat&name=Rht-B1").status() == 204
+        }
+
+        had = [("synonyms", "[]"), ("group", "null"), ("locations", "[]")].map(
+          ((field, empty)) => if is_listed { whole.json_at(field) } else { "{empty}" }
+        )
+
+        var row: Text = `{"crop":"Wheat","name":"rht-b1 "`
+        synonyms = Sent.all[choice % 3].add_to(edit row, "synonyms", had[0], "[]", `["Sd1"]`)
+        group = Sent.all[choice / 3 % 3].add_to(edit row, "group", had[1], "null", `"GAI"`)
+        locations = Sent.all[choice / 9].add_to(edit row, "locations", had[2], "[]", new_locations)
+        expect post_genes(curator, [row + "}"]).status() == 204
+
+        stored = read_wheat(curator, "Rht-B1")
+        expect stored.json_at("synonyms") == synonyms and stored.json_at("locations") == locations
+        expect group == if stored.contains("group") { stored.json_at("group") } else { "null" }
+        expect (read_wheat(curator, "Rht1").status() == 200) == synonyms.contains("Rht1")
+      }
+    }
+  })
+}
+
+test "a gene is removed by its own name, however that's spelled, and by no other" {
+  with_server(() => {
+    curator = log_in("curator")
+    row = `{"crop":"wheat","name":"Rht-B1 \"a\"","synonyms":["Rht1","RHT-B1 \"A\"","Sd 1"]}`
+    tries = [(`Rht-B1 "a"`, 204), (` rht-b1 "A"`, 204), ("RHT1 ", 409), ("sd 1", 409), ("Rht", 404)]
+    for (name, status) in tries {
+      expect post_genes(curator, [row]).status() == 204
+      reply = curator.delete("/genes?crop=WHEAT&name={name.percent_encode()}")
+      expect reply.status() == status
+      if status == 409 { expect reply.text_at("message").contains(`Rht-B1 "a"`) }
+      expect read_wheat(curator, "Rht1").status() == if status == 204 { 404 } else { 200 }
+    }
+  })
+}
+
 // ## Closing
 
 const overlaps = "{round}/overlaps"

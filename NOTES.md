@@ -33,6 +33,7 @@
 15. With `?order=grade`, no overlap comes before one of a better grade.
 16. A curator who has been replaced can do nothing.
 17. No round is opened once a later quarter has begun and its deadline has passed.
+18. A row that leaves out a gene's synonyms, group or locations never changes them.
 
 ## Other rules
 - Before an introduction, a laboratory learns that an overlap exists, its grade, and which of its own
@@ -58,6 +59,8 @@
 - A gene that isn't in the tables is accepted, and the reply lists it in `unlisted_genes`. If it's
   still unlisted at closing, it meets only the same name in the same crop.
 - A name or a synonym means one gene in its crop. A gene has up to 50 synonyms and 20 locations.
+- A row for a listed gene respells its crop and name as the row has them. Locations that it keeps aren't
+  checked again, even if their chromosome has been shortened. `null` for a list gets 400.
 - A batch of genes that takes over a second to save gets 422 `over_cpu`, and has to be split. That
   takes tens of thousands of long synonyms that aren't ASCII.
 - A stretch doesn't meet the equivalents of the genes in it. Two different genes that aren't

@@ -63,6 +63,43 @@ fn Gene.total_length(self, reference: Text) -> Extent {
   @locations.sum(location => if location.reference == reference { location.length() } else { 0 })
 }
 
+// What the curator sends for a gene. A field that's left out is none, and a null group is
+// `some(none)`.
+pub data GeneRow {
+  crop: Name,
+  name: Name,
+  synonyms: Synonyms? = none,
+  group: Name?? = none,
+  locations: Locations? = none,
+}
+
+pub GeneRow is Json { null_is_none = false }
+
+fn GeneRow.key(self) -> GeneKey { GeneName { crop: @crop, name: @name }.key() }
+
+fn GeneRow.applied_to(self, listed: Gene?) -> Gene {
+  var gene = Gene { crop: @crop, name: @name }
+  if listed is some(earlier) { gene = Gene { ..earlier, crop: @crop, name: @name } }
+  if @synonyms is some(synonyms) { gene.synonyms = synonyms }
+  if @group is some(group) { gene.group = group }
+  if @locations is some(locations) { gene.locations = locations }
+  gene
+}
+
+spec fn GeneRow.is_shown_in(self, gene: Gene) -> Bool {
+  gene.crop == @crop
+    and gene.name == @name
+    and (@synonyms is none or @synonyms == gene.synonyms)
+    and (@group is none or @group == some(gene.group))
+    and (@locations is none or @locations == gene.locations)
+}
+
+spec fn GeneRow.keeps_the_rest(self, earlier: Gene, gene: Gene) -> Bool {
+  (@synonyms is not none or gene.synonyms == earlier.synonyms)
+    and (@group is not none or gene.group == earlier.group)
+    and (@locations is not none or gene.locations == earlier.locations)
+}
+
 pub data GeneIndexes { any_name: store.Index<GeneKey> }
 
 pub GeneIndexes is store.Indexes<GeneKey, Gene> {
@@ -206,17 +243,22 @@ pub fn Catalog.has_stretch(self, stretch: Stretch) -> Bool {
 // `at` is the gene's position in its batch.
 pub type BadGene = unlisted_location(at: Int) | listed_twice(at: Int) | name_taken(at: Int)
 
-// Adds each gene, or replaces the one that has its crop and name. One batch may move a synonym from
-// one gene to another. If this fails, the change that it's in has to be given up.
-pub fn Catalog.put_genes(edit self, genes: [Gene]) {
+// Adds each row's gene, or corrects the one that has its crop and name. One batch may move a
+// synonym from one gene to another. If this fails, the change that it's in has to be given up.
+pub fn Catalog.put_genes(edit self, rows: [GeneRow]) {
   claim if succeeds {
-    every gene in genes { @lists(gene) }
+    every row in rows {
+      @genes.row(row.key()) is some(gene)
+        and row.is_shown_in(gene)
+        and if (old @genes).row(row.key()) is some(earlier) { row.keeps_the_rest(earlier, gene) }
+    }
   }
 
   claim every key: GeneKey {
-    genes.any(gene => gene.key() == key) or @genes.row(key) == (old @genes).row(key)
+    rows.any(row => row.key() == key) or @genes.row(key) == (old @genes).row(key)
   }
 
+  genes = rows.map(row => row.applied_to(@genes.get(row.key())))
   var keys = Set<GeneKey>()
   for at, gene in genes {
     invariant every i in 0..at { keys.has(genes[i].key()) }
@@ -224,7 +266,8 @@ pub fn Catalog.put_genes(edit self, genes: [Gene]) {
       every j in 0..i { genes[i].key() != genes[j].key() }
     }
 
-    if not gene.locations.all(location => @has_stretch(location)) {
+    // Locations that are kept aren't checked again, since their chromosome may have been shortened.
+    if rows[at].locations is some(sent) and not sent.all(location => @has_stretch(location)) {
       fail BadGene.unlisted_location(at)
     }
 

@@ -8,7 +8,9 @@ test "a stretch has to lie on a listed chromosome" {
   expect not catalog.has_stretch(Stretch { ..whole, reference: "IWGSC-1.0" })
 }
 
-fn wheat(name: Name, take synonyms: Synonyms) -> Gene { Gene { crop: "wheat", name, synonyms } }
+fn wheat(name: Name, take synonyms: Synonyms) -> GeneRow {
+  GeneRow { crop: "wheat", name, synonyms }
+}
 
 fn Catalog.found_name(self, crop: Name, name: Name) -> Text {
   @find_gene(GeneName { crop, name })?.name else "nothing"
@@ -24,7 +26,7 @@ test "a gene is found by any of its names, in any case, but only in its own crop
 
 test "a name means one gene in a crop" {
   var catalog = Catalog()
-  catalog.put_genes([wheat("Rht-B1", ["Rht1"]), Gene { crop: "rice", name: "Rht1" }])
+  catalog.put_genes([wheat("Rht-B1", ["Rht1"]), GeneRow { crop: "rice", name: "Rht1" }])
   rival = each(wheat("rht1", []), wheat("Rht-D1", ["RHT1"]), wheat("Rht-D1", ["Rht-B1"]))
   expect catalog.put_genes([rival]) fails :name_taken(0)
   expect catalog.put_genes([wheat("Q", []), wheat("q", [])]) fails :listed_twice(1)

@@ -1,5 +1,5 @@
 // Compares closing with a plain model of the spec, in a world so small that plans often collide.
-import ./catalog { Chromosome, Gene, GeneName }
+import ./catalog { Chromosome, GeneName, GeneRow }
 import ./entries { Locus, Target }
 import ./matching { Grade }
 import ./rounds { Round, Terms }
@@ -100,12 +100,12 @@ fn Aim.target(self) -> Target {
   Target { locus, trait_name: @trait_name.name, method: @method.name }
 }
 
-fn Listed.gene(self) -> Gene {
-  Gene {
+fn Listed.gene(self) -> GeneRow {
+  GeneRow {
     crop: @id.crop.name,
     name: "gene {@id.number}",
     synonyms: ["alias {@id.number}"],
-    group: if @group is some(group) { group.name } else { none },
+    group: some(if @group is some(group) { group.name } else { none }),
     locations: if @location is some(span) { [span.stretch()] } else { [] },
   }
 }

@@ -42,7 +42,7 @@ test "a gene counts as the larger of gene_territory and its extent" (spans: Span
     for _ in start..=end { totals[at] += 1 }
   }
 
-  tables.put_genes([catalog.Gene { crop: "wheat", name: "AP2L5", synonyms: ["q"], locations }])
+  tables.put_genes([catalog.GeneRow { crop: "wheat", name: "AP2L5", synonyms: ["q"], locations }])
   targets = List.filled_by(copies % 3 + 1, _ => gene())
   territory = targets.size * max(max(totals[0], totals[1]), max(totals[2], 100))
   if territory <= 1_000 {
@@ -57,7 +57,9 @@ test "the widest genes add up without overflow" {
   length = 1_000_000_000_000
   tables.put_chromosomes([catalog.Chromosome { reference: "IWGSC-2.1", name: "4B", length }])
   whole = Stretch { reference: "IWGSC-2.1", chromosome: "4B", start: 1, end: length }
-  tables.put_genes([catalog.Gene { crop: "wheat", name: "Q", locations: List.filled(20, whole) }])
+  tables.put_genes([
+    catalog.GeneRow { crop: "wheat", name: "Q", locations: List.filled(20, whole) },
+  ])
   widest = List.filled_by(max_targets, _ => gene())
   expect seal(widest, terms, tables) fails OverLimit { territory: 4_000_000_000_000_000 }
 }

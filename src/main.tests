@@ -224,7 +224,7 @@ test "a member looks a gene up by a synonym, until the curator removes it" {
     (ann, path) = (member(curator, "ann"), "/genes?crop=wheat&name=rht1")
     expect ann.get(path).text_at("name") == "Rht-B1"
     expect ann.delete(path).status() == 403 and join("bo").get(path).status() == 403
-    expect curator.delete(path).status() == 204
+    expect curator.delete("/genes?crop=wheat&name=Rht-B1").status() == 204
     expect ann.get(path).status() == 404
   })
 }
@@ -239,7 +239,7 @@ test "a batch of genes with a bad one in it changes nothing" {
       (`{"crop":"wheat","name":"RHT-B1"}`, "listed_twice"),
       (`{"crop":"wheat","name":"Q","locations":[` + location + "]}", "unlisted_stretch"),
     )
-    reply = curator.post("/genes", `{"genes":[{"crop":"wheat","name":"Rht-B1"},` + bad + "]}")
+    reply = post_genes(curator, [`{"crop":"wheat","name":"Rht-B1","group":null}`, bad])
     expect reply.text_at("error") == code and reply.contains("genes[1]")
     expect curator.get("/genes?crop=wheat&name=Rht1").text_at("group") == "DELLA"
   })
@@ -647,6 +647,25 @@ test "a row changes just the fields that it gives, and a new gene has none but t
         expect (read_wheat(curator, "Rht1").status() == 200) == synonyms.contains("Rht1")
       }
     }
+  })
+}
+
+test "what a row keeps isn't checked again, still can't be another's, and a null list is refused" {
+  with_server(() => {
+    curator = load_reference_r()
+    (listed, bare) = (read_wheat(curator, "Rht1").body, `{"crop":"wheat","name":"Rht-B1"}`)
+    expect post_chromosomes(curator, [("R", "4B")], length: 500).status() == 204
+    expect post_genes(curator, [bare]).status() == 204
+    expect post_genes(curator, [listed]).text_at("error") == "unlisted_stretch"
+    rival = `{"crop":"wheat","name":"Rht-D1","synonyms":["Rht1"]}`
+    expect post_genes(curator, [rival, bare]).text_at("error") == "name_taken"
+    expect post_genes(curator, [bare, rival]).text_at("error") == "name_taken"
+
+    for field in ["synonyms", "locations"] {
+      expect post_genes(curator, [bare.replace("}", ",\"{field}\":null}")]).status() == 400
+    }
+
+    expect read_wheat(curator, "Rht1").body == listed
   })
 }
 

@@ -1,4 +1,4 @@
-import ./catalog { Gene }
+import ./catalog { GeneRow }
 import ./names { Name }
 import ./stretches { Position }
 import ./rounds
@@ -11,16 +11,16 @@ fn tables() -> Catalog {
   var tables = Catalog()
   tables.put_chromosomes([catalog.Chromosome { reference: "IWGSC-2.1", name: "4B", length: 9_000 }])
   tables.put_genes([
-    Gene {
+    GeneRow {
       crop: "wheat",
       name: "Rht-B1",
       synonyms: ["Rht1"],
       group: "DELLA",
       locations: [on_4b(100, 200)],
     },
-    Gene { crop: "rice", name: "SLR1", synonyms: ["OsGAI"], group: "della" },
-    Gene { crop: "wheat", name: "Antisense", locations: [on_4b(150, 250)] },
-    Gene { crop: "wheat", name: "Q" },
+    GeneRow { crop: "rice", name: "SLR1", synonyms: ["OsGAI"], group: "della" },
+    GeneRow { crop: "wheat", name: "Antisense", locations: [on_4b(150, 250)] },
+    GeneRow { crop: "wheat", name: "Q" },
   ])
   tables
 }

@@ -1,4 +1,4 @@
-import ./catalog { Chromosome, Gene, GeneName }
+import ./catalog { Chromosome, GeneName, GeneRow }
 import ./stretches { Stretch }
 
 const terms = Terms { territory_limit: 1_000, gene_territory: 2 }
@@ -15,7 +15,7 @@ fn on_4b(end: stretches.Position) -> Stretch {
 fn tables() -> Catalog {
   var tables = Catalog()
   tables.put_chromosomes([Chromosome { reference: "v1", name: "4B", length: 999 }])
-  tables.put_genes([Gene { crop: "wheat", name: "Wide", locations: [on_4b(300)] }])
+  tables.put_genes([GeneRow { crop: "wheat", name: "Wide", locations: [on_4b(300)] }])
   tables
 }
 

@@ -34,7 +34,7 @@ test "only the curator changes the tables, and not during a closing" {
 
   var listed = State {}
   gene = catalog.Gene { crop: "wheat", name: "Q" }
-  listed.catalog.put_genes([gene])
+  listed.catalog.put_genes([catalog.GeneRow { crop: "wheat", name: "Q" }])
   expect not is_allowed(listed, "ann", state => state.catalog.remove_gene(gene))
 }
 
@@ -122,7 +122,7 @@ test "an entry is counted from the tables when it's sealed, and no change to the
     catalog.Chromosome { reference: "v1", name: "4B", length: 5_000 },
   ])
   whole = stretches.Stretch { reference: "v1", chromosome: "4B", start: 1, end: 5_000 }
-  wide = catalog.Gene { crop: "wheat", name: "Q", locations: [whole] }
+  wide = catalog.GeneRow { crop: "wheat", name: "Q", locations: [whole] }
   put_entry(edit before, "ann", "ann")
   expect is_allowed(before, "curator", state => state.catalog.put_genes([wide]) catch _ {
     panic("it fits")

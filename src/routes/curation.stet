@@ -4,7 +4,7 @@ import json { Json }
 import server/http { Request, Response, SignedIn, Staff }
 import server/verbs { Verbs }
 import /src/access
-import /src/catalog { BadGene, Chromosome, Gene, GeneName, SecondSpelling }
+import /src/catalog { BadGene, Chromosome, Gene, GeneName, GeneRow, SecondSpelling }
 import /src/names { Name }
 import /src/state { State, database }
 import ./paging { Listing, Wanted }
@@ -42,9 +42,13 @@ fn put_chromosomes(curator: Staff<Text>, request: Request, batch: ChromosomeBatc
 }
 
 // An Error's message can't quote what someone typed. A 409 gives up the change, as failing would.
+fn conflict(code: Str, message: Str) -> Response {
+  http.json(409, json.object().put("error", code).put("message", message).finish())
+}
+
 fn name_taken(second: SecondSpelling) -> Response {
   message = "chromosomes[{second.at}] differs from \"{second.first}\" only in case or in spaces"
-  http.json(409, json.object().put("error", "name_taken").put("message", message).finish())
+  conflict("name_taken", message)
 }
 
 data ChromosomeLine is Json { reference: Text, name: Text, length: Int }
@@ -65,7 +69,7 @@ fn list_chromosomes(
   })
 }
 
-type GeneList = List<Gene> where it.size <= max_batch
+type GeneList = List<GeneRow> where it.size <= max_batch
 data GeneBatch is Json { genes: GeneList }
 
 fn put_genes(curator: Staff<Text>, request: Request, batch: GeneBatch) -> Response {
@@ -103,7 +107,12 @@ fn show_gene(caller: SignedIn<Text>, wanted: WantedGene) -> Gene {
 fn remove_gene(curator: Staff<Text>, request: Request, wanted: WantedGene) -> Response {
   database.write(request, curator, (state, tx) => {
     refuse_while_closing(state, tx.now)
-    state.catalog.remove_gene(error.found(state.catalog.find_gene(wanted.gene_name())))
+    gene = error.found(state.catalog.find_gene(wanted.gene_name()))
+    if gene.key() != wanted.gene_name().key() {
+      return conflict("is_synonym", "that's only a synonym of the gene \"{gene.name}\"")
+    }
+
+    state.catalog.remove_gene(gene)
     http.empty(204)
   })
 }

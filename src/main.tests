@@ -559,6 +559,38 @@ test "another reference may spell a name its own way, and a listed chromosome ca
   })
 }
 
+// ## Invisible characters
+
+fn expect_invisible(refusal: Reply, position: Str, code_point: Str) {
+  expect refusal.status() == 422 and refusal.text_at("error") == "invisible_character"
+  message = refusal.text_at("message")
+  expect message.contains(position) and message.contains(code_point)
+}
+
+test "a name with an invisible character is refused, and one that's only different isn't" {
+  with_server(() => {
+    curator = load_reference_r()
+    expect put_limit(curator, 5_000_000).status() == 201
+    ann = member(curator, "ann", "Oat\u{200c}Lab")
+    seal(ann, [rht])
+    stand(ann, [standing_slr1])
+    rows = stored_rows()
+
+    marked = post_chromosomes(curator, [("R", "4D"), ("\u{feff}R", "4B")])
+    expect_invisible(marked, "chromosomes[1]", "U+FEFF")
+    expect_invisible(post_chromosomes(curator, [("R", "4B\u{200b}")]), "chromosomes[0]", "U+200B")
+    d8 = `{"crop":"maize","name":"D8","group":"DELLA\u200b"}`
+    expect_invisible(post_genes(curator, [d8]), "genes[0]", "U+200B")
+    expect_invisible(try_seal(ann, [gene("wheat", "Rht\u{ad}-B1")]), "targets[0]", "U+00AD")
+    plan = [through("2027-Q4", gene("\u{feff}wheat", "Rht-B1"))]
+    expect_invisible(try_stand(ann, plan), "targets[0]", "U+FEFF")
+    expect stored_rows() == rows
+
+    expect post_chromosomes(curator, [("R", "chr4B")]).status() == 204
+    seal(ann, [gene("wheat", "Rht\u{2011}B1", "hei\u{ad}ght", "edit\u{200b}ing")])
+  })
+}
+
 // ## Correcting a gene
 
 fn post_genes(curator: TestClient, rows: [Text]) -> Reply {
@@ -2138,6 +2170,34 @@ test "a limit in old data can be lowered, and an entry that's over it can be sea
     expect only_overlap(ann, round) == only_overlap(dee, round)
     expect ann.get(overlaps).text_at("items.0.grade") == "high"
     expect only_overlap(bo, round) == only_overlap(cy, round)
+  })
+}
+
+// And this one, after `load_reference_r`. The invisible characters are in angle brackets.
+// - The reference "<FEFF>R" has its own 4B, and R also has "4B<200B>".
+// - Ann and Bo both have maize's "D8<200B>" standing, which is listed.
+// - Barley's Sln1 has the synonym "Slender<00AD>1" and the group "DELLA<200B>".
+const invisible_0: [u8] = embed "../test/old_invisible/state.0"
+const invisible_1: [u8] = embed "../test/old_invisible/state.1"
+
+test "old names with invisible characters still meet, and can be read, corrected and removed" {
+  with_store(invisible_0, invisible_1, () => {
+    (curator, ann, bo) = (log_in("curator"), log_in("ann"), log_in("bo"))
+    listed: List<(Str, Str)> = [("\u{feff}R", "4B"), ("\u{feff}R", "4D"), ("R", "4B\u{200b}")]
+    expect post_chromosomes(curator, listed, length: 500).status() == 204
+    expect put_limit(curator, 5_000_000).status() == 201
+    seal(ann, [on_r(1, 500, "\u{feff}R")])
+    expect try_seal(ann, [on_r(1, 501, "\u{feff}R")]).text_at("error") == "unlisted_stretch"
+    close_round()
+    expect only_overlap(ann, round) == only_overlap(bo, round)
+
+    sln1 = curator.get("/genes?crop=barley&name=Sln1").body
+    expect post_genes(curator, [`{"crop":"barley","name":"Sln1","locations":[]}`]).status() == 204
+    expect curator.get("/genes?crop=barley&name=Sln1").body == sln1
+
+    d8 = "/genes?crop=maize&name=D8%E2%80%8B"
+    expect ann.get(d8).text_at("name") == "D8\u{200b}"
+    expect curator.delete(d8).status() == 204 and ann.get(d8).status() == 404
   })
 }
 

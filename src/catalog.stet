@@ -19,6 +19,10 @@ pub fn GeneName.key(self) -> GeneKey {
   (unicode.name_key(@crop), unicode.name_key(@name))
 }
 
+pub fn GeneName.invisible(self) -> Char? {
+  names.invisible_in(@crop) else names.invisible_in(@name)
+}
+
 pub type Synonyms = List<Name> where it.size <= 50
 pub type Locations = List<Stretch> where it.size <= 20
 pub type Extent = Int where 0 <= it <= 20 * 1_000_000_000_000  // the most that those add up to

@@ -9,6 +9,11 @@ import ./stretches { Stretch }
 pub type Locus = gene(GeneName) | stretch(Stretch)
 pub Locus is Json { tag = :member("type") }
 
+// A stretch has to be on a listed chromosome, and is spelled as that is.
+pub fn Locus.invisible(self) -> Char? {
+  if self is :gene(name) { name.invisible() } else { none }
+}
+
 pub data Target { locus: Locus, trait_name: Name, method: Name }
 pub Target is Json { trait_name as "trait" }
 

@@ -591,6 +591,60 @@ test "a name with an invisible character is refused, and one that's only differe
   })
 }
 
+// Each sends one good row or target, and then one that has `text` in a different field.
+fn send_in_each_field(curator: TestClient, lab: TestClient, text: Str) -> List<Reply> {
+  (good, quoted) = (`{"crop":"oat","name":"Dw6"}`, json.quote(text))
+  gene_rows = [
+    `{"name":"Q","crop":` + quoted + "}",
+    `{"crop":"oat","name":` + quoted + "}",
+    `{"crop":"oat","name":"Q","synonyms":["Dw7",` + quoted + "]}",
+    `{"crop":"oat","name":"Q","group":` + quoted + "}",
+  ]
+
+  var replies = gene_rows.map(row => post_genes(curator, [good, row]))
+  replies.push(post_chromosomes(curator, [("R", "4D"), (text, "4B")]))
+  replies.push(post_chromosomes(curator, [("R", "4D"), ("R", text)]))
+  for one in [gene(text, "Q"), gene("oat", text)] {
+    replies.push(try_seal(lab, [rht, one]))
+    replies.push(try_stand(lab, [standing_slr1, through("2027-Q4", one)]))
+  }
+
+  replies
+}
+
+// These are from the ends of Unicode's ranges. Marks of direction already got 400.
+test "each kind of invisible character is refused, in each name that's matched" {
+  (text, code_point) = each(
+    ("\u{ad}x", "U+00AD"),
+    ("x\u{34f}", "U+034F"),
+    ("\u{115f}", "U+115F"),
+    ("é\u{180e}x", "U+180E"),
+    ("x\u{200d}\u{200b}", "U+200D"),
+    ("x \u{2060}", "U+2060"),
+    ("\u{3164}", "U+3164"),
+    ("x\u{fe0f}", "U+FE0F"),
+    ("\u{feff}", "U+FEFF"),
+    ("x\u{1d173}", "U+1D173"),
+    ("x\u{e0fff}", "U+E0FFF"),
+    ("x\u{200e}", ""),
+    ("\u{200b}\u{202e}x", ""),
+  )
+  with_server(() => {
+    curator = load_reference_r()
+    expect put_limit(curator, 5_000_000).status() == 201
+    (ann, rows) = (member(curator, "ann"), stored_rows())
+    for refusal in send_in_each_field(curator, ann, text) {
+      if code_point == "" {
+        expect refusal.status() == 400
+      } else {
+        expect_invisible(refusal, "[1]", code_point)
+      }
+    }
+
+    expect stored_rows() == rows
+  })
+}
+
 // ## Correcting a gene
 
 fn post_genes(curator: TestClient, rows: [Text]) -> Reply {

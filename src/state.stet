@@ -116,6 +116,45 @@ pub State is saved_state.Stored {
     )
     proved require kept_curator_keeps_tables
 
+    // Old data has invisible characters, and they stay.
+    visible_chromosomes = catalog.chromosomes.all_changes(
+      before.catalog.chromosomes,
+      ((reference, name), was, _) => {
+        is_listed = before.catalog.chromosomes.count_under(reference) > 0
+        was is not none or (is_visible(name) and (is_listed or is_visible(reference)))
+      },
+    )
+
+    visible_genes = catalog.genes.all_changes(before.catalog.genes, (_, was, now) => {
+      gene = now else return true
+      is_visible(gene.crop)
+        and is_visible(gene.name)
+        and (gene.synonyms == was?.synonyms or gene.synonyms.all(name => is_visible(name)))
+        and (gene.group == was?.group or is_visible(gene.group else ""))
+    })
+
+    kept_visible_tables = tx.keeps_rule(
+      "no name in the tables gains an invisible character",
+      visible_chromosomes and visible_genes,
+    )
+    proved require kept_visible_tables
+
+    visible_entries = entries.all_changes(before.entries, ((_, lab_id), _, now) => {
+      entry = now?.read(private_rows.read_as(lab_id)) else return true
+      entry.targets.all(target => target.locus.invisible() is none)
+    })
+
+    visible_plans = standing.all_changes(before.standing, (lab_id, _, now) => {
+      plan = now?.read(private_rows.read_as(lab_id)) else return true
+      plan.all(one => one.locus.invisible() is none)
+    })
+
+    kept_visible_targets = tx.keeps_rule(
+      "no gene is planned under a name with an invisible character",
+      visible_entries and visible_plans,
+    )
+    proved require kept_visible_targets
+
     curator_schedules = rounds.all_changes(before.rounds, (_, old_round, new_round) => {
       round = new_round else return false
       if old_round is some(earlier) and not earlier.is_open(tx.now) {
@@ -302,6 +341,8 @@ pub State is saved_state.Stored {
     }
   }
 }
+
+fn is_visible(name: Str) -> Bool { names.invisible_in(name) is none }
 
 // A dismissed laboratory has no agreement left, in any round, that another could complete.
 spec fn State.only_members_are_waiting(self) -> Bool {

@@ -158,8 +158,8 @@ test "what's compared is within its round's limit" {
     == (territory_limit == 100 and lab == "ann")
 }
 
-fn put_standing_plan(edit state: State, lab: Str, owner: Str) {
-  locus = entries.Locus.gene(catalog.GeneName { crop: "wheat", name: "Q" })
+fn put_standing_plan(edit state: State, lab: Str, owner: Str, name: Name = "Q") {
+  locus = entries.Locus.gene(catalog.GeneName { crop: "wheat", name })
   plan: StandingPlan = [
     standing.StandingTarget { locus, trait_name: "height", method: "editing", through: "2027-Q4" },
   ]
@@ -181,6 +181,26 @@ test "only a laboratory can change its standing plan, and not during a closing" 
   expect is_allowed(open, "cy", state => state.standing.remove("cy"))
   expect not is_allowed(open, other, state => state.standing.remove("cy"))
   expect not is_allowed(closing, "cy", state => state.standing.remove("cy"))
+}
+
+test "no name in the tables gains an invisible character" {
+  marked = each(0..7)
+  sent: List<Name> = List.filled_by(6, i => if i == marked { "Q\u{200b}" } else { "Q" })
+  chromosome = catalog.Chromosome { reference: sent[0], name: sent[1], length: 500 }
+  gene = catalog.GeneRow { crop: sent[2], name: sent[3], synonyms: [sent[4]], group: sent[5] }
+  is_accepted = is_allowed(State {}, "curator", state => {
+    state.catalog.put_chromosomes([chromosome]) catch _ { panic("it's the first") }
+    state.catalog.put_genes([gene]) catch _ { panic("it's the first") }
+  })
+
+  expect is_accepted == (marked == 6)
+}
+
+test "no gene is planned under a name with an invisible character" {
+  (before, name) = (with_members(1h), "Q\u{200b}")
+  sealed = Private("ann", entry_of(name, terms, before.catalog))
+  expect not is_allowed(before, "ann", state => state.entries.put(("2027-Q1", "ann"), sealed))
+  expect not is_allowed(before, "ann", state => put_standing_plan(edit state, "ann", "ann", name))
 }
 
 fn at_stage(take stage: rounds.Stage, time_left: Duration = 0s) -> State {

@@ -34,6 +34,7 @@
 16. A curator who has been replaced can do nothing.
 17. No round is opened once a later quarter has begun and its deadline has passed.
 18. A row that leaves out a gene's synonyms, group or locations never changes them.
+19. No reference, chromosome, crop, gene's name, synonym or group gains an invisible character.
 
 ## Other rules
 - Before an introduction, a laboratory learns that an overlap exists, its grade, and which of its own
@@ -56,6 +57,11 @@
 - An accented letter that's typed as one character or as two is the same letter, so that too makes a
   second spelling. Two spellings in old data stay apart, and each can still be corrected or, for a
   reference, given more chromosomes. A refusal then quotes the one that sorts first.
+- `invisible_character` comes before any other refusal of what a batch or plan has in it, except a 400.
+  Traits, methods and laboratories' names may have such characters. A stretch or a location never adds
+  a name, so one that's spelled with such a character, and isn't listed so, gets `unlisted_stretch`.
+- A reference in old data that has an invisible character can still be given more chromosomes. A gene's
+  name, synonym or group that has one is kept, but can't be sent again in a row, an entry or a plan.
 - A gene that isn't in the tables is accepted, and the reply lists it in `unlisted_genes`. If it's
   still unlisted at closing, it meets only the same name in the same crop.
 - A name or a synonym means one gene in its crop. A gene has up to 50 synonyms and 20 locations.

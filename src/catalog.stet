@@ -81,6 +81,15 @@ pub GeneRow is Json { null_is_none = false }
 
 fn GeneRow.key(self) -> GeneKey { GeneName { crop: @crop, name: @name }.key() }
 
+pub fn GeneRow.invisible(self) -> Char? {
+  if (GeneName { crop: @crop, name: @name }).invisible() is some(char) { return char }
+  if @synonyms?.first_where(name => names.invisible_in(name) is not none) is some(synonym) {
+    return names.invisible_in(synonym)
+  }
+
+  if @group is some(some(group)) { names.invisible_in(group) } else { none }
+}
+
 fn GeneRow.applied_to(self, listed: Gene?) -> Gene {
   var gene = Gene { crop: @crop, name: @name }
   if listed is some(earlier) { gene = Gene { ..earlier, crop: @crop, name: @name } }
@@ -98,7 +107,9 @@ spec fn GeneRow.is_shown_in(self, gene: Gene) -> Bool {
     and (@locations is none or @locations == gene.locations)
 }
 
-spec fn GeneRow.keeps_the_rest(self, earlier: Gene, gene: Gene) -> Bool {
+// What's left out is as it was, which for a new gene is empty.
+spec fn GeneRow.keeps_the_rest(self, listed: Gene?, gene: Gene) -> Bool {
+  earlier = listed else Gene { crop: @crop, name: @name }
   (@synonyms is not none or gene.synonyms == earlier.synonyms)
     and (@group is not none or gene.group == earlier.group)
     and (@locations is not none or gene.locations == earlier.locations)
@@ -214,6 +225,14 @@ fn Catalog.first_spelling(self, reference: Text, name: Text) -> Text? {
   first
 }
 
+// Returns an invisible character in whichever of its reference and its name isn't listed yet.
+pub fn Catalog.new_invisible(self, chromosome: Chromosome) -> Char? {
+  Chromosome { reference, name, .. } = chromosome
+  if @chromosomes.has((reference, name)) { return none }
+  if @chromosomes.count_under(reference) > 0 { return names.invisible_in(name) }
+  names.invisible_in(reference) else names.invisible_in(name)
+}
+
 // `at` is the chromosome's position in its batch.
 pub data SecondSpelling { at: Int, first: Text }
 
@@ -227,6 +246,11 @@ pub fn Catalog.put_chromosomes(edit self, chromosomes: [Chromosome]) {
 
   claim if succeeds {
     every one in chromosomes { @chromosomes.row((one.reference, one.name)) is not none }
+  }
+
+  claim every key: (Text, Text) {
+    chromosomes.any(one => key.0 == one.reference and key.1 == one.name)
+      or @chromosomes.row(key) == (old @chromosomes).row(key)
   }
 
   for at, chromosome in chromosomes {
@@ -250,11 +274,21 @@ pub type BadGene = unlisted_location(at: Int) | listed_twice(at: Int) | name_tak
 // Adds each row's gene, or corrects the one that has its crop and name. One batch may move a
 // synonym from one gene to another. If this fails, the change that it's in has to be given up.
 pub fn Catalog.put_genes(edit self, rows: [GeneRow]) {
+  // The rules in state.stet need this form, which doesn't depend on working out a row's key.
+  claim if succeeds {
+    every key: GeneKey {
+      @genes.row(key) == (old @genes).row(key)
+        or (@genes.row(key) is some(gene) and any row in rows {
+          row.is_shown_in(gene) and row.keeps_the_rest((old @genes).row(key), gene)
+        })
+    }
+  }
+
   claim if succeeds {
     every row in rows {
       @genes.row(row.key()) is some(gene)
         and row.is_shown_in(gene)
-        and if (old @genes).row(row.key()) is some(earlier) { row.keeps_the_rest(earlier, gene) }
+        and row.keeps_the_rest((old @genes).row(row.key()), gene)
     }
   }
 

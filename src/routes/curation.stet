@@ -8,6 +8,7 @@ import /src/catalog { BadGene, Chromosome, Gene, GeneName, GeneRow, SecondSpelli
 import /src/names { Name }
 import /src/state { State, database }
 import ./paging { Listing, Wanted }
+import ./refusals
 
 pub fn add_routes(edit router: http.Router<Text>) {
   router.read("GET /chromosomes", list_chromosomes)
@@ -36,19 +37,20 @@ data ChromosomeBatch is Json { chromosomes: ChromosomeList }
 fn put_chromosomes(curator: Staff<Text>, request: Request, batch: ChromosomeBatch) -> Response {
   database.write(request, curator, (state, tx) => {
     refuse_while_closing(state, tx.now)
+    invisible = refusals.for_invisible(
+      "chromosomes",
+      batch.chromosomes,
+      one => state.catalog.new_invisible(one),
+    )
+    if invisible is some(refusal) { return refusal }
     state.catalog.put_chromosomes(batch.chromosomes) catch second { return name_taken(second) }
     http.empty(204)
   })
 }
 
-// An Error's message can't quote what someone typed. A 409 gives up the change, as failing would.
-fn conflict(code: Str, message: Str) -> Response {
-  http.json(409, json.object().put("error", code).put("message", message).finish())
-}
-
 fn name_taken(second: SecondSpelling) -> Response {
   message = "chromosomes[{second.at}] differs from \"{second.first}\" only in case or in spaces"
-  conflict("name_taken", message)
+  refusals.quoting(409, "name_taken", message)
 }
 
 data ChromosomeLine is Json { reference: Text, name: Text, length: Int }
@@ -75,6 +77,8 @@ data GeneBatch is Json { genes: GeneList }
 fn put_genes(curator: Staff<Text>, request: Request, batch: GeneBatch) -> Response {
   database.write(request, curator, (state, tx) => {
     refuse_while_closing(state, tx.now)
+    invisible = refusals.for_invisible("genes", batch.genes, row => row.invisible())
+    if invisible is some(refusal) { return refusal }
     state.catalog.put_genes(batch.genes) catch problem { fail refusal_of(problem) }
     http.empty(204)
   })
@@ -109,7 +113,11 @@ fn remove_gene(curator: Staff<Text>, request: Request, wanted: WantedGene) -> Re
     refuse_while_closing(state, tx.now)
     gene = error.found(state.catalog.find_gene(wanted.gene_name()))
     if gene.key() != wanted.gene_name().key() {
-      return conflict("is_synonym", "that's only a synonym of the gene \"{gene.name}\"")
+      return refusals.quoting(
+        409,
+        "is_synonym",
+        "that's only a synonym of the gene \"{gene.name}\"",
+      )
     }
 
     state.catalog.remove_gene(gene)

@@ -9,6 +9,7 @@ import /src/catalog { Catalog, GeneName }
 import /src/rounds { Quarter }
 import /src/standing { StandingPlan, StandingTarget }
 import /src/state { State, database }
+import ./refusals
 import ./sealing
 
 pub fn add_routes(edit router: http.Router<Text>) {
@@ -49,6 +50,8 @@ fn put(caller: SignedIn<Text>, request: Request, plan: NewPlan) -> Response {
   database.write(request, caller, (state, tx) => {
     access.permit_member(state, tx.user_id)
     refuse_while_closing(state, tx.now)
+    invisible = refusals.for_invisible("targets", plan.targets, one => one.locus.invisible())
+    if invisible is some(refusal) { return refusal }
     sealing.check_stretches(plan.targets.map(one => one.target()), state.catalog)
     state.standing.put(tx.user_id, Private(tx.user_id, plan.targets))
     http.json_of(200, reply_for(plan.targets, state.catalog))

@@ -9,6 +9,7 @@ import /src/catalog { Catalog, GeneName }
 import /src/entries { Entry, Target, Targets }
 import /src/rounds { Quarter, Round }
 import /src/state { State, database }
+import ./refusals
 import ./schedule
 
 pub const max_plan_bytes = 512 << 10
@@ -61,6 +62,8 @@ fn put(caller: SignedIn<Text>, request: Request, quarter: Quarter, plan: Plan) -
   database.write(request, caller, (state, tx) => {
     access.permit_member(state, tx.user_id)
     terms = open_round(state, quarter, tx.now).terms
+    invisible = refusals.for_invisible("targets", plan.targets, one => one.locus.invisible())
+    if invisible is some(refusal) { return refusal }
     check_stretches(plan.targets, state.catalog)
     entry = entries.seal(plan.targets, terms, state.catalog) catch over {
       fail error.new(

@@ -1,0 +1,24 @@
+// Refusals that quote what someone typed, which an Error's message can't. Returning one gives up
+// the change, as failing would.
+import json
+import server/http { Response }
+
+pub fn quoting(status: u16, code: Str, message: Str) -> Response {
+  http.json(status, json.object().put("error", code).put("message", message).finish())
+}
+
+// Refuses the first item that has an invisible character, if there is one. `field` is the list's
+// name in the request.
+pub fn for_invisible<T>(field: Str, items: [T], invisible_in: fn(T) -> Char?) -> Response? {
+  for at, item in items {
+    char = invisible_in(item) else continue
+    code_point = "U+{Int(char).hex(4).upper_ascii()}"
+    return quoting(
+      422,
+      "invisible_character",
+      "{field}[{at}] has the invisible character {code_point}",
+    )
+  }
+
+  none
+}

@@ -4,7 +4,7 @@ import server/saved_state { Tx }
 import server/store
 import ./catalog { Catalog }
 import ./closing_rules
-import ./entries { Entry }
+import ./entries { Entry, Locus }
 import ./matching { ResolvedPlan }
 import ./names { Name }
 import ./overlaps { Overlap, OverlapIndexes }
@@ -141,12 +141,12 @@ pub State is saved_state.Stored {
 
     visible_entries = entries.all_changes(before.entries, ((_, lab_id), _, now) => {
       entry = now?.read(private_rows.read_as(lab_id)) else return true
-      entry.targets.all(target => target.locus.invisible() is none)
+      entry.targets.all(target => is_named_visibly(target.locus))
     })
 
     visible_plans = standing.all_changes(before.standing, (lab_id, _, now) => {
       plan = now?.read(private_rows.read_as(lab_id)) else return true
-      plan.all(one => one.locus.invisible() is none)
+      plan.all(one => is_named_visibly(one.locus))
     })
 
     kept_visible_targets = tx.keeps_rule(
@@ -343,6 +343,11 @@ pub State is saved_state.Stored {
 }
 
 fn is_visible(name: Str) -> Bool { names.invisible_in(name) is none }
+
+fn is_named_visibly(locus: Locus) -> Bool {
+  :gene(gene) = locus else return true
+  is_visible(gene.crop) and is_visible(gene.name)
+}
 
 // A dismissed laboratory has no agreement left, in any round, that another could complete.
 spec fn State.only_members_are_waiting(self) -> Bool {

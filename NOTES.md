@@ -68,7 +68,7 @@
 - A row for a listed gene respells its crop and name as the row has them. Locations that it keeps aren't
   checked again, even if their chromosome has been shortened. `null` for a list gets 400.
 - A batch of genes that takes over a second to save gets 422 `over_cpu`, and has to be split. That
-  takes tens of thousands of long synonyms that aren't ASCII.
+  takes tens of thousands of long synonyms that aren't ASCII, counting those that its rows keep.
 - A stretch doesn't meet the equivalents of the genes in it. Two different genes that aren't
   equivalent don't meet, even if their locations do.
 - A round closes by itself at its deadline. Until then the curator can move the deadline to any time

@@ -17,7 +17,7 @@ pub fn add_routes(edit router: http.Router<Text>) {
   router.with(http.Options { max_body: 2 << 20, cpu: 1s }, group => {
     group.write("POST /chromosomes", put_chromosomes)
 
-    // allow(mass-assignment): the curator sets every field of a gene.
+    // allow(mass-assignment): the curator may set every field of a gene.
     group.write("POST /genes", put_genes)
   })
 }

@@ -15,6 +15,13 @@ const curator_login: [Str; 2] = ["CURATOR_NAME=curator", "CURATOR_PASSWORD=curat
 
 fn with_server(scenario: fn()) { scenarios.run(main, settings: curator_login, scenario) }
 
+// ## Bodies
+
+fn list_of(items: [Text]) -> Text { "[{items.join(",")}]" }
+
+// A batch, an entry and a standing plan are each sent as an object that has one list.
+fn list_body(field: Str, items: [Text]) -> Text { "\{{json.quote(field)}:{list_of(items)}}" }
+
 // ## Accounts
 
 fn try_join(name: Str, lab_name: Str?) -> Reply {
@@ -198,6 +205,24 @@ const genes = """
   ]}
   """
 
+fn post_genes(curator: TestClient, rows: [Text]) -> Reply {
+  curator.post("/genes", list_body("genes", rows))
+}
+
+fn location(first: Int, last: Int, chromosome: Str = "4B", reference: Str = "IWGSC-2.1") -> Text {
+  json.object()
+    .put("reference", reference)
+    .put("chromosome", chromosome)
+    .put("start", first)
+    .put("end", last)
+    .finish()
+}
+
+// A row for a wheat gene that gives just its locations.
+fn wheat_at(name: Str, locations: [Text]) -> Text {
+  "\{\"crop\":\"wheat\",\"name\":{json.quote(name)},\"locations\":{list_of(locations)}}"
+}
+
 fn load_tables(curator: TestClient) {
   expect curator.post("/chromosomes", chromosomes).status() == 204
   expect curator.post("/genes", genes).status() == 204
@@ -233,11 +258,10 @@ test "a batch of genes with a bad one in it changes nothing" {
   with_server(() => {
     curator = log_in("curator")
     load_tables(curator)
-    location = `{"reference":"IWGSC-2.1","chromosome":"9Z","start":1,"end":2}`
     (bad, code) = each(
       (`{"crop":"wheat","name":"Q","synonyms":["Vrn-A1"]}`, "name_taken"),
       (`{"crop":"wheat","name":"RHT-B1"}`, "listed_twice"),
-      (`{"crop":"wheat","name":"Q","locations":[` + location + "]}", "unlisted_stretch"),
+      (wheat_at("Q", [location(1, 2, "9Z")]), "unlisted_stretch"),
     )
     reply = post_genes(curator, [`{"crop":"wheat","name":"Rht-B1","group":null}`, bad])
     expect reply.text_at("error") == code and reply.contains("genes[1]")
@@ -351,7 +375,7 @@ fn stretch(first: Int, last: Int, chromosome: Str = "4B", reference: Str = "IWGS
 }
 
 fn try_seal(lab: TestClient, targets: [Text], path: Str = round) -> Reply {
-  lab.put("{path}/entry", `{"targets":[` + targets.join(",") + "]}")
+  lab.put("{path}/entry", list_body("targets", targets))
 }
 
 fn seal(lab: TestClient, targets: [Text], path: Str = round) {
@@ -431,7 +455,7 @@ fn post_chromosomes(curator: TestClient, rows: [(Str, Str)], length: Int = 700_0
     json.object().put("reference", reference).put("name", name).put("length", length).finish()
   })
 
-  curator.post("/chromosomes", `{"chromosomes":[` + listed.join(",") + "]}")
+  curator.post("/chromosomes", list_body("chromosomes", listed))
 }
 
 const wide_genes = """
@@ -500,9 +524,8 @@ test "an entry keeps the territory that it was sealed with, whatever becomes of 
     seal(bo, [stretch(200_000_000, 200_500_000, "1B")])
     seal(cy, [gene("wheat", "Qx")])
 
-    location = `{"reference":"IWGSC-2.1","chromosome":"1B","start":1,"end":240000000}`
-    lr99 = `{"genes":[{"crop":"wheat","name":"Lr99","locations":[` + location + "]}]}"
-    expect curator.post("/genes", lr99).status() == 204
+    lr99 = wheat_at("Lr99", [location(1, 240_000_000, "1B")])
+    expect post_genes(curator, [lr99]).status() == 204
     expect curator.delete("/genes?crop=wheat&name=Qx").status() == 204
     expect try_seal(ann, [gene("wheat", "Lr99")]).text_at("error") == "too_much_territory"
     for _ in 0..2 {
@@ -593,12 +616,13 @@ test "a name with an invisible character is refused, and one that's only differe
 
 // Each sends one good row or target, and then one that has `text` in a different field.
 fn send_in_each_field(curator: TestClient, lab: TestClient, text: Str) -> List<Reply> {
-  (good, quoted) = (`{"crop":"oat","name":"Dw6"}`, json.quote(text))
+  good = `{"crop":"oat","name":"Dw6"}`
+  synonyms: List<Text> = ["Dw7", text]
   gene_rows = [
-    `{"name":"Q","crop":` + quoted + "}",
-    `{"crop":"oat","name":` + quoted + "}",
-    `{"crop":"oat","name":"Q","synonyms":["Dw7",` + quoted + "]}",
-    `{"crop":"oat","name":"Q","group":` + quoted + "}",
+    json.object().put("name", "Q").put("crop", text).finish(),
+    json.object().put("crop", "oat").put("name", text).finish(),
+    json.object().put("crop", "oat").put("name", "Q").put("synonyms", synonyms).finish(),
+    json.object().put("crop", "oat").put("name", "Q").put("group", text).finish(),
   ]
 
   var replies = gene_rows.map(row => post_genes(curator, [good, row]))
@@ -647,21 +671,17 @@ test "each kind of invisible character is refused, in each name that's matched" 
 
 // ## Correcting a gene
 
-fn post_genes(curator: TestClient, rows: [Text]) -> Reply {
-  curator.post("/genes", `{"genes":` + list_of(rows) + "}")
-}
-
 fn read_wheat(client: TestClient, name: Str) -> Reply {
   client.get("/genes?crop=wheat&name={name}")
 }
 
-const new_locations = `[{"reference":"R","chromosome":"4B","start":33614435,"end":33616900}]`
+const new_location = location(33_614_435, 33_616_900, "4B", "R")
+const new_locations = list_of([new_location])
 
 test "a row with only a location keeps the gene's synonyms and group, until a row clears them" {
   with_server(() => {
     curator = load_reference_r()
-    moved = `{"crop":"wheat","name":"RHT-B1","locations":` + new_locations + "}"
-    expect post_genes(curator, [moved]).status() == 204
+    expect post_genes(curator, [wheat_at("RHT-B1", [new_location])]).status() == 204
     listed = read_wheat(curator, "Rht1")
     expect listed.status() == 200 and listed.json_at("locations") == new_locations
     expect listed.json_at("synonyms") == `["Rht1"]` and listed.text_at("group") == "DELLA"
@@ -795,11 +815,11 @@ test "closing tells each laboratory of its own overlaps, and not before" {
     close_round()
     found = ann.get(overlaps)
     expect found.int_at("items.size") == 1 and found.text_at("items.0.grade") == "medium"
-    expect found.json_at("items.0.own_targets") == "[{gene("wheat", "Rht1")}]"
+    expect found.json_at("items.0.own_targets") == list_of([gene("wheat", "Rht1")])
     expect cy.get(overlaps).int_at("items.size") == 0
 
     path = "/overlaps/{found.text_at("items.0.id")}"
-    expect bo.get(path).json_at("own_targets") == "[{gene("rice", "SLR1")}]"
+    expect bo.get(path).json_at("own_targets") == list_of([gene("rice", "SLR1")])
     expect cy.get(path).status() == 404 and curator.get(path).status() == 404
   })
 }
@@ -810,9 +830,8 @@ test "names are resolved from the tables as they are at closing" {
     (ann, bo) = (member(curator, "ann"), member(curator, "bo"))
     seal(ann, [gene("wheat", "Q")])
     seal(bo, [gene("wheat", "AP2L5")])
-    expect curator.post("/genes", `{"genes":[{"crop":"wheat","name":"Q","synonyms":["AP2L5"]}]}`)
-        .status()
-      == 204
+    joined = `{"crop":"wheat","name":"Q","synonyms":["AP2L5"]}`
+    expect post_genes(curator, [joined]).status() == 204
 
     close_round()
     expect curator.delete("/genes?crop=wheat&name=Q").status() == 204
@@ -891,8 +910,7 @@ fn ann_and_bo(curator: TestClient) -> (TestClient, TestClient, Text) {
 // The id of the one overlap that two laboratories have in a round.
 fn overlap_between(one: TestClient, other: TestClient, path: Str = round) -> Text {
   (own, theirs) = (one.get("{path}/overlaps"), other.get("{path}/overlaps"))
-  ids = List.filled_by(own.int_at("items.size"), i => own.text_at("items.{i}.id"))
-  [id] = ids.filter(id => theirs.contains(id)) else panic("they have one overlap")
+  [id] = column(own, "id").filter(id => theirs.contains(id)) else panic("they have one overlap")
   id
 }
 
@@ -919,11 +937,12 @@ test "once both agree, each is told the other's name and just the targets that o
 
     told_to_bo = bo.put(agreement, "")
     expect told_to_bo.text_at("partner.lab") == "The ann laboratory"
-    expect told_to_bo.json_at("partner.targets") == "[{gene("wheat", "Rht1")}]"
+    expect told_to_bo.json_at("partner.targets") == list_of([gene("wheat", "Rht1")])
     told_to_ann = ann.get(overlaps)
     expect told_to_ann.text_at("items.0.status") == "introduced"
     expect told_to_ann.text_at("items.0.partner.contact") == "bo@example.org"
-    expect told_to_ann.json_at("items.0.partner.targets") == "[{gene("rice", "SLR1", "lodging")}]"
+    expect told_to_ann.json_at("items.0.partner.targets")
+      == list_of([gene("rice", "SLR1", "lodging")])
 
     expect ann.delete(agreement).text_at("error") == "introduced"
     for outsider in [curator, member(curator, "cy")] {
@@ -1180,10 +1199,8 @@ fn through(quarter: Str, one_target: Str) -> Text {
   "{one_target.trim_suffix("}")},\"through\":{json.quote(quarter)}}"
 }
 
-fn list_of(targets: [Text]) -> Text { "[{targets.join(",")}]" }
-
 fn try_stand(lab: TestClient, targets: [Text]) -> Reply {
-  lab.put(standing, `{"targets":` + list_of(targets) + "}")
+  lab.put(standing, list_body("targets", targets))
 }
 
 fn stand(lab: TestClient, targets: [Text]) { expect try_stand(lab, targets).status() == 200 }
@@ -1403,9 +1420,8 @@ test "a standing target is counted from the tables at each closing, and the reco
     stand(ann, plan)
     close_round()
 
-    location = `{"reference":"IWGSC-2.1","chromosome":"4B","start":1,"end":240000000}`
-    lr99 = `{"genes":[{"crop":"wheat","name":"Lr99","locations":[` + location + "]}]}"
-    expect curator.post("/genes", lr99).status() == 204
+    lr99 = wheat_at("Lr99", [location(1, 240_000_000)])
+    expect post_genes(curator, [lr99]).status() == 204
     seal(bo, [stretch(1, 10)], next_round)
     close_round()
     expect bo.get("{next_round}/overlaps").body == empty_list
@@ -1763,8 +1779,8 @@ test "order, repeats and sealing don't make a new overlap, and another spelling 
   with_server(() => {
     curator = open_three_rounds()
     (ann, bo) = (member(curator, "ann"), member(curator, "bo"))
-    equivalent = `{"genes":[{"crop":"wheat","name":"Rht-D1","group":"DELLA"}]}`
-    expect curator.post("/genes", equivalent).status() == 204
+    equivalent = `{"crop":"wheat","name":"Rht-D1","group":"DELLA"}`
+    expect post_genes(curator, [equivalent]).status() == 204
     seal(ann, [other_name, gene("wheat", "Vrn-A1", "yield")])
     stand(bo, [rht, vrn].map(one => through("2027-Q3", one)))
     close_round()
@@ -1774,8 +1790,8 @@ test "order, repeats and sealing don't make a new overlap, and another spelling 
     stand(ann, [through("2027-Q2", other_name)])
     if change == "grade" {
       expect curator.delete("/genes?crop=wheat&name=Rht-D1").status() == 204
-      merged = `{"genes":[{"crop":"wheat","name":"Rht-B1","synonyms":["Rht-D1"]}]}`
-      expect curator.post("/genes", merged).status() == 204
+      merged = `{"crop":"wheat","name":"Rht-B1","synonyms":["Rht-D1"]}`
+      expect post_genes(curator, [merged]).status() == 204
     }
 
     close_round()
@@ -1794,18 +1810,6 @@ test "a dismissal withdraws a pending agreement from a continued overlap" {
   })
 }
 
-// Follows `next` through pages of one overlap each.
-fn paged_ids(lab: TestClient, path: Str) -> List<Text> {
-  var ids = List<Text>(), cursor = ""
-  loop {
-    page = lab.get("{path}&limit=1&from={cursor}")
-    expect page.int_at("left_out") == 1
-    ids.push(page.text_at("items.0.id"))
-    if page.json_at("next") == "null" { return ids }
-    cursor = page.text_at("next")
-  }
-}
-
 test "a list's pages have its continued and its new overlaps, or with ?new=true just the new" {
   with_server(() => {
     curator = open_three_rounds()
@@ -1817,9 +1821,10 @@ test "a list's pages have its continued and its new overlaps, or with ?new=true 
     close_round()
 
     path = "{next_round}/overlaps"
-    (earlier, new) = (paged_ids(ann, "{overlaps}?new=true"), paged_ids(ann, "{path}?new=true"))
+    earlier = paged(ann, "{overlaps}?new=true", 1, "id", left_out: 1)
+    new = paged(ann, "{path}?new=true", 1, "id", left_out: 1)
     expect earlier.size == 3 and new.size == 3
-    expect paged_ids(ann, "{path}?new=false") == (earlier + new).sorted()
+    expect paged(ann, "{path}?new=false", 1, "id", left_out: 1) == (earlier + new).sorted()
     expect ann.get(path).body == ann.get("{path}?new=false").body
     for bad in ["", "1", "0", "on", "yes", "TRUE", "true&new=1", "1&new=true"] {
       expect ann.get("{path}?new={bad}").status() == 400
@@ -2068,7 +2073,7 @@ test "old entries keep their territory and are compared, and two old spellings s
 
     close_round()
     expect labs.map(lab => lab.get(overlaps).int_at("items.size")) == [1, 1, 0]
-    expect labs[0].get(overlaps).json_at("items.0.own_targets") == "[{gene("wheat", "Yr9")}]"
+    expect labs[0].get(overlaps).json_at("items.0.own_targets") == list_of([gene("wheat", "Yr9")])
   })
 }
 
@@ -2117,7 +2122,7 @@ test "old overlaps keep their rounds, their agreements and their introductions" 
     told = log_in("ann").get(overlaps)
     expect told.int_at("items.size") == 1
     expect told.text_at("items.0.partner.lab") == "The bo laboratory"
-    expect told.json_at("items.0.partner.targets") == "[{gene("wheat", "Rht-B1")}]"
+    expect told.json_at("items.0.partner.targets") == list_of([gene("wheat", "Rht-B1")])
 
     di = log_in("di")
     for quarter in ["2026-Q3", "2026-Q4", "2027-Q1"] {
@@ -2457,7 +2462,7 @@ test "the order of Bo's overlaps, and of their ids, doesn't follow who the other
     for path in [round, next_round] {
       listed = bo.get("{path}/overlaps")
       expect listed.int_at("items.size") == shared.size
-      expect List.filled_by(shared.size, i => listed.text_at("items.{i}.id")).is_sorted()
+      expect column(listed, "id").is_sorted()
       orders.push(List.filled_by(shared.size, i => listed.json_at("items.{i}.own_targets.0")))
     }
 
@@ -2519,7 +2524,7 @@ test "a partner can't tell what else is in Ann's entry, or whom else she overlap
     )
     close_round()
     introduced = introduce(ann, bo)
-    expect bo.get(overlaps).json_at("items.0.partner.targets") == "[{gene("wheat", "Rht1")}]"
+    expect bo.get(overlaps).json_at("items.0.partner.targets") == list_of([gene("wheat", "Rht1")])
     try_writes_after_closing([bo, curator], introduced)
   })
 }
@@ -2745,8 +2750,8 @@ fn valid_body(route: Str, name: Str) -> Text {
     "POST /genes" => genes
     "PUT /rounds/:quarter" =>
       `{"closes_at":"2100-01-01T00:00:00Z","territory_limit":1000000,"gene_territory":10000}`
-    "PUT /rounds/:quarter/entry" => `{"targets":[` + gene("wheat", "Q") + "]}"
-    "PUT /me/standing" => `{"targets":[` + through("2027-Q4", rht) + "]}"
+    "PUT /rounds/:quarter/entry" => list_body("targets", [gene("wheat", "Q")])
+    "PUT /me/standing" => list_body("targets", [through("2027-Q4", rht)])
     else => ""
   }
 }

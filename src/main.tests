@@ -187,29 +187,21 @@ test "whatever names the service starts with, one curator works and the former o
 
 // ## The curator's tables
 
-const chromosomes = """
-  \{"chromosomes": [
-    \{"reference": "IWGSC-2.1", "name": "4B", "length": 673810255},
-    \{"reference": "IWGSC-2.1", "name": "4D", "length": 518332611},
-    \{"reference": "IWGSC-1.0", "name": "4B", "length": 673617499}
-  ]}
-  """
+fn chromosomes_body(rows: [(Str, Str)], length: Int = 700_000_000) -> Text {
+  list_body("chromosomes", rows.map(((reference, name)) => {
+    json.object().put("reference", reference).put("name", name).put("length", length).finish()
+  }))
+}
 
-const genes = """
-  \{"genes": [
-    \{"crop": "wheat", "name": "Rht-B1", "synonyms": ["Rht1"], "group": "DELLA", "locations": [
-      \{"reference": "IWGSC-2.1", "chromosome": "4B", "start": 33614435, "end": 33616890}
-    ]},
-    \{"crop": "rice", "name": "SLR1", "group": "DELLA"},
-    \{"crop": "wheat", "name": "Vrn-A1"}
-  ]}
-  """
+fn post_chromosomes(curator: TestClient, rows: [(Str, Str)], length: Int = 700_000_000) -> Reply {
+  curator.post("/chromosomes", chromosomes_body(rows, length))
+}
 
 fn post_genes(curator: TestClient, rows: [Text]) -> Reply {
   curator.post("/genes", list_body("genes", rows))
 }
 
-fn location(first: Int, last: Int, chromosome: Str = "4B", reference: Str = "IWGSC-2.1") -> Text {
+fn location(first: Int, last: Int, chromosome: Str = "4B", reference: Str = "R") -> Text {
   json.object()
     .put("reference", reference)
     .put("chromosome", chromosome)
@@ -223,29 +215,55 @@ fn wheat_at(name: Str, locations: [Text]) -> Text {
   "\{\"crop\":\"wheat\",\"name\":{json.quote(name)},\"locations\":{list_of(locations)}}"
 }
 
+// Each is a reference and a name.
+const chromosomes: List<(Str, Str)> = [
+  ("R", "1B"),
+  ("R", "4B"),
+  ("R", "4D"),
+  ("S", "1B"),
+  ("S", "4B"),
+]
+
+// Rht-B1 and SLR1 are equivalent. Yr9 is wider than the usual limit, and Qx lies in three places.
+const genes: List<Text> = [
+  """
+    \{"crop": "wheat", "name": "Rht-B1", "synonyms": ["Rht1"], "group": "DELLA",
+      "locations": [{location(33_614_435, 33_616_890)}]}
+    """,
+  `{"crop": "rice", "name": "SLR1", "group": "DELLA"}`,
+  `{"crop": "wheat", "name": "Vrn-A1"}`,
+  """
+    \{"crop": "wheat", "name": "Yr9", "synonyms": ["1RS"],
+      "locations": [{location(1, 240_000_000, "1B")}]}
+    """,
+  wheat_at("Qx", [
+    location(1, 2_000_000, "1B"),
+    location(1, 2_500_000, "1B", "S"),
+    location(1, 1_000_000),
+  ]),
+]
+
 fn load_tables(curator: TestClient) {
-  expect curator.post("/chromosomes", chromosomes).status() == 204
-  expect curator.post("/genes", genes).status() == 204
+  expect post_chromosomes(curator, chromosomes).status() == 204
+  expect post_genes(curator, genes).status() == 204
 }
 
 test "members can read the chromosomes in pages, and applicants can't" {
   with_server(() => {
-    curator = log_in("curator")
-    load_tables(curator)
+    curator = open_consortium()
     ann = member(curator, "ann")
-    first = ann.get("/chromosomes?limit=2")
-    expect first.int_at("items.size") == 2
-    second = ann.get("/chromosomes?limit=2&from={first.text_at("next")}")
-    expect second.text_at("items.0.name") == "4D" and second.json_at("next") == "null"
+    first = ann.get("/chromosomes?limit=3")
+    expect column(first, "name") == ["1B", "4B", "4D"]
+    second = ann.get("/chromosomes?limit=3&from={first.text_at("next")}")
+    expect column(second, "reference") == ["S", "S"] and second.json_at("next") == "null"
     expect join("bo").get("/chromosomes").status() == 403
-    expect ann.post("/chromosomes", chromosomes).status() == 403
+    expect post_chromosomes(ann, chromosomes).status() == 403
   })
 }
 
 test "a member looks a gene up by a synonym, until the curator removes it" {
   with_server(() => {
-    curator = log_in("curator")
-    load_tables(curator)
+    curator = open_consortium()
     (ann, path) = (member(curator, "ann"), "/genes?crop=wheat&name=rht1")
     expect ann.get(path).text_at("name") == "Rht-B1"
     expect ann.delete(path).status() == 403 and join("bo").get(path).status() == 403
@@ -256,8 +274,7 @@ test "a member looks a gene up by a synonym, until the curator removes it" {
 
 test "a batch of genes with a bad one in it changes nothing" {
   with_server(() => {
-    curator = log_in("curator")
-    load_tables(curator)
+    curator = open_consortium()
     (bad, code) = each(
       (`{"crop":"wheat","name":"Q","synonyms":["Vrn-A1"]}`, "name_taken"),
       (`{"crop":"wheat","name":"RHT-B1"}`, "listed_twice"),
@@ -273,19 +290,32 @@ test "a batch of genes with a bad one in it changes nothing" {
 
 const round = "/rounds/2027-Q1"
 const next_round = "/rounds/2027-Q2"
+const third_round = "/rounds/2027-Q3"
+
+// A round has these terms unless a scene gives others.
+const usual_limit = 5_000_000
+const usual_gene_territory = 100_000
+
+fn round_body(
+  closes_at: Str,
+  limit: Int = usual_limit,
+  gene_territory: Int = usual_gene_territory,
+) -> Text {
+  json.object()
+    .put("closes_at", closes_at)
+    .put("territory_limit", limit)
+    .put("gene_territory", gene_territory)
+    .finish()
+}
 
 fn put_round(
   curator: TestClient,
   time_left: Duration,
-  limit: Int = 1_000_000,
   path: Str = round,
-  gene_territory: Int = 10_000,
+  limit: Int = usual_limit,
+  gene_territory: Int = usual_gene_territory,
 ) -> Reply {
-  terms = json.object()
-    .put("closes_at", "{Clock.now() + time_left}")
-    .put("territory_limit", limit)
-    .put("gene_territory", gene_territory)
-  curator.put(path, terms.finish())
+  curator.put(path, round_body("{Clock.now() + time_left}", limit, gene_territory))
 }
 
 test "a round can be amended until its deadline, and can't be opened again" {
@@ -308,7 +338,7 @@ test "a round needs a quarter, a deadline to come, and room for a gene" {
     curator = log_in("curator")
     expect put_round(curator, 1h, path: "/rounds/2027-Q5").status() == 404
     expect put_round(curator, -1s).text_at("error") == "deadline_passed"
-    expect put_round(curator, 1h, limit: 9_999).status() == 400
+    expect put_round(curator, 1h, limit: 9_999, gene_territory: 10_000).status() == 400
     expect curator.get("/rounds").int_at("items.size") == 0
   })
 }
@@ -364,14 +394,21 @@ fn gene(crop: Str, name: Str, trait_name: Str = "height", method: Str = "editing
   target(locus.finish(), trait_name, method)
 }
 
-fn stretch(first: Int, last: Int, chromosome: Str = "4B", reference: Str = "IWGSC-2.1") -> Text {
+// Its trait and method are those of a `gene`, unless another method is given.
+fn stretch(
+  first: Int,
+  last: Int,
+  chromosome: Str = "4B",
+  reference: Str = "R",
+  method: Str = "editing",
+) -> Text {
   locus = json.object()
     .put("type", "stretch")
     .put("reference", reference)
     .put("chromosome", chromosome)
     .put("start", first)
     .put("end", last)
-  target(locus.finish(), "height", "mapping")
+  target(locus.finish(), "height", method)
 }
 
 fn try_seal(lab: TestClient, targets: [Text], path: Str = round) -> Reply {
@@ -382,17 +419,25 @@ fn seal(lab: TestClient, targets: [Text], path: Str = round) {
   expect try_seal(lab, targets, path).status() == 200
 }
 
-// Returns the curator. The round closes in an hour.
-fn open_consortium() -> TestClient {
+// Loads the tables, opens the first rounds of 2027, and returns the curator. The rounds close an
+// hour apart, so each `close_round` closes the next.
+fn open_consortium(
+  round_count: Int = 1,
+  limit: Int = usual_limit,
+  gene_territory: Int = usual_gene_territory,
+) -> TestClient {
   curator = log_in("curator")
   load_tables(curator)
-  expect put_round(curator, 1h).status() == 201
+  for i in 1..=round_count {
+    expect put_round(curator, 1h * i, "/rounds/2027-Q{i}", limit, gene_territory).status() == 201
+  }
+
   curator
 }
 
 test "an entry can be replaced or withdrawn until the deadline" {
   with_server(() => {
-    ann = member(open_consortium(), "ann")
+    ann = member(open_consortium(gene_territory: 10_000), "ann")
     seal(ann, [gene("wheat", "Vrn-A1")])
     expect ann.delete(entry).status() == 204 and ann.get(entry).status() == 404
     seal(ann, [gene("wheat", "Vrn-A1")])
@@ -409,12 +454,12 @@ test "an entry can be replaced or withdrawn until the deadline" {
 
 test "a refused entry leaves the earlier one in place" {
   with_server(() => {
-    ann = member(open_consortium(), "ann")
+    ann = member(open_consortium(limit: 1_000_000, gene_territory: 10_000), "ann")
     seal(ann, [stretch(1, 1_000_000)])
     expect try_seal(ann, [stretch(1, 1_000_001)]).text_at("error") == "too_much_territory"
     expect try_seal(ann, [stretch(1, 990_001), gene("wheat", "Q")]).status() == 422
     expect try_seal(ann, [stretch(1, 5, "chr4B")]).text_at("error") == "unlisted_stretch"
-    expect try_seal(ann, [stretch(673_810_255, 673_810_256)]).status() == 422
+    expect try_seal(ann, [stretch(700_000_000, 700_000_001)]).status() == 422
     for bad in [stretch(9, 8), stretch(0, 8), gene("wheat", " "), ""] {
       expect try_seal(ann, [bad]).status() == 400
     }
@@ -431,7 +476,7 @@ test "only a member can seal an entry, and then the round's limit can't be raise
     }
 
     seal(member(curator, "ann"), [gene("wheat", "Q")])
-    expect put_round(curator, 1h, limit: 1_000_001).text_at("error") == "limits_fixed"
+    expect put_round(curator, 1h, limit: usual_limit + 1).text_at("error") == "limits_fixed"
     expect put_round(curator, 2h).status() == 200
   })
 }
@@ -450,41 +495,9 @@ test "the log never has a gene that a laboratory looks up or seals" {
 
 // ## Wide genes
 
-fn post_chromosomes(curator: TestClient, rows: [(Str, Str)], length: Int = 700_000_000) -> Reply {
-  listed = rows.map(((reference, name)) => {
-    json.object().put("reference", reference).put("name", name).put("length", length).finish()
-  })
-
-  curator.post("/chromosomes", list_body("chromosomes", listed))
-}
-
-const wide_genes = """
-  \{"genes": [
-    \{"crop": "wheat", "name": "Yr9", "synonyms": ["1RS"], "locations": [
-      \{"reference": "IWGSC-2.1", "chromosome": "1B", "start": 1, "end": 240000000}
-    ]},
-    \{"crop": "wheat", "name": "Qx", "locations": [
-      \{"reference": "IWGSC-2.1", "chromosome": "1B", "start": 1, "end": 2000000},
-      \{"reference": "IWGSC-1.0", "chromosome": "1B", "start": 1, "end": 2500000},
-      \{"reference": "IWGSC-2.1", "chromosome": "4B", "start": 1, "end": 1000000}
-    ]}
-  ]}
-  """
-
-// Returns the curator. The round closes in an hour.
-fn open_with_wide_genes() -> TestClient {
-  curator = log_in("curator")
-  listed =
-    post_chromosomes(curator, [("IWGSC-2.1", "1B"), ("IWGSC-2.1", "4B"), ("IWGSC-1.0", "1B")])
-  expect listed.status() == 204
-  for batch in [genes, wide_genes] { expect curator.post("/genes", batch).status() == 204 }
-  expect put_round(curator, 1h, limit: 5_000_000, gene_territory: 100_000).status() == 201
-  curator
-}
-
 test "a gene that's wider than the limit is refused, under any of its names" {
   with_server(() => {
-    ann = member(open_with_wide_genes(), "ann")
+    ann = member(open_consortium(), "ann")
     seal(ann, [gene("wheat", "Rht1")])
     earlier = ann.get(entry).body
     for name in ["Yr9", " 1rs"] {
@@ -499,7 +512,7 @@ test "a gene that's wider than the limit is refused, under any of its names" {
 
 test "a gene counts as its locations on the reference where they add up to the most" {
   with_server(() => {
-    (ann, qx) = (member(open_with_wide_genes(), "ann"), gene("wheat", "Qx"))
+    (ann, qx) = (member(open_consortium(), "ann"), gene("wheat", "Qx"))
     expect try_seal(ann, [qx]).int_at("territory") == 3_000_000
     expect try_seal(ann, [qx, stretch(1, 2_000_000)]).int_at("territory") == 5_000_000
     for one_too_many in [stretch(1, 2_000_001), gene("wheat", "Qx", "yield")] {
@@ -510,7 +523,7 @@ test "a gene counts as its locations on the reference where they add up to the m
 
 test "a gene that's narrow, has no locations or isn't listed counts as the round's gene_territory" {
   with_server(() => {
-    ann = member(open_with_wide_genes(), "ann")
+    ann = member(open_consortium(), "ann")
     targets = ["Rht-B1", "Vrn-A1", "Lr99"].map(name => gene("wheat", name))
     expect try_seal(ann, targets).int_at("territory") == 300_000
   })
@@ -518,7 +531,7 @@ test "a gene that's narrow, has no locations or isn't listed counts as the round
 
 test "an entry keeps the territory that it was sealed with, whatever becomes of the tables" {
   with_server(() => {
-    curator = open_with_wide_genes()
+    curator = open_consortium()
     (ann, bo, cy) = (member(curator, "ann"), member(curator, "bo"), member(curator, "cy"))
     seal(ann, [gene("wheat", "Lr99")])
     seal(bo, [stretch(200_000_000, 200_500_000, "1B")])
@@ -550,33 +563,29 @@ fn expect_second_spelling(refusal: Reply, at: Int, first: Str) {
 
 test "a batch that brings in a second spelling is refused whole, and is told the first" {
   with_server(() => {
-    curator = open_with_wide_genes()
+    curator = open_consortium()
     listed = curator.get("/chromosomes").body
-    refusal = post_chromosomes(curator, [("IWGSC-2.1", "5B"), ("IWGSC-2.1", "4b ")])
+    refusal = post_chromosomes(curator, [("R", "5B"), ("R", "4b ")])
     expect_second_spelling(refusal, 1, "4B")
-    expect_second_spelling(post_chromosomes(curator, [("iwgsc-2.1", "3A")]), 0, "IWGSC-2.1")
+    expect_second_spelling(post_chromosomes(curator, [("r", "3A")]), 0, "R")
     for (first, second) in [("6B", "6b"), ("6B ", "\u{a0}6B"), (`Ü"{n}\`, `ü"{n}\`)] {
       expect_second_spelling(post_chromosomes(curator, [("v3", first), ("v3", second)]), 1, first)
       expect_second_spelling(post_chromosomes(curator, [(first, "1A"), (second, "2A")]), 1, first)
     }
 
-    expect_second_spelling(
-      post_chromosomes(curator, [("IWGSC-2.1", "6B"), ("IWGSC-2.1", "6b")]),
-      1,
-      "6B",
-    )
+    expect_second_spelling(post_chromosomes(curator, [("R", "6B"), ("R", "6b")]), 1, "6B")
     expect curator.get("/chromosomes").body == listed
   })
 }
 
 test "another reference may spell a name its own way, and a listed chromosome can be corrected" {
   with_server(() => {
-    curator = open_with_wide_genes()
+    curator = open_consortium()
     ann = member(curator, "ann")
-    expect post_chromosomes(curator, [("IWGSC-1.0", "4b")]).status() == 204
-    expect post_chromosomes(curator, [("IWGSC-2.1", "4B")], length: 500).status() == 204
-    seal(ann, [stretch(1, 500), stretch(1, 501, "4b", "IWGSC-1.0")])
-    for unlisted in [stretch(1, 501), stretch(1, 500, "4b"), stretch(1, 500, "4B", "iwgsc-2.1")] {
+    expect post_chromosomes(curator, [("S", "4d")]).status() == 204
+    expect post_chromosomes(curator, [("R", "4D")], length: 500).status() == 204
+    seal(ann, [stretch(1, 500, "4D"), stretch(1, 501, "4d", "S")])
+    for unlisted in [stretch(1, 501, "4D"), stretch(1, 500, "4d"), stretch(1, 500, "4D", "r")] {
       expect try_seal(ann, [unlisted]).text_at("error") == "unlisted_stretch"
     }
   })
@@ -592,14 +601,13 @@ fn expect_invisible(refusal: Reply, position: Str, code_point: Str) {
 
 test "a name with an invisible character is refused, and one that's only different isn't" {
   with_server(() => {
-    curator = load_reference_r()
-    expect put_limit(curator, 5_000_000).status() == 201
+    curator = open_consortium()
     ann = member(curator, "ann", "Oat\u{200c}Lab")
     seal(ann, [rht])
     stand(ann, [standing_slr1])
     rows = stored_rows()
 
-    marked = post_chromosomes(curator, [("R", "4D"), ("\u{feff}R", "4B")])
+    marked = post_chromosomes(curator, [("R", "5D"), ("\u{feff}R", "4B")])
     expect_invisible(marked, "chromosomes[1]", "U+FEFF")
     expect_invisible(post_chromosomes(curator, [("R", "4B\u{200b}")]), "chromosomes[0]", "U+200B")
     d8 = `{"crop":"maize","name":"D8","group":"DELLA\u200b"}`
@@ -626,8 +634,8 @@ fn send_in_each_field(curator: TestClient, lab: TestClient, text: Str) -> List<R
   ]
 
   var replies = gene_rows.map(row => post_genes(curator, [good, row]))
-  replies.push(post_chromosomes(curator, [("R", "4D"), (text, "4B")]))
-  replies.push(post_chromosomes(curator, [("R", "4D"), ("R", text)]))
+  replies.push(post_chromosomes(curator, [("R", "5D"), (text, "4B")]))
+  replies.push(post_chromosomes(curator, [("R", "5D"), ("R", text)]))
   for one in [gene(text, "Q"), gene("oat", text)] {
     replies.push(try_seal(lab, [rht, one]))
     replies.push(try_stand(lab, [standing_slr1, through("2027-Q4", one)]))
@@ -654,8 +662,7 @@ test "each kind of invisible character is refused, in each name that's matched" 
     ("\u{200b}\u{202e}x", ""),
   )
   with_server(() => {
-    curator = load_reference_r()
-    expect put_limit(curator, 5_000_000).status() == 201
+    curator = open_consortium()
     (ann, rows) = (member(curator, "ann"), stored_rows())
     for refusal in send_in_each_field(curator, ann, text) {
       if code_point == "" {
@@ -675,18 +682,17 @@ fn read_wheat(client: TestClient, name: Str) -> Reply {
   client.get("/genes?crop=wheat&name={name}")
 }
 
-const new_location = location(33_614_435, 33_616_900, "4B", "R")
+const new_location = location(33_614_435, 33_616_900)
 const new_locations = list_of([new_location])
 
 test "a row with only a location keeps the gene's synonyms and group, until a row clears them" {
   with_server(() => {
-    curator = load_reference_r()
+    curator = open_consortium()
     expect post_genes(curator, [wheat_at("RHT-B1", [new_location])]).status() == 204
     listed = read_wheat(curator, "Rht1")
     expect listed.status() == 200 and listed.json_at("locations") == new_locations
     expect listed.json_at("synonyms") == `["Rht1"]` and listed.text_at("group") == "DELLA"
 
-    expect put_limit(curator, 5_000_000).status() == 201
     (ann, bo) = (member(curator, "ann"), member(curator, "bo"))
     seal(ann, [gene("wheat", "Rht1")])
     seal(bo, [slr1])
@@ -704,7 +710,7 @@ test "a row with only a location keeps the gene's synonyms and group, until a ro
 
 test "removing a synonym is refused, and names the gene" {
   with_server(() => {
-    curator = load_reference_r()
+    curator = open_consortium()
     listed = read_wheat(curator, "Rht1").body
     refusal = curator.delete("/genes?crop=wheat&name=Rht1")
     expect refusal.status() == 409 and refusal.text_at("error") == "is_synonym"
@@ -728,7 +734,7 @@ fn Sent.add_to(self, edit row: Text, field: Str, listed: Str, cleared: Str, repl
 
 test "a row changes just the fields that it gives, and a new gene has none but those" {
   with_server(() => {
-    curator = load_reference_r()
+    curator = open_consortium()
     whole = read_wheat(curator, "Rht-B1")
     for is_listed in [true, false] {
       for choice in 0..27 {
@@ -758,7 +764,7 @@ test "a row changes just the fields that it gives, and a new gene has none but t
 
 test "what a row keeps isn't checked again, still can't be another's, and a null list is refused" {
   with_server(() => {
-    curator = load_reference_r()
+    curator = open_consortium()
     (listed, bare) = (read_wheat(curator, "Rht1").body, `{"crop":"wheat","name":"Rht-B1"}`)
     expect post_chromosomes(curator, [("R", "4B")], length: 500).status() == 204
     expect post_genes(curator, [bare]).status() == 204
@@ -809,7 +815,7 @@ test "closing tells each laboratory of its own overlaps, and not before" {
     (ann, bo, cy) = (member(curator, "ann"), member(curator, "bo"), member(curator, "cy"))
     seal(ann, [gene("wheat", "Vrn-A1"), gene("wheat", "Rht1"), stretch(1, 100)])
     seal(bo, [gene("rice", "SLR1")])
-    seal(cy, [stretch(101, 200), stretch(1, 100, "4D"), stretch(1, 100, "4B", "IWGSC-1.0")])
+    seal(cy, [stretch(101, 200), stretch(1, 100, "4D"), stretch(1, 100, "4B", "S")])
     expect ann.get(overlaps).text_at("error") == "not_closed"
 
     close_round()
@@ -867,11 +873,11 @@ test "while a round is closing, the tables hold still and no overlap is shown" {
     wait(3s)
     expect curator.get(round).text_at("status") == "closing"
     for lab in labs { expect lab.get(overlaps).text_at("error") == "not_closed" }
-    expect curator.post("/genes", genes).text_at("error") == "round_closing"
+    expect post_genes(curator, genes).text_at("error") == "round_closing"
 
     set_disk_fault(:ok)
     wait(1m)
-    expect curator.post("/genes", genes).status() == 204
+    expect post_genes(curator, genes).status() == 204
   })
 }
 
@@ -887,8 +893,8 @@ test "no route changes the tables while a round is closing, whatever other round
     set_disk_fault(:slow(1s))
     wait(3s)
     refusals = [
-      curator.post("/chromosomes", chromosomes),
-      curator.post("/genes", genes),
+      post_chromosomes(curator, chromosomes),
+      post_genes(curator, genes),
       curator.delete("/genes?crop=rice&name=SLR1"),
     ]
 
@@ -1124,7 +1130,7 @@ test "while a round is closing, a change of membership counts if the entry's tur
 
 test "a laboratory whose entry was skipped is told so for good, and takes part in the next round" {
   with_server(() => {
-    curator = open_with_wide_genes()
+    curator = open_consortium()
     [di, cy, ed, flo] =
       ["di", "cy", "ed", "flo"].map(name => member(curator, name)) else panic("there are four")
     seal(di, [gene("wheat", "Rht-B1")])
@@ -1159,7 +1165,7 @@ test "Bo is told that he wasn't compared just if he wasn't a member at his turn"
   (was_member, is_before_turn, is_standing) =
     (each(true, false), each(true, false), each(false, true))
   with_server(() => {
-    curator = open_with_wide_genes()
+    curator = open_consortium()
     labs = ["ann", "bo", "cy"].map(name => member(curator, name))
     for lab in labs {
       if is_standing {
@@ -1171,7 +1177,7 @@ test "Bo is told that he wasn't compared just if he wasn't a member at his turn"
 
     bos = membership_path(labs[1])
     if not was_member { expect curator.delete(bos).status() == 204 }
-    expect put_round(curator, 1s, limit: 5_000_000, gene_territory: 100_000).status() == 200
+    expect put_round(curator, 1s).status() == 200
 
     set_disk_fault(:slow(1s))
     wait(if is_before_turn { 1500ms } else { 2500ms })
@@ -1192,7 +1198,6 @@ test "Bo is told that he wasn't compared just if he wasn't a member at his turn"
 // ## Standing plans
 
 const standing = "/me/standing"
-const third_round = "/rounds/2027-Q3"
 const rht = gene("wheat", "Rht-B1")
 
 fn through(quarter: Str, one_target: Str) -> Text {
@@ -1205,23 +1210,9 @@ fn try_stand(lab: TestClient, targets: [Text]) -> Reply {
 
 fn stand(lab: TestClient, targets: [Text]) { expect try_stand(lab, targets).status() == 200 }
 
-fn put_quarter(curator: TestClient, path: Str, time_left: Duration) {
-  reply = put_round(curator, time_left, limit: 5_000_000, path: path, gene_territory: 100_000)
-  expect reply.status() is 200 | 201
-}
-
-// Returns the curator. Each `close_round` closes the next of Q1, Q2 and Q3.
-fn open_three_rounds() -> TestClient {
-  curator = log_in("curator")
-  expect post_chromosomes(curator, [("IWGSC-2.1", "4B")]).status() == 204
-  expect curator.post("/genes", genes).status() == 204
-  for i, path in [round, next_round, third_round] { put_quarter(curator, path, 1h * (i + 1)) }
-  curator
-}
-
 test "a standing plan can be replaced, read and removed, and survives a crash" {
   with_server(() => {
-    ann = member(open_three_rounds(), "ann")
+    ann = member(open_consortium(round_count: 3), "ann")
     expect ann.get(standing).status() == 404 and ann.delete(standing).status() == 404
     stand(ann, [through("2027-Q1", gene("wheat", "Vrn-A1"))])
 
@@ -1240,7 +1231,7 @@ test "a standing plan can be replaced, read and removed, and survives a crash" {
 
 test "only a member can set a standing plan, and one that's dismissed can read and remove its own" {
   with_server(() => {
-    curator = open_three_rounds()
+    curator = open_consortium(round_count: 3)
     (di, plan) = (member(curator, "di"), [through("2027-Q3", rht)])
     stand(di, plan)
     expect curator.delete(membership_path(di)).status() == 204
@@ -1256,7 +1247,7 @@ test "only a member can set a standing plan, and one that's dismissed can read a
 
 test "a refused standing plan leaves the earlier one in place" {
   with_server(() => {
-    (ann, good) = (member(open_three_rounds(), "ann"), through("2027-Q3", rht))
+    (ann, good) = (member(open_consortium(round_count: 3), "ann"), through("2027-Q3", rht))
     stand(ann, List.filled(200, good))
     earlier = ann.get(standing).body
     for bad in [rht, through("2027-Q5", rht), through("2027-Q3", stretch(9, 8)), ""] {
@@ -1272,11 +1263,11 @@ test "a refused standing plan leaves the earlier one in place" {
 
 test "from a round's deadline until it has closed, no standing plan can change" {
   with_server(() => {
-    curator = open_three_rounds()
+    curator = open_consortium(round_count: 3)
     (ann, plan) = (member(curator, "ann"), [through("2027-Q3", rht)])
     stand(ann, plan)
     for i in 0..6 { seal(member(curator, "lab{i}"), [rht]) }
-    put_quarter(curator, round, 1s)
+    expect put_round(curator, 1s).status() == 200
 
     set_disk_fault(:slow(1s))
     wait(1s)
@@ -1300,7 +1291,7 @@ fn expect_selection(lab: TestClient, path: Str, taken: [Text], left_out: [Text],
 
 test "a forecast follows the entry, the round's terms and the membership" {
   with_server(() => {
-    curator = open_three_rounds()
+    curator = open_consortium(round_count: 3)
     (ann, wide, narrow) =
       (member(curator, "ann"), through("2027-Q2", stretch(1, 4_000_000)), through("2027-Q1", rht))
     expect ann.get("{round}/standing").status() == 404
@@ -1311,7 +1302,7 @@ test "a forecast follows the entry, the round's terms and the membership" {
       expect ann.get("{path}/standing").status() == 404
     }
 
-    expect put_round(curator, 2h, path: next_round).status() == 200
+    expect put_round(curator, 2h, path: next_round, limit: 1_000_000).status() == 200
     expect_selection(ann, next_round, [], [wide], 0)
     seal(ann, [stretch(1, 2_000_000)])
     expect_selection(ann, round, [narrow], [wide], 2_100_000)
@@ -1330,7 +1321,7 @@ const empty_list = `{"items":[],"next":null,"left_out":0}`
 
 test "a standing target takes part in each round up to its last, with nothing sealed" {
   with_server(() => {
-    curator = open_three_rounds()
+    curator = open_consortium(round_count: 3)
     (ann, bo) = (member(curator, "ann"), member(curator, "bo"))
     stand(ann, [through("2027-Q2", rht)])
     for path in [next_round, third_round] { seal(bo, [gene("wheat", "Rht1")], path) }
@@ -1358,7 +1349,7 @@ test "a standing target that has expired isn't compared again in a round for a p
     curator = log_in("curator")
     (ann, bo) = (member(curator, "ann"), member(curator, "bo"))
     stand(bo, [through("2026-Q2", rht)])
-    put_quarter(curator, "/rounds/2026-Q3", 1h)
+    expect put_round(curator, 1h, path: "/rounds/2026-Q3").status() == 201
     seal(ann, [rht], "/rounds/2026-Q3")
     close_round()
     expect overlap_count(ann, "/rounds/2026-Q3") == 0
@@ -1368,7 +1359,7 @@ test "a standing target that has expired isn't compared again in a round for a p
 
 test "closing takes the standing targets that fit beside the entry, and compares no others" {
   with_server(() => {
-    curator = open_three_rounds()
+    curator = open_consortium(round_count: 3)
     (ann, bo, cy) = (member(curator, "ann"), member(curator, "bo"), member(curator, "cy"))
     (sealed, lr99) = (stretch(1, 4_000_000), gene("wheat", "Lr99"))
     plan = [
@@ -1399,11 +1390,11 @@ test "closing takes the standing targets that fit beside the entry, and compares
 
 test "a round takes 200 targets in all, and a standing plan doesn't fix its limits" {
   with_server(() => {
-    curator = open_three_rounds()
+    curator = open_consortium(round_count: 3)
     ann = member(curator, "ann")
     plan = ["First", "Second"].map(name => through("2027-Q1", gene("wheat", name)))
     stand(ann, plan)
-    expect put_round(curator, 1h, limit: 50_000_000, gene_territory: 100_000).status() == 200
+    expect put_round(curator, 1h, limit: 50_000_000).status() == 200
     seal(ann, List.filled_by(199, i => gene("wheat", "Gene{i}")))
     for _ in 0..2 {
       expect_selection(ann, round, plan[..1], plan[1..], 20_000_000)
@@ -1414,7 +1405,7 @@ test "a round takes 200 targets in all, and a standing plan doesn't fix its limi
 
 test "a standing target is counted from the tables at each closing, and the record is for good" {
   with_server(() => {
-    curator = open_three_rounds()
+    curator = open_consortium(round_count: 3)
     (ann, bo) = (member(curator, "ann"), member(curator, "bo"))
     plan = [through("2027-Q3", gene("wheat", "Lr99"))]
     stand(ann, plan)
@@ -1439,7 +1430,7 @@ test "a standing target is counted from the tables at each closing, and the reco
 
 test "a plan that's set after a round has closed has no part in it" {
   with_server(() => {
-    ann = member(open_three_rounds(), "ann")
+    ann = member(open_consortium(round_count: 3), "ann")
     close_round()
     stand(ann, [through("2027-Q3", rht)])
     for part in ["overlaps", "standing"] { expect ann.get("{round}/{part}").status() == 404 }
@@ -1448,7 +1439,8 @@ test "a plan that's set after a round has closed has no part in it" {
 
 test "a standing stretch that's over the limit is left out of every round" {
   with_server(() => {
-    (ann, plan) = (member(open_three_rounds(), "ann"), [through("2027-Q3", stretch(1, 6_000_000))])
+    (ann, plan) =
+      (member(open_consortium(round_count: 3), "ann"), [through("2027-Q3", stretch(1, 6_000_000))])
     stand(ann, plan)
     for path in [round, next_round, third_round] {
       close_round()
@@ -1461,7 +1453,7 @@ test "a standing stretch that's over the limit is left out of every round" {
 test "a dismissed laboratory's targets are left out, and stand again once it's admitted" {
   has_entry = each(false, true)
   with_server(() => {
-    curator = open_three_rounds()
+    curator = open_consortium(round_count: 3)
     (di, cy, plan) = (member(curator, "di"), member(curator, "cy"), [through("2027-Q3", rht)])
     stand(di, plan)
     if has_entry { seal(di, [stretch(1, 200_000)]) }
@@ -1480,7 +1472,7 @@ test "a dismissed laboratory's targets are left out, and stand again once it's a
 
 test "an introduction gives sealed and standing targets alike, as they were at closing" {
   with_server(() => {
-    curator = open_three_rounds()
+    curator = open_consortium(round_count: 3)
     (ann, bo, vrn) = (member(curator, "ann"), member(curator, "bo"), gene("wheat", "Vrn-A1"))
     seal(ann, [gene("wheat", "AnnsSecret"), vrn])
     stand(ann, [stretch(1, 6_000_000), rht, vrn, rht].map(one => through("2027-Q1", one)))
@@ -1497,49 +1489,31 @@ test "an introduction gives sealed and standing targets alike, as they were at c
 
 // ## Lowering a limit
 
-// Returns the curator. The tables are `genes`, on a reference that's called R.
-fn load_reference_r() -> TestClient {
-  curator = log_in("curator")
-  expect post_chromosomes(curator, [("R", "4B")]).status() == 204
-  expect curator.post("/genes", genes.replace("IWGSC-2.1", "R")).status() == 204
-  curator
-}
-
-// Its trait and method are those of a `gene`.
-fn on_r(first: Int, last: Int, reference: Str = "R") -> Text {
-  stretch(first, last, "4B", reference).replace("mapping", "editing")
-}
-
-fn put_limit(curator: TestClient, limit: Int, path: Str = round) -> Reply {
-  put_round(curator, 1h, limit: limit, path: path, gene_territory: 1_000)
-}
-
 const slr1 = gene("rice", "SLR1")
 const standing_slr1 = through("2027-Q4", slr1)
-const dees_stretch = through("2027-Q4", on_r(1, 6_000_000))
+const dees_stretch = through("2027-Q4", stretch(1, 6_000_000))
 
 fn plan_under_mistyped_limit(
   curator: TestClient,
 ) -> (TestClient, TestClient, TestClient, TestClient) {
-  expect put_limit(curator, 5_000_000_000).status() == 201
   [ann, bo, cy, dee] =
     ["ann", "bo", "cy", "dee"].map(name => member(curator, name)) else panic("there are four")
-  seal(ann, [on_r(1, 700_000_000)])
+  seal(ann, [stretch(1, 700_000_000)])
   stand(ann, [standing_slr1])
-  stand(bo, [through("2027-Q4", on_r(500_000_000, 500_000_100))])
-  seal(cy, [on_r(496_000_001, 501_000_000)])
+  stand(bo, [through("2027-Q4", stretch(500_000_000, 500_000_100))])
+  seal(cy, [stretch(496_000_001, 501_000_000)])
   stand(dee, [dees_stretch, standing_slr1])
   (ann, bo, cy, dee)
 }
 
 test "a mistyped limit can be lowered, and closing skips a laboratory whose entry is over it" {
   with_server(() => {
-    curator = load_reference_r()
+    curator = open_consortium(limit: 5_000_000_000, gene_territory: 1_000)
     (ann, bo, cy, dee) = plan_under_mistyped_limit(curator)
-    lowered = put_limit(curator, 5_000_000)
+    lowered = put_round(curator, 1h, limit: 5_000_000, gene_territory: 1_000)
     expect lowered.status() == 200 and lowered.int_at("territory_limit") == 5_000_000
     refusals = [
-      put_limit(curator, 5_000_001),
+      put_round(curator, 1h, limit: 5_000_001, gene_territory: 1_000),
       put_round(curator, 1h, limit: 5_000_000, gene_territory: 999),
       put_round(curator, 1h, limit: 4_000_000, gene_territory: 1_001),
     ]
@@ -1563,10 +1537,11 @@ test "a mistyped limit can be lowered, and closing skips a laboratory whose entr
 
 test "an entry that's over a lowered limit can be withdrawn, and a dismissal hides no reason" {
   with_server(() => {
-    curator = load_reference_r()
+    curator = open_consortium(limit: 5_000_000_000, gene_territory: 1_000)
     (ann, bo, cy, dee) = plan_under_mistyped_limit(curator)
-    seal(bo, [on_r(1, 10)])
-    expect put_limit(curator, 4_999_999).status() == 200 and ann.delete(entry).status() == 204
+    seal(bo, [stretch(1, 10)])
+    expect put_round(curator, 1h, limit: 4_999_999, gene_territory: 1_000).status() == 200
+      and ann.delete(entry).status() == 204
     for lab in [bo, cy] { expect curator.delete(membership_path(lab)).status() == 204 }
     close_round()
     expect only_overlap(ann, round) == only_overlap(dee, round)
@@ -1579,18 +1554,20 @@ test "an entry that's over a lowered limit can be withdrawn, and a dismissal hid
 test "whatever has been sealed, a limit can be lowered, and just what's within it is compared" {
   limit = each(1_000, 2_999, 3_000, 3_999, 4_000, 5_000)
   with_server(() => {
-    curator = load_reference_r()
-    expect put_limit(curator, 9_000).status() == 201
-    (witness, extra) = (member(curator, "witness"), on_r(1, 1_000))
-    seal(witness, [on_r(1, 1)])
+    curator = open_consortium(limit: 9_000, gene_territory: 1_000)
+    (witness, extra) = (member(curator, "witness"), stretch(1, 1_000))
+    seal(witness, [stretch(1, 1)])
     plans = [(0, true), (3_000, false), (3_000, true), (4_000, false), (4_000, true)]
     labs = List.filled_by(plans.size, i => member(curator, "lab{i}"))
     for i, (length, is_standing) in plans {
-      if length > 0 { seal(labs[i], [on_r(1, length)]) }
+      if length > 0 { seal(labs[i], [stretch(1, length)]) }
       if is_standing { stand(labs[i], [through("2027-Q1", extra)]) }
     }
 
-    for lower in [6_000, limit] { expect put_limit(curator, lower).status() == 200 }
+    for lower in [6_000, limit] {
+      expect put_round(curator, 1h, limit: lower, gene_territory: 1_000).status() == 200
+    }
+
     close_round()
     expect overlap_count(witness) == plans.count(((length, _)) => length <= limit)
     for i, (length, is_standing) in plans {
@@ -1600,7 +1577,7 @@ test "whatever has been sealed, a limit can be lowered, and just what's within i
       }
 
       var within = List<Text>()
-      if length > 0 { within.push(on_r(1, length)) }
+      if length > 0 { within.push(stretch(1, length)) }
       if is_standing and length + 1_000 <= limit { within.push(extra) }
       shown = labs[i].get("/overlaps/{overlap_between(labs[i], witness)}")
       expect shown.json_at("own_targets") == list_of(within)
@@ -1611,13 +1588,16 @@ test "whatever has been sealed, a limit can be lowered, and just what's within i
 test "a wide entry that races with the lowering of the limit is never compared" {
   set_time_limit(5m)
   with_server(() => {
-    curator = load_reference_r()
-    expect put_limit(curator, 5_000_000_000).status() == 201
+    curator = open_consortium(limit: 5_000_000_000)
     (ann, bo) = (member(curator, "ann"), member(curator, "bo"))
     seal(bo, [rht])
     replies = simulate(only: [], () => {
       tasks.map_index(2, i => {
-        if i == 0 { try_seal(ann, [on_r(1, 700_000_000)]) } else { put_limit(curator, 5_000_000) }
+        if i == 0 {
+          try_seal(ann, [stretch(1, 700_000_000)])
+        } else {
+          put_round(curator, 1h, limit: 5_000_000)
+        }
       })
     })
 
@@ -1663,7 +1643,7 @@ fn expect_continued(ann: TestClient, bo: TestClient, id: Str) {
 
 test "an overlap keeps its id and its agreements until its targets change" {
   with_server(() => {
-    (ann, bo, id) = ann_waits_for_bo(open_three_rounds())
+    (ann, bo, id) = ann_waits_for_bo(open_consortium(round_count: 3))
     close_round()
     expect_continued(ann, bo, id)
 
@@ -1692,9 +1672,9 @@ test "an overlap keeps its id and its agreements until its targets change" {
 test "whatever fails during closing, an overlap continues once" {
   set_time_limit(5m)
   with_server(() => {
-    curator = open_three_rounds()
+    curator = open_consortium(round_count: 3)
     (ann, bo, id) = ann_waits_for_bo(curator)
-    put_quarter(curator, next_round, 1s)
+    expect put_round(curator, 1s, path: next_round).status() == 200
     simulate(() => wait(2s))
     expect becomes_true(5m, () => curator.get(next_round).text_at("status") == "closed")
     expect_continued(ann, bo, id)
@@ -1706,9 +1686,9 @@ test "an agreement and a change of plan that race with closing each count wholly
   set_time_limit(5m)
   lead = each(0ms, 3ms, 10ms, 500ms)
   with_server(() => {
-    curator = open_three_rounds()
+    curator = open_consortium(round_count: 3)
     (ann, bo, id) = ann_waits_for_bo(curator)
-    put_quarter(curator, next_round, 1s)
+    expect put_round(curator, 1s, path: next_round).status() == 200
     (earlier, later) = ([through("2027-Q3", rht)], [through("2027-Q3", gene("wheat", "Q"))])
     replies = simulate(only: [], () => {
       wait(1s - lead)
@@ -1735,9 +1715,9 @@ test "an agreement and a change of plan that race with closing each count wholly
 test "a kill at any step of closing changes no answer" {
   steps = each(0..5)
   with_server(() => {
-    curator = open_three_rounds()
+    curator = open_consortium(round_count: 3)
     (ann, bo, id) = ann_waits_for_bo(curator)
-    put_quarter(curator, next_round, 1s)
+    expect put_round(curator, 1s, path: next_round).status() == 200
     set_disk_fault(:slow(1s))
     wait(1500ms + 1s * steps)
     kill()
@@ -1751,13 +1731,10 @@ test "a kill at any step of closing changes no answer" {
 test "overlaps continue if the server was down for both deadlines, or they're the same" {
   is_shared = each(false, true)
   with_server(() => {
-    curator = open_three_rounds()
+    curator = open_consortium(round_count: 3)
     if is_shared {
-      terms = json.object()
-        .put("closes_at", curator.get(round).text_at("closes_at"))
-        .put("territory_limit", 5_000_000)
-        .put("gene_territory", 100_000)
-      expect curator.put(next_round, terms.finish()).status() == 200
+      same_deadline = round_body(curator.get(round).text_at("closes_at"))
+      expect curator.put(next_round, same_deadline).status() == 200
     }
 
     labs = List.filled_by(4, i => member(curator, "lab{i}"))
@@ -1777,7 +1754,7 @@ test "order, repeats and sealing don't make a new overlap, and another spelling 
   (vrn, other_name) = (gene("wheat", "Vrn-A1"), gene("wheat", "Rht-D1"))
   change = each("nothing", "spelling", "grade")
   with_server(() => {
-    curator = open_three_rounds()
+    curator = open_consortium(round_count: 3)
     (ann, bo) = (member(curator, "ann"), member(curator, "bo"))
     equivalent = `{"crop":"wheat","name":"Rht-D1","group":"DELLA"}`
     expect post_genes(curator, [equivalent]).status() == 204
@@ -1801,7 +1778,7 @@ test "order, repeats and sealing don't make a new overlap, and another spelling 
 
 test "a dismissal withdraws a pending agreement from a continued overlap" {
   with_server(() => {
-    curator = open_three_rounds()
+    curator = open_consortium(round_count: 3)
     (ann, bo, id) = ann_waits_for_bo(curator)
     close_round()
     expect curator.delete(membership_path(ann)).status() == 204
@@ -1812,7 +1789,7 @@ test "a dismissal withdraws a pending agreement from a continued overlap" {
 
 test "a list's pages have its continued and its new overlaps, or with ?new=true just the new" {
   with_server(() => {
-    curator = open_three_rounds()
+    curator = open_consortium(round_count: 3)
     ann = member(curator, "ann")
     stand(ann, [rht, stretch(1, 6_000_000)].map(one => through("2027-Q3", one)))
     for i in 0..3 { stand(member(curator, "old{i}"), [through("2027-Q3", rht)]) }
@@ -1933,7 +1910,7 @@ test "in a grade, names go by code point, and those that tie by the overlap's id
 
 test "a continued overlap takes its place by grade, and ?new=true leaves it out" {
   with_server(() => {
-    curator = open_three_rounds()
+    curator = open_consortium(round_count: 3)
     ann = member(curator, "ann")
     stand(ann, [rht, stretch(1, 6_000_000)].map(one => through("2027-Q3", one)))
     stand(member(curator, "bo"), [through("2027-Q3", graded("medium"))])
@@ -2138,8 +2115,8 @@ test "an overlap in old data continues, even after a gap, and only for the same 
   with_old_overlaps(() => {
     [curator, ann, bo, cy] =
       ["curator", "ann", "bo", "cy"].map(name => log_in(name)) else panic("there are four")
-    put_quarter(curator, next_round, 1h)
-    put_quarter(curator, third_round, 2h)
+    expect put_round(curator, 1h, path: next_round).status() == 201
+    expect put_round(curator, 2h, path: third_round).status() == 201
     for lab in [ann, cy] { seal(lab, [rht], next_round) }
     close_round()
     with_cy = only_overlap(ann, next_round, "?new=true")
@@ -2161,7 +2138,7 @@ test "an overlap in old data continues, even after a gap, and only for the same 
 test "of several old overlaps that fit, the one with the latest quarter continues" {
   with_old_overlaps(() => {
     (di, ed) = (log_in("di"), log_in("ed"))
-    put_quarter(log_in("curator"), next_round, 1h)
+    expect put_round(log_in("curator"), 1h, path: next_round).status() == 201
     for lab in [di, ed] { seal(lab, [gene("wheat", "Vrn-A1")], next_round) }
     close_round()
     expect di.get("{next_round}/overlaps").body == di.get(overlaps).body
@@ -2220,8 +2197,8 @@ test "a limit in old data can be lowered, and an entry that's over it can be sea
   with_store(limit_0, limit_1, () => {
     [ann, bo, cy, dee] =
       ["ann", "bo", "cy", "dee"].map(name => log_in(name)) else panic("there are four")
-    expect put_limit(log_in("curator"), 5_000_000).status() == 200
-    expect try_seal(ann, [on_r(1, 700_000_000)]).text_at("error") == "too_much_territory"
+    expect put_round(log_in("curator"), 1h, limit: 5_000_000, gene_territory: 1_000).status() == 200
+    expect try_seal(ann, [stretch(1, 700_000_000)]).text_at("error") == "too_much_territory"
     seal(ann, [rht])
     close_round()
 
@@ -2232,7 +2209,8 @@ test "a limit in old data can be lowered, and an entry that's over it can be sea
   })
 }
 
-// And this one, after `load_reference_r`. The invisible characters are in angle brackets.
+// And this one, with Rht-B1, SLR1 and R's 4B as they are in `load_tables`. The invisible characters
+// are in angle brackets.
 // - The reference "<FEFF>R" has its own 4B, and R also has "4B<200B>".
 // - Ann and Bo both have maize's "D8<200B>" standing, which is listed.
 // - Barley's Sln1 has the synonym "Slender<00AD>1" and the group "DELLA<200B>".
@@ -2244,9 +2222,10 @@ test "old names with invisible characters still meet, and can be read, corrected
     (curator, ann, bo) = (log_in("curator"), log_in("ann"), log_in("bo"))
     listed: List<(Str, Str)> = [("\u{feff}R", "4B"), ("\u{feff}R", "4D"), ("R", "4B\u{200b}")]
     expect post_chromosomes(curator, listed, length: 500).status() == 204
-    expect put_limit(curator, 5_000_000).status() == 201
-    seal(ann, [on_r(1, 500, "\u{feff}R")])
-    expect try_seal(ann, [on_r(1, 501, "\u{feff}R")]).text_at("error") == "unlisted_stretch"
+    expect put_round(curator, 1h, limit: 5_000_000, gene_territory: 1_000).status() == 201
+    seal(ann, [stretch(1, 500, reference: "\u{feff}R")])
+    expect try_seal(ann, [stretch(1, 501, reference: "\u{feff}R")]).text_at("error")
+      == "unlisted_stretch"
     close_round()
     expect only_overlap(ann, round) == only_overlap(bo, round)
 
@@ -2310,7 +2289,7 @@ test "after closing, Bo can't tell which overlapping target Ann chose, or what e
       owner: ann,
       outsiders: [bo, curator],
       () => try_seal(ann, [gene("rice", "SLR1")]),
-      () => try_seal(ann, [gene("rice", "Q"), stretch(33_600_000, 33_700_000)]),
+      () => try_seal(ann, [gene("rice", "Q"), stretch(33_600_000, 33_700_000, method: "mapping")]),
     )
     close_round()
     id = bo.get(overlaps).text_at("items.0.id")
@@ -2400,7 +2379,7 @@ test "neither Cy nor the curator can tell that Ann's entry is over a lowered lim
   set_time_limit(5m)
   is_other_empty = each(false, true)
   two_worlds.run(with_server, worlds => {
-    curator = open_consortium()
+    curator = open_consortium(gene_territory: 10_000)
     (ann, cy) = (member(curator, "ann"), member(curator, "cy"))
     seal(cy, [rht])
     seal(ann, [stretch(1, 5)])
@@ -2410,7 +2389,7 @@ test "neither Cy nor the curator can tell that Ann's entry is over a lowered lim
       () => try_seal(ann, [rht, stretch(1, 500_000)]),
       () => if is_other_empty { ann.delete(entry) } else { try_seal(ann, [stretch(1, 9)]) },
     )
-    expect put_round(curator, 1h, limit: 100_000).status() == 200
+    expect put_round(curator, 1h, limit: 100_000, gene_territory: 10_000).status() == 200
     close_round()
     expect overlap_count(cy) == 0
     try_writes_after_closing([cy, curator])
@@ -2599,7 +2578,7 @@ test "a third laboratory that overlaps with both learns nothing from their intro
       owner: ann,
       outsiders: [cy, curator],
       () => try_seal(ann, [gene("rice", "SLR1")]),
-      () => try_seal(ann, [gene("rice", "Q"), stretch(33_600_000, 33_700_000)]),
+      () => try_seal(ann, [gene("rice", "Q"), stretch(33_600_000, 33_700_000, method: "mapping")]),
     )
     close_round()
     _ = introduce(ann, bo)
@@ -2620,7 +2599,7 @@ test "before closing, nobody can tell that Ann has a standing plan" {
     _ = worlds.secretly(owner: ann, outsiders: [bo, curator], () => try_stand(ann, [
       through("2027-Q3", rht),
     ]))
-    expect put_round(curator, 1h, limit: 2_000_000).status() == 200
+    expect put_round(curator, 1h, limit: 2 * usual_limit).status() == 200
     send_guesses([bo, curator])
   })
 }
@@ -2746,10 +2725,9 @@ fn valid_body(route: Str, name: Str) -> Text {
     "POST /me/password" =>
       body.put("password", "{name} password").put("new_password", "{name} password").finish()
     "PUT /me/contact" => `{"contact":"the front office"}`
-    "POST /chromosomes" => chromosomes
-    "POST /genes" => genes
-    "PUT /rounds/:quarter" =>
-      `{"closes_at":"2100-01-01T00:00:00Z","territory_limit":1000000,"gene_territory":10000}`
+    "POST /chromosomes" => chromosomes_body(chromosomes)
+    "POST /genes" => list_body("genes", genes)
+    "PUT /rounds/:quarter" => round_body("2100-01-01T00:00:00Z")
     "PUT /rounds/:quarter/entry" => list_body("targets", [gene("wheat", "Q")])
     "PUT /me/standing" => list_body("targets", [through("2027-Q4", rht)])
     else => ""

@@ -2019,28 +2019,44 @@ test "any order but grade is refused, and the list's other refusals are as they 
 
 // ## Old data
 
-// The build of saved/0002 wrote this store in a scene, so its passwords only work in one.
+// Each is a folder of test/old_stores. An earlier build wrote it in a scene, so its passwords only
+// work in one.
+type OldStore =
+  | two_spellings
+  | repeated_overlaps
+  | introductions
+  | two_curators
+  | mistyped_limit
+  | invisible_names
+
+const old_files = embed "../test/old_stores/"
+
+fn OldStore.file(self, name: Str) -> [u8] {
+  (_, contents) = old_files.first_where(((path, _)) => path == "{@name}/{name}")
+    else panic("the store has that file")
+  contents
+}
+
+fn with_old_store(store: OldStore, settings: [Str] = curator_login, scenario: fn()) {
+  files: List<(Str, [u8])> = [
+    ("old/state.0", store.file("state.0")),
+    ("old/state.1", store.file("state.1")),
+  ]
+  data_folder: List<Str> = ["DATA=old"]
+  scenarios.run(main, settings: data_folder + settings, files: files, scenario)
+}
+
+// ## two_spellings
+
+// The build of saved/0002 wrote this store.
 // - IWGSC-2.1 has 1B, "4B" and "4B ", and Yr9 lies at 1B 1 to 240,000,000.
 // - 2027-Q1 is open for an hour, with a limit of 5,000,000. Ann has sealed Yr9, Bo a stretch in it
 //   and the start of "4B", and Cy the start of "4B ".
 // - Di, Ann and Bo sealed one gene in 2026-Q3 and in 2026-Q4, and then Di was dismissed. Q3 has
 //   closed. The server was killed while Q4 was closing, after Di's turn.
-const old_header: [u8] = embed "../test/old_data/state.0"
-const old_journal: [u8] = embed "../test/old_data/state.1"
-
-fn with_store(state_0: [u8], state_1: [u8], scenario: fn()) {
-  scenarios.run(
-    main,
-    settings: [curator_login[0], curator_login[1], "DATA=old"],
-    files: [("old/state.0", state_0), ("old/state.1", state_1)],
-    scenario,
-  )
-}
-
-fn with_old_data(scenario: fn()) { with_store(old_header, old_journal, scenario) }
 
 test "old entries keep their territory and are compared, and two old spellings stay apart" {
-  with_old_data(() => {
+  with_old_store(:two_spellings, () => {
     labs = ["ann", "bo", "cy"].map(name => log_in(name))
     for _ in 0..2 {
       expect labs.map(lab => lab.get(entry).int_at("territory")) == [100_000, 600_001, 100_000]
@@ -2055,7 +2071,7 @@ test "old entries keep their territory and are compared, and two old spellings s
 }
 
 test "either of two old spellings can be corrected, and a third is refused" {
-  with_old_data(() => {
+  with_old_store(:two_spellings, () => {
     curator = log_in("curator")
     expect becomes_true(1m, () => curator.get("/rounds/2026-Q4").text_at("status") == "closed")
     expect post_chromosomes(curator, [("IWGSC-2.1", "4B")], length: 500).status() == 204
@@ -2069,14 +2085,14 @@ test "either of two old spellings can be corrected, and a third is refused" {
 }
 
 test "a round that had closed in old data answers as it did" {
-  with_old_data(() => {
+  with_old_store(:two_spellings, () => {
     lists = ["di", "ann", "bo"].map(name => log_in(name).get("/rounds/2026-Q3/overlaps"))
     expect lists.map(list => list.int_at("items.size")) == [0, 1, 1]
   })
 }
 
 test "a round that was closing in old data tells the laboratory that it had already skipped" {
-  with_old_data(() => {
+  with_old_store(:two_spellings, () => {
     labs = ["di", "ann", "bo"].map(name => log_in(name))
     expect log_in("curator").put(membership_path(labs[0]), "").status() == 204
     wait(1m)
@@ -2084,18 +2100,16 @@ test "a round that was closing in old data tells the laboratory that it had alre
   })
 }
 
-// The build of saved/0005 wrote this one, also in a scene. Its five laboratories are members.
+// ## repeated_overlaps
+
+// The build of saved/0005 wrote this store. Its five laboratories are members.
 // - 2027-Q1, 2026-Q3 and 2026-Q4 have closed, in that order.
 // - Ann and Bo sealed Rht-B1 in 2027-Q1, and were introduced. Cy has sealed nothing.
 // - Di and Ed sealed Vrn-A1 in all three, and have an overlap in each. Di agreed to that of
 //   2026-Q4.
-const overlaps_header: [u8] = embed "../test/old_overlaps/state.0"
-const overlaps_journal: [u8] = embed "../test/old_overlaps/state.1"
-
-fn with_old_overlaps(scenario: fn()) { with_store(overlaps_header, overlaps_journal, scenario) }
 
 test "old overlaps keep their rounds, their agreements and their introductions" {
-  with_old_overlaps(() => {
+  with_old_store(:repeated_overlaps, () => {
     told = log_in("ann").get(overlaps)
     expect told.int_at("items.size") == 1
     expect told.text_at("items.0.partner.lab") == "The bo laboratory"
@@ -2112,7 +2126,7 @@ test "old overlaps keep their rounds, their agreements and their introductions" 
 }
 
 test "an overlap in old data continues, even after a gap, and only for the same two" {
-  with_old_overlaps(() => {
+  with_old_store(:repeated_overlaps, () => {
     [curator, ann, bo, cy] =
       ["curator", "ann", "bo", "cy"].map(name => log_in(name)) else panic("there are four")
     expect put_round(curator, 1h, path: next_round).status() == 201
@@ -2136,7 +2150,7 @@ test "an overlap in old data continues, even after a gap, and only for the same 
 }
 
 test "of several old overlaps that fit, the one with the latest quarter continues" {
-  with_old_overlaps(() => {
+  with_old_store(:repeated_overlaps, () => {
     (di, ed) = (log_in("di"), log_in("ed"))
     expect put_round(log_in("curator"), 1h, path: next_round).status() == 201
     for lab in [di, ed] { seal(lab, [gene("wheat", "Vrn-A1")], next_round) }
@@ -2145,56 +2159,60 @@ test "of several old overlaps that fit, the one with the latest quarter continue
   })
 }
 
-// The build of saved/0009 wrote this one, also in a scene, and sent Ann the list that's beside it.
+// ## introductions
+
+// The build of saved/0009 wrote this store, and sent Ann the list.json that's beside it.
 // In 2027-Q1 she was introduced to "Zea Group", "barley lab" and "Oat Lab", whose overlaps are
 // high, and to "Avena Unit", whose overlap is medium.
-const introductions_0: [u8] = embed "../test/old_introductions/state.0"
-const introductions_1: [u8] = embed "../test/old_introductions/state.1"
-const introductions_list: [u8] = embed "../test/old_introductions/list.json"
-
-fn with_old_introductions(scenario: fn()) { with_store(introductions_0, introductions_1, scenario) }
 
 test "the plain list of old introductions is just what it was, and so is its `next`" {
-  with_old_introductions(() => {
+  with_old_store(:introductions, () => {
     ann = log_in("ann")
-    expect ann.get(overlaps).bytes() == introductions_list
+    expect ann.get(overlaps).bytes() == OldStore.introductions.file("list.json")
     expect ann.get("{overlaps}?limit=2").text_at("next")
       == "EwHCYTRhMGU4M2NhNDE3Y2IwZmVhNmNkZTYyNTJkNzJjZTc5"
   })
 }
 
 test "old introductions are listed by grade and name" {
-  with_old_introductions(() => expect_cereal_order(log_in("ann")))
+  with_old_store(:introductions, () => expect_cereal_order(log_in("ann")))
 }
 
-// The build of saved/0009 wrote this one too. "curator" admitted Bo, and a restart added "carol".
-const curators_0: [u8] = embed "../test/old_curators/state.0"
-const curators_1: [u8] = embed "../test/old_curators/state.1"
+// ## two_curators
+
+// The build of saved/0009 wrote this store. "curator" admitted Bo, and a restart added "carol".
 
 test "of two curators in old data, both stay until a start names one" {
   is_named_at_once = each(true, false)
   former =
     as_user("curator").with_header("authorization", "Bearer [REDACTED]")
   bo = as_user("bo").with_header("authorization", "Bearer [REDACTED]")
-  files: List<(Str, [u8])> = [("old/state.0", curators_0), ("old/state.1", curators_1)]
-  scenarios.run(main, autostart: false, settings: ["DATA=old"], files: files, () => {
+  settings: List<Str> = if is_named_at_once {
+    ["CURATOR_NAME=carol", "CURATOR_PASSWORD=carol password"]
+  } else {
+    []
+  }
+
+  with_old_store(:two_curators, settings, () => {
     if not is_named_at_once {
-      start([])
       restart_naming("bo")
       for curator in [former, log_in("carol")] { expect curator.get("/labs").status() == 200 }
+      restart_naming("carol")
     }
 
-    restart_naming("carol")
     expect_only_carol_curates(former, bo)
   })
 }
 
-// And this one, by `plan_under_mistyped_limit`.
-const limit_0: [u8] = embed "../test/old_limit/state.0"
-const limit_1: [u8] = embed "../test/old_limit/state.1"
+// ## mistyped_limit
+
+// The build of saved/0009 wrote this store. 2027-Q1 is open for an hour, with a limit of
+// 5,000,000,000 and a `gene_territory` of 1,000. Ann has sealed all of R's 4B, and Cy a stretch
+// that meets Bo's standing one. Ann and Dee have SLR1 standing, and Dee 6,000,000 positions before
+// it.
 
 test "a limit in old data can be lowered, and an entry that's over it can be sealed again" {
-  with_store(limit_0, limit_1, () => {
+  with_old_store(:mistyped_limit, () => {
     [ann, bo, cy, dee] =
       ["ann", "bo", "cy", "dee"].map(name => log_in(name)) else panic("there are four")
     expect put_round(log_in("curator"), 1h, limit: 5_000_000, gene_territory: 1_000).status() == 200
@@ -2209,16 +2227,16 @@ test "a limit in old data can be lowered, and an entry that's over it can be sea
   })
 }
 
-// And this one, with Rht-B1, SLR1 and R's 4B as they are in `load_tables`. The invisible characters
+// ## invisible_names
+
+// The build of saved/0009 wrote this store. The invisible characters are in angle brackets.
 // are in angle brackets.
 // - The reference "<FEFF>R" has its own 4B, and R also has "4B<200B>".
 // - Ann and Bo both have maize's "D8<200B>" standing, which is listed.
 // - Barley's Sln1 has the synonym "Slender<00AD>1" and the group "DELLA<200B>".
-const invisible_0: [u8] = embed "../test/old_invisible/state.0"
-const invisible_1: [u8] = embed "../test/old_invisible/state.1"
 
 test "old names with invisible characters still meet, and can be read, corrected and removed" {
-  with_store(invisible_0, invisible_1, () => {
+  with_old_store(:invisible_names, () => {
     (curator, ann, bo) = (log_in("curator"), log_in("ann"), log_in("bo"))
     listed: List<(Str, Str)> = [("\u{feff}R", "4B"), ("\u{feff}R", "4D"), ("R", "4B\u{200b}")]
     expect post_chromosomes(curator, listed, length: 500).status() == 204

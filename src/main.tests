@@ -3,45 +3,34 @@ import json
 import tasks
 import server/access_test { Customer }
 import server/request_search
-import server/two_worlds
 import server/scenarios {
   Reply, TestClient, anonymous, as_user, becomes_true, checkpoint, fill_in_path, kill,
   served_routes, set_disk_fault, start, stored_rows, wait,
 }
+import server/two_worlds
+import ./scenes/helpers {
+  admit, agreement_between, ann_and_bo, by_grade, chromosomes, close_round, column, dismiss,
+  empty_list, entry, expect_cereal_order, expect_not_compared, expect_only_carol_curates,
+  expect_quarter_passed, expect_second_spelling, expect_selection, gene, genes, introduce, join,
+  list_of, load_tables, location, log_in, member, membership_path, next_round, only_overlap,
+  open_consortium, overlap_between, overlap_count, overlaps, paged, post_chromosomes, post_genes,
+  put_round, restart_naming, rht, round, round_body, seal, set_contact, slr1, stand, standing,
+  standing_slr1, stretch, third_round, through, try_join, try_log_in, try_seal, try_stand,
+  usual_limit, valid_body, wheat_at,
+}
 
 with scenarios
 
-const curator_login: [Str; 2] = ["CURATOR_NAME=curator", "CURATOR_PASSWORD=curator password"]
+pub const curator_login: [Str; 2] = ["CURATOR_NAME=curator", "CURATOR_PASSWORD=curator password"]
 
-fn with_server(scenario: fn()) { scenarios.run(main, settings: curator_login, scenario) }
+// Runs a scene with these environment variables, on a disk that has these files.
+pub fn with_server_on(files: [(Str, [u8])], settings: [Str], scenario: fn()) {
+  scenarios.run(main, settings: settings, files: files, scenario)
+}
 
-// ## Bodies
-
-fn list_of(items: [Text]) -> Text { "[{items.join(",")}]" }
-
-// A batch, an entry and a standing plan are each sent as an object that has one list.
-fn list_body(field: Str, items: [Text]) -> Text { "\{{json.quote(field)}:{list_of(items)}}" }
+pub fn with_server(scenario: fn()) { with_server_on([], curator_login, scenario) }
 
 // ## Accounts
-
-fn try_join(name: Str, lab_name: Str?) -> Reply {
-  form = json.object()
-    .put("name", name)
-    .put("password", "{name} password")
-    .put("lab", lab_name else "The {name} laboratory")
-    .put("contact", "{name}@example.org")
-  anonymous().post("/join", form.finish())
-}
-
-fn join(name: Str, lab_name: Str? = none) -> TestClient {
-  as_user(name).with_login(try_join(name, lab_name))
-}
-
-fn try_log_in(name: Str) -> Reply {
-  anonymous().post("/login", "name={name}&password={name}+password", :form)
-}
-
-fn log_in(name: Str) -> TestClient { as_user(name).with_login(try_log_in(name)) }
 
 test "a laboratory's account survives a crash" {
   with_server(() => {
@@ -85,14 +74,6 @@ test "an applicant can't fill the store by setting its contact again and again" 
 
 // ## Membership
 
-fn membership_path(lab: TestClient) -> Text { "/labs/{lab.get("/me").text_at("id")}/membership" }
-
-fn member(curator: TestClient, name: Str, lab_name: Str? = none) -> TestClient {
-  lab = join(name, lab_name)
-  expect curator.put(membership_path(lab), "").status() == 204
-  lab
-}
-
 test "the curator admits and dismisses a laboratory, and nobody else can" {
   with_server(() => {
     (curator, ann) = (log_in("curator"), join("ann"))
@@ -110,23 +91,6 @@ test "the curator admits and dismisses a laboratory, and nobody else can" {
 }
 
 // ## Replacing the curator
-
-// An empty name is as if it weren't set.
-fn restart_naming(name: Str) {
-  start(["CURATOR_NAME={name}", "CURATOR_PASSWORD={name} password"])
-}
-
-// The service has just started with Carol's name. `former` has a token of the first curator's.
-fn expect_only_carol_curates(former: TestClient, bo: TestClient) {
-  for i, next_name in ["", "curator", "bo", "Carol", ""] {
-    _ = member(log_in("carol"), "lab{i}")
-    expect try_log_in("curator").status() == 401
-    expect former.delete(membership_path(bo)).status() == 401
-    expect bo.get("/me").json_at("is_member") == "true"
-    expect log_in("bo").get("/labs").status() == 403
-    restart_naming(next_name)
-  }
-}
 
 test "a restart with a new curator's name shuts the former one out for good" {
   with_server(() => {
@@ -187,67 +151,6 @@ test "whatever names the service starts with, one curator works and the former o
 
 // ## The curator's tables
 
-fn chromosomes_body(rows: [(Str, Str)], length: Int = 700_000_000) -> Text {
-  list_body("chromosomes", rows.map(((reference, name)) => {
-    json.object().put("reference", reference).put("name", name).put("length", length).finish()
-  }))
-}
-
-fn post_chromosomes(curator: TestClient, rows: [(Str, Str)], length: Int = 700_000_000) -> Reply {
-  curator.post("/chromosomes", chromosomes_body(rows, length))
-}
-
-fn post_genes(curator: TestClient, rows: [Text]) -> Reply {
-  curator.post("/genes", list_body("genes", rows))
-}
-
-fn location(first: Int, last: Int, chromosome: Str = "4B", reference: Str = "R") -> Text {
-  json.object()
-    .put("reference", reference)
-    .put("chromosome", chromosome)
-    .put("start", first)
-    .put("end", last)
-    .finish()
-}
-
-// A row for a wheat gene that gives just its locations.
-fn wheat_at(name: Str, locations: [Text]) -> Text {
-  "\{\"crop\":\"wheat\",\"name\":{json.quote(name)},\"locations\":{list_of(locations)}}"
-}
-
-// Each is a reference and a name.
-const chromosomes: List<(Str, Str)> = [
-  ("R", "1B"),
-  ("R", "4B"),
-  ("R", "4D"),
-  ("S", "1B"),
-  ("S", "4B"),
-]
-
-// Rht-B1 and SLR1 are equivalent. Yr9 is wider than the usual limit, and Qx lies in three places.
-const genes: List<Text> = [
-  """
-    \{"crop": "wheat", "name": "Rht-B1", "synonyms": ["Rht1"], "group": "DELLA",
-      "locations": [{location(33_614_435, 33_616_890)}]}
-    """,
-  `{"crop": "rice", "name": "SLR1", "group": "DELLA"}`,
-  `{"crop": "wheat", "name": "Vrn-A1"}`,
-  """
-    \{"crop": "wheat", "name": "Yr9", "synonyms": ["1RS"],
-      "locations": [{location(1, 240_000_000, "1B")}]}
-    """,
-  wheat_at("Qx", [
-    location(1, 2_000_000, "1B"),
-    location(1, 2_500_000, "1B", "S"),
-    location(1, 1_000_000),
-  ]),
-]
-
-fn load_tables(curator: TestClient) {
-  expect post_chromosomes(curator, chromosomes).status() == 204
-  expect post_genes(curator, genes).status() == 204
-}
-
 test "members can read the chromosomes in pages, and applicants can't" {
   with_server(() => {
     curator = open_consortium()
@@ -288,36 +191,6 @@ test "a batch of genes with a bad one in it changes nothing" {
 
 // ## Rounds
 
-const round = "/rounds/2027-Q1"
-const next_round = "/rounds/2027-Q2"
-const third_round = "/rounds/2027-Q3"
-
-// A round has these terms unless a scene gives others.
-const usual_limit = 5_000_000
-const usual_gene_territory = 100_000
-
-fn round_body(
-  closes_at: Str,
-  limit: Int = usual_limit,
-  gene_territory: Int = usual_gene_territory,
-) -> Text {
-  json.object()
-    .put("closes_at", closes_at)
-    .put("territory_limit", limit)
-    .put("gene_territory", gene_territory)
-    .finish()
-}
-
-fn put_round(
-  curator: TestClient,
-  time_left: Duration,
-  path: Str = round,
-  limit: Int = usual_limit,
-  gene_territory: Int = usual_gene_territory,
-) -> Reply {
-  curator.put(path, round_body("{Clock.now() + time_left}", limit, gene_territory))
-}
-
 test "a round can be amended until its deadline, and can't be opened again" {
   with_server(() => {
     curator = log_in("curator")
@@ -341,12 +214,6 @@ test "a round needs a quarter, a deadline to come, and room for a gene" {
     expect put_round(curator, 1h, limit: 9_999, gene_territory: 10_000).status() == 400
     expect curator.get("/rounds").int_at("items.size") == 0
   })
-}
-
-fn expect_quarter_passed(curator: TestClient, path: Str) {
-  refusal = put_round(curator, 1h, path: path)
-  expect refusal.status() == 409 and refusal.text_at("error") == "quarter_passed"
-  expect curator.get(path).status() == 404
 }
 
 test "a round can't be opened once a later quarter has begun and closed, and an open one goes on" {
@@ -382,58 +249,6 @@ test "a round that closed early blocks earlier quarters once its own has begun" 
 }
 
 // ## Entries
-
-const entry = "{round}/entry"
-
-fn target(locus: Str, trait_name: Str, method: Str) -> Text {
-  "\{\"locus\":{locus},\"trait\":{json.quote(trait_name)},\"method\":{json.quote(method)}}"
-}
-
-fn gene(crop: Str, name: Str, trait_name: Str = "height", method: Str = "editing") -> Text {
-  locus = json.object().put("type", "gene").put("crop", crop).put("name", name)
-  target(locus.finish(), trait_name, method)
-}
-
-// Its trait and method are those of a `gene`, unless another method is given.
-fn stretch(
-  first: Int,
-  last: Int,
-  chromosome: Str = "4B",
-  reference: Str = "R",
-  method: Str = "editing",
-) -> Text {
-  locus = json.object()
-    .put("type", "stretch")
-    .put("reference", reference)
-    .put("chromosome", chromosome)
-    .put("start", first)
-    .put("end", last)
-  target(locus.finish(), "height", method)
-}
-
-fn try_seal(lab: TestClient, targets: [Text], path: Str = round) -> Reply {
-  lab.put("{path}/entry", list_body("targets", targets))
-}
-
-fn seal(lab: TestClient, targets: [Text], path: Str = round) {
-  expect try_seal(lab, targets, path).status() == 200
-}
-
-// Loads the tables, opens the first rounds of 2027, and returns the curator. The rounds close an
-// hour apart, so each `close_round` closes the next.
-fn open_consortium(
-  round_count: Int = 1,
-  limit: Int = usual_limit,
-  gene_territory: Int = usual_gene_territory,
-) -> TestClient {
-  curator = log_in("curator")
-  load_tables(curator)
-  for i in 1..=round_count {
-    expect put_round(curator, 1h * i, "/rounds/2027-Q{i}", limit, gene_territory).status() == 201
-  }
-
-  curator
-}
 
 test "an entry can be replaced or withdrawn until the deadline" {
   with_server(() => {
@@ -554,12 +369,6 @@ test "an entry keeps the territory that it was sealed with, whatever becomes of 
 }
 
 // ## Spellings
-
-fn expect_second_spelling(refusal: Reply, at: Int, first: Str) {
-  expect refusal.status() == 409 and refusal.text_at("error") == "name_taken"
-  message = refusal.text_at("message")
-  expect message.contains("chromosomes[{at}]") and message.contains("\"{first}\"")
-}
 
 test "a batch that brings in a second spelling is refused whole, and is told the first" {
   with_server(() => {
@@ -798,17 +607,6 @@ test "a gene is removed by its own name, however that's spelled, and by no other
 
 // ## Closing
 
-const overlaps = "{round}/overlaps"
-
-fn close_round() { wait(61m) }
-
-// Returns none for a laboratory that's told that its entry wasn't compared.
-fn overlap_count(lab: TestClient, path: Str = round) -> Int? {
-  reply = lab.get("{path}/overlaps")
-  if reply.status() == 409 and reply.text_at("error") == "not_compared" { return none }
-  reply.int_at("items.size")
-}
-
 test "closing tells each laboratory of its own overlaps, and not before" {
   with_server(() => {
     curator = open_consortium()
@@ -852,7 +650,7 @@ test "whatever fails during closing, each overlap is found once" {
     dismissed = member(curator, "di")
     labs = ["ann", "bo", "cy"].map(name => member(curator, name))
     for lab in labs + [dismissed] { seal(lab, [gene("wheat", "Q")]) }
-    expect curator.delete(membership_path(dismissed)).status() == 204
+    dismiss(curator, dismissed)
     expect put_round(curator, 1s).status() == 200
 
     simulate(() => wait(2s))
@@ -903,34 +701,6 @@ test "no route changes the tables while a round is closing, whatever other round
 }
 
 // ## Introductions
-
-// Ann and Bo overlap on one gene, and each has a secret target too. Returns the overlap's path.
-fn ann_and_bo(curator: TestClient) -> (TestClient, TestClient, Text) {
-  (ann, bo) = (member(curator, "ann"), member(curator, "bo"))
-  seal(ann, [gene("wheat", "AnnsSecret"), gene("wheat", "Rht1")])
-  seal(bo, [gene("rice", "SLR1", "lodging"), gene("rice", "BosSecret")])
-  close_round()
-  (ann, bo, "/overlaps/{ann.get(overlaps).text_at("items.0.id")}")
-}
-
-// The id of the one overlap that two laboratories have in a round.
-fn overlap_between(one: TestClient, other: TestClient, path: Str = round) -> Text {
-  (own, theirs) = (one.get("{path}/overlaps"), other.get("{path}/overlaps"))
-  [id] = column(own, "id").filter(id => theirs.contains(id)) else panic("they have one overlap")
-  id
-}
-
-fn agreement_between(one: TestClient, other: TestClient, path: Str = round) -> Text {
-  "/overlaps/{overlap_between(one, other, path)}/agreement"
-}
-
-// Returns their agreement.
-fn introduce(one: TestClient, other: TestClient) -> Text {
-  agreement = agreement_between(one, other)
-  expect one.put(agreement, "").text_at("status") == "agreed"
-  expect other.put(agreement, "").text_at("status") == "introduced"
-  agreement
-}
 
 test "once both agree, each is told the other's name and just the targets that overlap" {
   with_server(() => {
@@ -990,14 +760,14 @@ test "a dismissed laboratory gets no new introduction, and keeps those it had" {
     (ann, bo, path) = ann_and_bo(curator)
     agreement = "{path}/agreement"
     expect ann.put(agreement, "").status() == 200
-    expect curator.delete(membership_path(ann)).status() == 204
+    dismiss(curator, ann)
     expect bo.put(agreement, "").text_at("status") == "agreed"
     expect ann.put(agreement, "").text_at("error") == "not_a_member"
     expect not ann.get(path).contains("partner")
 
-    expect curator.put(membership_path(ann), "").status() == 204
+    admit(curator, ann)
     expect ann.put(agreement, "").text_at("status") == "introduced"
-    expect curator.delete(membership_path(ann)).status() == 204
+    dismiss(curator, ann)
     expect bo.get(path).text_at("partner.lab") == "The ann laboratory"
   })
 }
@@ -1007,7 +777,7 @@ test "a laboratory that's dismissed before closing isn't compared" {
     curator = open_consortium()
     labs = ["ann", "bo", "cy"].map(name => member(curator, name))
     for lab in labs { seal(lab, [gene("wheat", "Q")]) }
-    expect curator.delete(membership_path(labs[1])).status() == 204
+    dismiss(curator, labs[1])
     close_round()
     expect labs.map(lab => overlap_count(lab)) == [1, none, 1]
   })
@@ -1040,8 +810,8 @@ test "a dismissal withdraws each of its pending agreements in every round, and n
     dees = [agreement_between(dee, bo, next_round), agreement_between(dee, ann)]
     for agreement in dees { expect dee.put(agreement, "").text_at("status") == "agreed" }
 
-    expect curator.delete(membership_path(bo)).status() == 204
-    if each(false, true) { expect curator.put(membership_path(bo), "").status() == 204 }
+    dismiss(curator, bo)
+    if each(false, true) { admit(curator, bo) }
     for (other, agreement) in pending {
       expect status_of(bo, agreement) == "undecided"
       expect other.put(agreement, "").text_at("status") == "agreed"
@@ -1064,7 +834,7 @@ test "Ann and Bo are introduced only if both have agreed before she's dismissed"
         'a' => expect ann.put(agreement, "").status()
           == if order[..at].has('d') { 403 } else { 200 }
         'b' => expect bo.put(agreement, "").status() == 200
-        else => expect curator.delete(membership_path(ann)).status() == 204
+        else => dismiss(curator, ann)
       }
     }
 
@@ -1136,14 +906,14 @@ test "a laboratory whose entry was skipped is told so for good, and takes part i
     seal(di, [gene("wheat", "Rht-B1")])
     seal(cy, [gene("wheat", "Rht1")])
     seal(ed, [gene("wheat", "Vrn-A1")])
-    for lab in [di, flo] { expect curator.delete(membership_path(lab)).status() == 204 }
+    for lab in [di, flo] { dismiss(curator, lab) }
     expect di.get(overlaps).text_at("error") == "not_closed"
 
     close_round()
-    expect curator.delete(membership_path(ed)).status() == 204
+    dismiss(curator, ed)
     expect overlap_count(di) is none
     expect di.get(overlaps).text_at("message").contains("wasn't a member when the round was closed")
-    expect curator.put(membership_path(di), "").status() == 204
+    admit(curator, di)
     for _ in 0..2 {
       expect [di, cy, ed].map(lab => overlap_count(lab)) == [none, 0, 0]
       expect flo.get(overlaps).status() == 404 and di.get(entry).int_at("targets.size") == 1
@@ -1197,19 +967,6 @@ test "Bo is told that he wasn't compared just if he wasn't a member at his turn"
 
 // ## Standing plans
 
-const standing = "/me/standing"
-const rht = gene("wheat", "Rht-B1")
-
-fn through(quarter: Str, one_target: Str) -> Text {
-  "{one_target.trim_suffix("}")},\"through\":{json.quote(quarter)}}"
-}
-
-fn try_stand(lab: TestClient, targets: [Text]) -> Reply {
-  lab.put(standing, list_body("targets", targets))
-}
-
-fn stand(lab: TestClient, targets: [Text]) { expect try_stand(lab, targets).status() == 200 }
-
 test "a standing plan can be replaced, read and removed, and survives a crash" {
   with_server(() => {
     ann = member(open_consortium(round_count: 3), "ann")
@@ -1234,7 +991,7 @@ test "only a member can set a standing plan, and one that's dismissed can read a
     curator = open_consortium(round_count: 3)
     (di, plan) = (member(curator, "di"), [through("2027-Q3", rht)])
     stand(di, plan)
-    expect curator.delete(membership_path(di)).status() == 204
+    dismiss(curator, di)
     for outsider in [di, curator, join("bo")] {
       refusal = try_stand(outsider, [through("2027-Q4", rht)])
       expect refusal.status() == 403 and refusal.text_at("error") == "not_a_member"
@@ -1284,11 +1041,6 @@ test "from a round's deadline until it has closed, no standing plan can change" 
 
 // ## What a round takes
 
-fn expect_selection(lab: TestClient, path: Str, taken: [Text], left_out: [Text], territory: Int) {
-  expect lab.get("{path}/standing").body
-    == "\{\"taken\":{list_of(taken)},\"left_out\":{list_of(left_out)},\"territory\":{territory}}"
-}
-
 test "a forecast follows the entry, the round's terms and the membership" {
   with_server(() => {
     curator = open_consortium(round_count: 3)
@@ -1306,18 +1058,10 @@ test "a forecast follows the entry, the round's terms and the membership" {
     expect_selection(ann, next_round, [], [wide], 0)
     seal(ann, [stretch(1, 2_000_000)])
     expect_selection(ann, round, [narrow], [wide], 2_100_000)
-    expect curator.delete(membership_path(ann)).status() == 204
+    dismiss(curator, ann)
     expect_selection(ann, round, [], [wide, narrow], 2_000_000)
   })
 }
-
-fn expect_not_compared(lab: TestClient, path: Str, reason: Str) {
-  refusal = lab.get("{path}/overlaps")
-  expect refusal.status() == 409 and refusal.text_at("error") == "not_compared"
-  expect refusal.text_at("message").contains(reason)
-}
-
-const empty_list = `{"items":[],"next":null,"left_out":0}`
 
 test "a standing target takes part in each round up to its last, with nothing sealed" {
   with_server(() => {
@@ -1458,10 +1202,10 @@ test "a dismissed laboratory's targets are left out, and stand again once it's a
     stand(di, plan)
     if has_entry { seal(di, [stretch(1, 200_000)]) }
     for path in [round, next_round] { seal(cy, [gene("wheat", "Rht1")], path) }
-    expect curator.delete(membership_path(di)).status() == 204
+    dismiss(curator, di)
     close_round()
 
-    expect curator.put(membership_path(di), "").status() == 204
+    admit(curator, di)
     expect_not_compared(di, round, "wasn't a member")
     expect_selection(di, round, [], plan, if has_entry { 200_000 } else { 0 })
     expect cy.get(overlaps).body == empty_list
@@ -1489,8 +1233,6 @@ test "an introduction gives sealed and standing targets alike, as they were at c
 
 // ## Lowering a limit
 
-const slr1 = gene("rice", "SLR1")
-const standing_slr1 = through("2027-Q4", slr1)
 const dees_stretch = through("2027-Q4", stretch(1, 6_000_000))
 
 fn plan_under_mistyped_limit(
@@ -1542,7 +1284,7 @@ test "an entry that's over a lowered limit can be withdrawn, and a dismissal hid
     seal(bo, [stretch(1, 10)])
     expect put_round(curator, 1h, limit: 4_999_999, gene_territory: 1_000).status() == 200
       and ann.delete(entry).status() == 204
-    for lab in [bo, cy] { expect curator.delete(membership_path(lab)).status() == 204 }
+    for lab in [bo, cy] { dismiss(curator, lab) }
     close_round()
     expect only_overlap(ann, round) == only_overlap(dee, round)
     expect_not_compared(bo, round, "wasn't a member")
@@ -1614,12 +1356,6 @@ test "a wide entry that races with the lowering of the limit is never compared" 
 }
 
 // ## An overlap continues
-
-fn only_overlap(lab: TestClient, path: Str, query: Str = "") -> Text {
-  listed = lab.get("{path}/overlaps{query}")
-  expect listed.int_at("items.size") == 1
-  listed.text_at("items.0.id")
-}
 
 // Ann has agreed to their overlap in Q1, and Bo has then added Lr34. Returns the overlap's id.
 fn ann_waits_for_bo(curator: TestClient) -> (TestClient, TestClient, Text) {
@@ -1781,7 +1517,7 @@ test "a dismissal withdraws a pending agreement from a continued overlap" {
     curator = open_consortium(round_count: 3)
     (ann, bo, id) = ann_waits_for_bo(curator)
     close_round()
-    expect curator.delete(membership_path(ann)).status() == 204
+    dismiss(curator, ann)
     expect bo.put("/overlaps/{id}/agreement", "").text_at("status") == "agreed"
     expect ann.get("{next_round}/overlaps").text_at("items.0.status") == "undecided"
   })
@@ -1811,8 +1547,6 @@ test "a list's pages have its continued and its new overlaps, or with ?new=true 
 
 // ## The best overlaps first
 
-const by_grade = "{overlaps}?order=grade"
-
 // Its overlap with `rht` has this grade.
 fn graded(grade: Str) -> Text {
   match grade {
@@ -1838,23 +1572,6 @@ fn ann_meets(labs: [(Str, Str)]) -> (TestClient, List<TestClient>) {
   (ann, others)
 }
 
-fn column(page: Reply, field: Str) -> List<Text> {
-  List.filled_by(page.int_at("items.size"), i => page.text_at("items.{i}.{field}"))
-}
-
-// Follows `next` to the end, and returns one field of each overlap.
-fn paged(lab: TestClient, path: Str, limit: Int, field: Str, left_out: Int = 0) -> List<Text> {
-  var all = List<Text>(), cursor = ""
-  loop {
-    page = lab.get("{path}&limit={limit}&from={cursor}")
-    expect page.int_at("left_out") == left_out and 1 <= page.int_at("items.size") <= limit
-    all.extend(column(page, field))
-    if page.json_at("next") == "null" { return all }
-    expect page.int_at("items.size") == limit
-    cursor = page.text_at("next")
-  }
-}
-
 test "?order=grade lists high, medium and low, on one page or on several" {
   with_server(() => {
     (ann, _) = ann_meets([("A", "low"), ("B", "high"), ("C", "medium")])
@@ -1868,18 +1585,6 @@ test "?order=grade lists high, medium and low, on one page or on several" {
       expect listed.json_at("items.{i}") == ann.get("/overlaps/{id}").body
     }
   })
-}
-
-fn expect_cereal_order(ann: TestClient) {
-  expect column(ann.get(by_grade), "partner.lab")
-    == ["barley lab", "Oat Lab", "Zea Group", "Avena Unit"]
-  first = ann.get("{by_grade}&limit=2")
-  expect column(first, "partner.lab") == ["barley lab", "Oat Lab"]
-  kill()
-  start([])
-  second = ann.get("{by_grade}&limit=2&from={first.text_at("next")}")
-  expect column(second, "partner.lab") == ["Zea Group", "Avena Unit"]
-  expect second.json_at("next") == "null"
 }
 
 test "within a grade, partners go by name, also with a restart between the pages" {
@@ -1997,7 +1702,7 @@ test "any order but grade is refused, and the list's other refusals are as they 
     curator = open_consortium()
     (ann, bo, cy) = (member(curator, "ann"), member(curator, "bo"), member(curator, "cy"))
     for lab in [ann, bo] { seal(lab, [rht]) }
-    expect curator.delete(membership_path(bo)).status() == 204
+    dismiss(curator, bo)
     early = ann.get(by_grade)
     expect early.status() == 409 and early.text_at("error") == "not_closed"
 
@@ -2043,7 +1748,7 @@ fn with_old_store(store: OldStore, settings: [Str] = curator_login, scenario: fn
     ("old/state.1", store.file("state.1")),
   ]
   data_folder: List<Str> = ["DATA=old"]
-  scenarios.run(main, settings: data_folder + settings, files: files, scenario)
+  with_server_on(files, data_folder + settings, scenario)
 }
 
 // ## two_spellings
@@ -2094,7 +1799,7 @@ test "a round that had closed in old data answers as it did" {
 test "a round that was closing in old data tells the laboratory that it had already skipped" {
   with_old_store(:two_spellings, () => {
     labs = ["di", "ann", "bo"].map(name => log_in(name))
-    expect log_in("curator").put(membership_path(labs[0]), "").status() == 204
+    admit(log_in("curator"), labs[0])
     wait(1m)
     expect labs.map(lab => overlap_count(lab, "/rounds/2026-Q4")) == [none, 1, 1]
   })
@@ -2385,7 +2090,7 @@ test "neither Cy nor the curator can tell that Di had an entry that was skipped"
     _ = worlds.secretly(owner: di, outsiders: [cy, curator], () => try_seal(di, [
       gene("wheat", "Rht-B1"),
     ]))
-    expect curator.delete(membership_path(di)).status() == 204
+    dismiss(curator, di)
     close_round()
     expect overlap_count(cy) == 0
     try_writes_after_closing([cy, curator])
@@ -2412,10 +2117,6 @@ test "neither Cy nor the curator can tell that Ann's entry is over a lowered lim
     expect overlap_count(cy) == 0
     try_writes_after_closing([cy, curator])
   })
-}
-
-fn set_contact(lab: TestClient, contact: Str) -> Reply {
-  lab.put("/me/contact", json.object().put("contact", contact).finish())
 }
 
 test "until both agree, Bo can't tell what Ann's contact is" {
@@ -2485,7 +2186,7 @@ test "until both agree, Bo can't tell Ann's name from his list by grade, or from
         () => try_join("ann", "Zea Group"),
       )
       ann = log_in("ann")
-      expect curator.put(membership_path(ann), "").status() == 204
+      admit(curator, ann)
       for lab in [ann, bo, cy, di] { seal(lab, [rht]) }
       close_round()
       introduced = introduce(bo, cy)
@@ -2651,7 +2352,7 @@ test "neither Cy nor the curator can tell that Di had a standing plan that was s
     _ = worlds.secretly(owner: di, outsiders: [cy, curator], () => try_stand(di, [
       through("2027-Q3", rht),
     ]))
-    expect curator.delete(membership_path(di)).status() == 204
+    dismiss(curator, di)
     close_round()
     expect overlap_count(cy) == 0
     try_writes_after_closing([cy, curator])
@@ -2727,29 +2428,6 @@ test "each route keeps laboratories apart" {
     :shared("GET /rounds/:quarter"),
     :shared_input("/rounds/:quarter/*", "quarter"),
   ])
-}
-
-// A body that the route accepts from somebody. A new route that has a body needs a line here.
-fn valid_body(route: Str, name: Str) -> Text {
-  body = json.object()
-  match route {
-    "POST /join" => body
-      .put("name", "{name}-twin")
-      .put("password", "a long password")
-      .put("lab", "Twin")
-      .put("contact", "twin@example.org")
-      .finish()
-    "POST /login" => body.put("name", name).put("password", "{name} password").finish()
-    "POST /me/password" =>
-      body.put("password", "{name} password").put("new_password", "{name} password").finish()
-    "PUT /me/contact" => `{"contact":"the front office"}`
-    "POST /chromosomes" => chromosomes_body(chromosomes)
-    "POST /genes" => list_body("genes", genes)
-    "PUT /rounds/:quarter" => round_body("2100-01-01T00:00:00Z")
-    "PUT /rounds/:quarter/entry" => list_body("targets", [gene("wheat", "Q")])
-    "PUT /me/standing" => list_body("targets", [through("2027-Q4", rht)])
-    else => ""
-  }
 }
 
 // Sends every write, each in a session of its own and under a new idempotency key, and returns the

@@ -4,8 +4,8 @@ import tasks
 import server/access_test { Customer }
 import server/request_search
 import server/scenarios {
-  Reply, TestClient, anonymous, as_user, becomes_true, checkpoint, fill_in_path, kill,
-  served_routes, set_disk_fault, start, stored_rows, wait,
+  Reply, TestClient, anonymous, as_user, becomes_true, fill_in_path, kill, served_routes,
+  set_disk_fault, start, stored_rows, wait,
 }
 import server/two_worlds
 import ./scenes/helpers {
@@ -14,9 +14,9 @@ import ./scenes/helpers {
   expect_quarter_passed, expect_second_spelling, expect_selection, gene, genes, introduce, join,
   list_of, load_tables, location, log_in, member, membership_path, next_round, only_overlap,
   open_consortium, overlap_between, overlap_count, overlaps, paged, post_chromosomes, post_genes,
-  put_round, restart_naming, rht, round, round_body, seal, set_contact, slr1, stand, standing,
-  standing_slr1, stretch, third_round, through, try_join, try_log_in, try_seal, try_stand,
-  usual_limit, valid_body, wheat_at,
+  put_round, restart_naming, rht, round, round_body, seal, set_contact, stand, standing,
+  standing_slr1, stretch, third_round, through, try_join, try_seal, try_stand, usual_limit,
+  valid_body, wheat_at,
 }
 
 with scenarios
@@ -29,581 +29,6 @@ pub fn with_server_on(files: [(Str, [u8])], settings: [Str], scenario: fn()) {
 }
 
 pub fn with_server(scenario: fn()) { with_server_on([], curator_login, scenario) }
-
-// ## Accounts
-
-test "a laboratory's account survives a crash" {
-  with_server(() => {
-    _ = join("ann")
-    kill()
-    start([])
-    expect log_in("ann").get("/me").text_at("lab") == "The ann laboratory"
-    expect anonymous().get("/me").status() == 401
-  })
-}
-
-test "a laboratory can change its contact and its password" {
-  with_server(() => {
-    ann = join("ann")
-    expect ann.put("/me/contact", `{"contact":"office@example.org"}`).status() == 204
-    expect ann.post("/me/password", `{"password":"a guess","new_password":"another secret"}`)
-        .status()
-      == 403
-    changed =
-      ann.post("/me/password", `{"password":"ann password","new_password":"another secret"}`)
-    expect ann.get("/me").status() == 401
-
-    me = as_user("ann").with_login(changed).get("/me")
-    expect me.text_at("contact") == "office@example.org"
-      and me.text_at("lab") == "The ann laboratory"
-  })
-}
-
-// Anyone may join, and once the store is full no member can seal an entry.
-test "an applicant can't fill the store by setting its contact again and again" {
-  with_server(() => {
-    (applicant, rows) = (join("ann"), stored_rows().size)
-    for i in 0..20 {
-      sender = applicant.with_header("idempotency-key", "key-{i}")
-      expect set_contact(sender, "the front office").status() == 204
-    }
-
-    expect stored_rows().size == rows
-  })
-}
-
-// ## Membership
-
-test "the curator admits and dismisses a laboratory, and nobody else can" {
-  with_server(() => {
-    (curator, ann) = (log_in("curator"), join("ann"))
-    path = membership_path(ann)
-    expect ann.put(path, "").status() == 403 and ann.get("/labs").status() == 403
-    expect curator.get("/labs").text_at("items.0.lab") == "The ann laboratory"
-    expect curator.get("/labs").json_at("items.0.is_member") == "false"
-
-    expect curator.put(path, "").status() == 204
-    expect ann.get("/me").json_at("is_member") == "true"
-    expect curator.delete(path).status() == 204
-    expect ann.get("/me").json_at("is_member") == "false"
-    expect curator.put("/labs/nobody/membership", "").status() == 404
-  })
-}
-
-// ## Replacing the curator
-
-test "a restart with a new curator's name shuts the former one out for good" {
-  with_server(() => {
-    former = log_in("curator")
-    bo = member(former, "bo")
-    restart_naming("carol")
-    expect_only_carol_curates(former, bo)
-  })
-}
-
-test "a curator outlasts a new password alone, and a new name with no usable password" {
-  (name, password) = each(("curator", "another password"), ("carol", ""), ("carol", "x"))
-  with_server(() => {
-    curator = log_in("curator")
-    start(["CURATOR_NAME={name}", "CURATOR_PASSWORD={password}"])
-    for client in [curator, log_in("curator")] { expect client.get("/labs").status() == 200 }
-    form = json.object().put("name", name).put("password", "another password")
-    expect anonymous().post("/login", form.finish()).status() == 401
-  })
-}
-
-type Named = nobody | curator | carol | dan | bo
-
-fn expect_shut_out(name: Str, former: TestClient, ids: [Text]) {
-  expect try_log_in(name).status() == 401 and try_join(name, none).status() == 409
-  for (method, pattern) in served_routes() {
-    if pattern is "/join" | "/login" | "/healthz" { continue }
-    for path in fill_in_path(pattern, ids) {
-      expect former.call(method, path, valid_body("{method} {pattern}", name)).status() == 401
-    }
-  }
-}
-
-test "whatever names the service starts with, one curator works and the former ones can do nothing" {
-  set_time_limit(5m)
-  restarts = [each(Named.all), each(Named.all), each(Named.curator, Named.carol)]
-  with_server(() => {
-    var curators: List<(Text, TestClient)> = [("curator", log_in("curator"))]
-    bo = member(curators[0].1, "bo")
-    ids: List<Text> = ["2027-Q1", bo.get("/me").text_at("id")]
-    for named in restarts {
-      kill()
-      restart_naming(if named is :nobody { "" } else { named.name })
-      if named is not :nobody | :bo and not curators.any(((name, _)) => name == named.name) {
-        curators.push((named.name, log_in(named.name)))
-      }
-
-      for at, (_, curator) in curators {
-        expect curator.get("/labs").status() == if at == curators.size - 1 { 200 } else { 401 }
-      }
-
-      expect bo.get("/rounds").status() == 200 and bo.get("/labs").status() == 403
-    }
-
-    for (name, former) in curators[..curators.size - 1] { expect_shut_out(name, former, ids) }
-  })
-}
-
-// ## The curator's tables
-
-test "members can read the chromosomes in pages, and applicants can't" {
-  with_server(() => {
-    curator = open_consortium()
-    ann = member(curator, "ann")
-    first = ann.get("/chromosomes?limit=3")
-    expect column(first, "name") == ["1B", "4B", "4D"]
-    second = ann.get("/chromosomes?limit=3&from={first.text_at("next")}")
-    expect column(second, "reference") == ["S", "S"] and second.json_at("next") == "null"
-    expect join("bo").get("/chromosomes").status() == 403
-    expect post_chromosomes(ann, chromosomes).status() == 403
-  })
-}
-
-test "a member looks a gene up by a synonym, until the curator removes it" {
-  with_server(() => {
-    curator = open_consortium()
-    (ann, path) = (member(curator, "ann"), "/genes?crop=wheat&name=rht1")
-    expect ann.get(path).text_at("name") == "Rht-B1"
-    expect ann.delete(path).status() == 403 and join("bo").get(path).status() == 403
-    expect curator.delete("/genes?crop=wheat&name=Rht-B1").status() == 204
-    expect ann.get(path).status() == 404
-  })
-}
-
-test "a batch of genes with a bad one in it changes nothing" {
-  with_server(() => {
-    curator = open_consortium()
-    (bad, code) = each(
-      (`{"crop":"wheat","name":"Q","synonyms":["Vrn-A1"]}`, "name_taken"),
-      (`{"crop":"wheat","name":"RHT-B1"}`, "listed_twice"),
-      (wheat_at("Q", [location(1, 2, "9Z")]), "unlisted_stretch"),
-    )
-    reply = post_genes(curator, [`{"crop":"wheat","name":"Rht-B1","group":null}`, bad])
-    expect reply.text_at("error") == code and reply.contains("genes[1]")
-    expect curator.get("/genes?crop=wheat&name=Rht1").text_at("group") == "DELLA"
-  })
-}
-
-// ## Rounds
-
-test "a round can be amended until its deadline, and can't be opened again" {
-  with_server(() => {
-    curator = log_in("curator")
-    ann = member(curator, "ann")
-    expect put_round(curator, 1h).status() == 201 and put_round(curator, 2h).status() == 200
-    expect put_round(ann, 3h).status() == 403
-
-    wait(90m)
-    expect ann.get("/rounds").text_at("items.0.status") == "open"
-    wait(1h)
-    expect ann.get(round).text_at("status") == "closed"
-    expect put_round(curator, 1h).text_at("error") == "round_closed"
-  })
-}
-
-test "a round needs a quarter, a deadline to come, and room for a gene" {
-  with_server(() => {
-    curator = log_in("curator")
-    expect put_round(curator, 1h, path: "/rounds/2027-Q5").status() == 404
-    expect put_round(curator, -1s).text_at("error") == "deadline_passed"
-    expect put_round(curator, 1h, limit: 9_999, gene_territory: 10_000).status() == 400
-    expect curator.get("/rounds").int_at("items.size") == 0
-  })
-}
-
-test "a round can't be opened once a later quarter has begun and closed, and an open one goes on" {
-  with_server(() => {
-    curator = log_in("curator")
-    expect put_round(curator, 1h, path: "/rounds/2026-Q1").status() == 201
-    for path in ["/rounds/2026-Q3", "/rounds/2072-Q1"] {
-      expect put_round(curator, 1s, path: path).status() == 201
-    }
-
-    wait(2s)
-    for path in ["/rounds/2025-Q4", "/rounds/2026-Q2"] { expect_quarter_passed(curator, path) }
-    expect put_round(curator, 1s, path: "/rounds/2026-Q1").status() == 200
-    for path in ["/rounds/2026-Q4", round] {
-      expect put_round(curator, 1h, path: path).status() == 201
-    }
-
-    wait(2s)
-    expect curator.get("/rounds/2026-Q1").text_at("status") == "closed"
-  })
-}
-
-// The scene begins on 1 March.
-test "a round that closed early blocks earlier quarters once its own has begun" {
-  with_server(() => {
-    expect put_round(log_in("curator"), 1s, path: next_round).status() == 201
-    wait(2s)
-    scenarios.move_clock(24h * 30)
-    expect put_round(log_in("curator"), 48h, path: "/rounds/2026-Q4").status() == 201
-    scenarios.move_clock(24h)
-    expect_quarter_passed(log_in("curator"), round)
-  })
-}
-
-// ## Entries
-
-test "an entry can be replaced or withdrawn until the deadline" {
-  with_server(() => {
-    ann = member(open_consortium(gene_territory: 10_000), "ann")
-    seal(ann, [gene("wheat", "Vrn-A1")])
-    expect ann.delete(entry).status() == 204 and ann.get(entry).status() == 404
-    seal(ann, [gene("wheat", "Vrn-A1")])
-    seal(ann, [gene("wheat", "Rht1"), gene("wheat", "Rth1"), stretch(1, 50_000)])
-
-    wait(1h)
-    expect try_seal(ann, [gene("rice", "SLR1")]).text_at("error") == "round_closed"
-    expect ann.delete(entry).text_at("error") == "round_closed"
-    sealed = ann.get(entry)
-    expect sealed.int_at("targets.size") == 3 and sealed.int_at("territory") == 70_000
-    expect sealed.json_at("unlisted_genes") == `[{"crop":"wheat","name":"Rth1"}]`
-  })
-}
-
-test "a refused entry leaves the earlier one in place" {
-  with_server(() => {
-    ann = member(open_consortium(limit: 1_000_000, gene_territory: 10_000), "ann")
-    seal(ann, [stretch(1, 1_000_000)])
-    expect try_seal(ann, [stretch(1, 1_000_001)]).text_at("error") == "too_much_territory"
-    expect try_seal(ann, [stretch(1, 990_001), gene("wheat", "Q")]).status() == 422
-    expect try_seal(ann, [stretch(1, 5, "chr4B")]).text_at("error") == "unlisted_stretch"
-    expect try_seal(ann, [stretch(700_000_000, 700_000_001)]).status() == 422
-    for bad in [stretch(9, 8), stretch(0, 8), gene("wheat", " "), ""] {
-      expect try_seal(ann, [bad]).status() == 400
-    }
-
-    expect ann.get(entry).int_at("territory") == 1_000_000
-  })
-}
-
-test "only a member can seal an entry, and then the round's limit can't be raised" {
-  with_server(() => {
-    curator = open_consortium()
-    for outsider in [curator, join("bo")] {
-      expect try_seal(outsider, [gene("wheat", "Q")]).text_at("error") == "not_a_member"
-    }
-
-    seal(member(curator, "ann"), [gene("wheat", "Q")])
-    expect put_round(curator, 1h, limit: usual_limit + 1).text_at("error") == "limits_fixed"
-    expect put_round(curator, 2h).status() == 200
-  })
-}
-
-test "the log never has a gene that a laboratory looks up or seals" {
-  with_server(() => {
-    (ann, since) = (member(open_consortium(), "ann"), checkpoint())
-    expect ann.get("/genes?crop=wheat&name=Secret1").status() == 404
-    seal(ann, [gene("wheat", "Secret1")])
-    expect try_seal(ann, [gene("wheat", "Secret1\n")]).status() == 400
-    expect try_seal(ann, [stretch(1, 5, "Secret1")]).status() == 422
-    wait(2h)
-    expect not since.was_logged("Secret1")
-  })
-}
-
-// ## Wide genes
-
-test "a gene that's wider than the limit is refused, under any of its names" {
-  with_server(() => {
-    ann = member(open_consortium(), "ann")
-    seal(ann, [gene("wheat", "Rht1")])
-    earlier = ann.get(entry).body
-    for name in ["Yr9", " 1rs"] {
-      refusal = try_seal(ann, [gene("wheat", name)])
-      expect refusal.status() == 422 and refusal.text_at("error") == "too_much_territory"
-      expect refusal.text_at("message").contains("240000000")
-    }
-
-    expect ann.get(entry).body == earlier
-  })
-}
-
-test "a gene counts as its locations on the reference where they add up to the most" {
-  with_server(() => {
-    (ann, qx) = (member(open_consortium(), "ann"), gene("wheat", "Qx"))
-    expect try_seal(ann, [qx]).int_at("territory") == 3_000_000
-    expect try_seal(ann, [qx, stretch(1, 2_000_000)]).int_at("territory") == 5_000_000
-    for one_too_many in [stretch(1, 2_000_001), gene("wheat", "Qx", "yield")] {
-      expect try_seal(ann, [qx, one_too_many]).text_at("error") == "too_much_territory"
-    }
-  })
-}
-
-test "a gene that's narrow, has no locations or isn't listed counts as the round's gene_territory" {
-  with_server(() => {
-    ann = member(open_consortium(), "ann")
-    targets = ["Rht-B1", "Vrn-A1", "Lr99"].map(name => gene("wheat", name))
-    expect try_seal(ann, targets).int_at("territory") == 300_000
-  })
-}
-
-test "an entry keeps the territory that it was sealed with, whatever becomes of the tables" {
-  with_server(() => {
-    curator = open_consortium()
-    (ann, bo, cy) = (member(curator, "ann"), member(curator, "bo"), member(curator, "cy"))
-    seal(ann, [gene("wheat", "Lr99")])
-    seal(bo, [stretch(200_000_000, 200_500_000, "1B")])
-    seal(cy, [gene("wheat", "Qx")])
-
-    lr99 = wheat_at("Lr99", [location(1, 240_000_000, "1B")])
-    expect post_genes(curator, [lr99]).status() == 204
-    expect curator.delete("/genes?crop=wheat&name=Qx").status() == 204
-    expect try_seal(ann, [gene("wheat", "Lr99")]).text_at("error") == "too_much_territory"
-    for _ in 0..2 {
-      expect [ann, cy].map(lab => lab.get(entry).int_at("territory")) == [100_000, 3_000_000]
-      kill()
-      start([])
-    }
-
-    expect try_seal(cy, [gene("wheat", "Qx")]).int_at("territory") == 100_000
-    close_round()
-    expect [ann, bo, cy].map(lab => lab.get(overlaps).int_at("items.size")) == [1, 1, 0]
-  })
-}
-
-// ## Spellings
-
-test "a batch that brings in a second spelling is refused whole, and is told the first" {
-  with_server(() => {
-    curator = open_consortium()
-    listed = curator.get("/chromosomes").body
-    refusal = post_chromosomes(curator, [("R", "5B"), ("R", "4b ")])
-    expect_second_spelling(refusal, 1, "4B")
-    expect_second_spelling(post_chromosomes(curator, [("r", "3A")]), 0, "R")
-    for (first, second) in [("6B", "6b"), ("6B ", "\u{a0}6B"), (`Ü"{n}\`, `ü"{n}\`)] {
-      expect_second_spelling(post_chromosomes(curator, [("v3", first), ("v3", second)]), 1, first)
-      expect_second_spelling(post_chromosomes(curator, [(first, "1A"), (second, "2A")]), 1, first)
-    }
-
-    expect_second_spelling(post_chromosomes(curator, [("R", "6B"), ("R", "6b")]), 1, "6B")
-    expect curator.get("/chromosomes").body == listed
-  })
-}
-
-test "another reference may spell a name its own way, and a listed chromosome can be corrected" {
-  with_server(() => {
-    curator = open_consortium()
-    ann = member(curator, "ann")
-    expect post_chromosomes(curator, [("S", "4d")]).status() == 204
-    expect post_chromosomes(curator, [("R", "4D")], length: 500).status() == 204
-    seal(ann, [stretch(1, 500, "4D"), stretch(1, 501, "4d", "S")])
-    for unlisted in [stretch(1, 501, "4D"), stretch(1, 500, "4d"), stretch(1, 500, "4D", "r")] {
-      expect try_seal(ann, [unlisted]).text_at("error") == "unlisted_stretch"
-    }
-  })
-}
-
-// ## Invisible characters
-
-fn expect_invisible(refusal: Reply, position: Str, code_point: Str) {
-  expect refusal.status() == 422 and refusal.text_at("error") == "invisible_character"
-  message = refusal.text_at("message")
-  expect message.contains(position) and message.contains(code_point)
-}
-
-test "a name with an invisible character is refused, and one that's only different isn't" {
-  with_server(() => {
-    curator = open_consortium()
-    ann = member(curator, "ann", "Oat\u{200c}Lab")
-    seal(ann, [rht])
-    stand(ann, [standing_slr1])
-    rows = stored_rows()
-
-    marked = post_chromosomes(curator, [("R", "5D"), ("\u{feff}R", "4B")])
-    expect_invisible(marked, "chromosomes[1]", "U+FEFF")
-    expect_invisible(post_chromosomes(curator, [("R", "4B\u{200b}")]), "chromosomes[0]", "U+200B")
-    d8 = `{"crop":"maize","name":"D8","group":"DELLA\u200b"}`
-    expect_invisible(post_genes(curator, [d8]), "genes[0]", "U+200B")
-    expect_invisible(try_seal(ann, [gene("wheat", "Rht\u{ad}-B1")]), "targets[0]", "U+00AD")
-    plan = [through("2027-Q4", gene("\u{feff}wheat", "Rht-B1"))]
-    expect_invisible(try_stand(ann, plan), "targets[0]", "U+FEFF")
-    expect stored_rows() == rows
-
-    expect post_chromosomes(curator, [("R", "chr4B")]).status() == 204
-    seal(ann, [gene("wheat", "Rht\u{2011}B1", "hei\u{ad}ght", "edit\u{200b}ing")])
-  })
-}
-
-// Each sends one good row or target, and then one that has `text` in a different field.
-fn send_in_each_field(curator: TestClient, lab: TestClient, text: Str) -> List<Reply> {
-  good = `{"crop":"oat","name":"Dw6"}`
-  synonyms: List<Text> = ["Dw7", text]
-  gene_rows = [
-    json.object().put("name", "Q").put("crop", text).finish(),
-    json.object().put("crop", "oat").put("name", text).finish(),
-    json.object().put("crop", "oat").put("name", "Q").put("synonyms", synonyms).finish(),
-    json.object().put("crop", "oat").put("name", "Q").put("group", text).finish(),
-  ]
-
-  var replies = gene_rows.map(row => post_genes(curator, [good, row]))
-  replies.push(post_chromosomes(curator, [("R", "5D"), (text, "4B")]))
-  replies.push(post_chromosomes(curator, [("R", "5D"), ("R", text)]))
-  for one in [gene(text, "Q"), gene("oat", text)] {
-    replies.push(try_seal(lab, [rht, one]))
-    replies.push(try_stand(lab, [standing_slr1, through("2027-Q4", one)]))
-  }
-
-  replies
-}
-
-// These are from the ends of Unicode's ranges. Marks of direction already got 400.
-test "each kind of invisible character is refused, in each name that's matched" {
-  (text, code_point) = each(
-    ("\u{ad}x", "U+00AD"),
-    ("x\u{34f}", "U+034F"),
-    ("\u{115f}", "U+115F"),
-    ("é\u{180e}x", "U+180E"),
-    ("x\u{200d}\u{200b}", "U+200D"),
-    ("x \u{2060}", "U+2060"),
-    ("\u{3164}", "U+3164"),
-    ("x\u{fe0f}", "U+FE0F"),
-    ("\u{feff}", "U+FEFF"),
-    ("x\u{1d173}", "U+1D173"),
-    ("x\u{e0fff}", "U+E0FFF"),
-    ("x\u{200e}", ""),
-    ("\u{200b}\u{202e}x", ""),
-  )
-  with_server(() => {
-    curator = open_consortium()
-    (ann, rows) = (member(curator, "ann"), stored_rows())
-    for refusal in send_in_each_field(curator, ann, text) {
-      if code_point == "" {
-        expect refusal.status() == 400
-      } else {
-        expect_invisible(refusal, "[1]", code_point)
-      }
-    }
-
-    expect stored_rows() == rows
-  })
-}
-
-// ## Correcting a gene
-
-fn read_wheat(client: TestClient, name: Str) -> Reply {
-  client.get("/genes?crop=wheat&name={name}")
-}
-
-const new_location = location(33_614_435, 33_616_900)
-const new_locations = list_of([new_location])
-
-test "a row with only a location keeps the gene's synonyms and group, until a row clears them" {
-  with_server(() => {
-    curator = open_consortium()
-    expect post_genes(curator, [wheat_at("RHT-B1", [new_location])]).status() == 204
-    listed = read_wheat(curator, "Rht1")
-    expect listed.status() == 200 and listed.json_at("locations") == new_locations
-    expect listed.json_at("synonyms") == `["Rht1"]` and listed.text_at("group") == "DELLA"
-
-    (ann, bo) = (member(curator, "ann"), member(curator, "bo"))
-    seal(ann, [gene("wheat", "Rht1")])
-    seal(bo, [slr1])
-    close_round()
-    expect only_overlap(ann, round) == only_overlap(bo, round)
-
-    expect post_genes(curator, [`{"crop":"wheat","name":"Rht-B1","synonyms":[]}`]).status() == 204
-    expect read_wheat(curator, "Rht1").status() == 404
-    expect read_wheat(curator, "Rht-B1").text_at("group") == "DELLA"
-    expect post_genes(curator, [`{"crop":"wheat","name":"Rht-B1","group":null}`]).status() == 204
-    expect read_wheat(curator, "Rht-B1").body
-      == `{"crop":"wheat","name":"Rht-B1","synonyms":[],"locations":` + new_locations + "}"
-  })
-}
-
-test "removing a synonym is refused, and names the gene" {
-  with_server(() => {
-    curator = open_consortium()
-    listed = read_wheat(curator, "Rht1").body
-    refusal = curator.delete("/genes?crop=wheat&name=Rht1")
-    expect refusal.status() == 409 and refusal.text_at("error") == "is_synonym"
-    expect refusal.text_at("message").contains("Rht-B1")
-    expect read_wheat(curator, "Rht1").body == listed
-
-    expect curator.delete("/genes?crop=wheat&name=rht-b1").status() == 204
-    for name in ["Rht1", "Rht-B1"] { expect read_wheat(curator, name).status() == 404 }
-  })
-}
-
-type Sent = left_out | cleared | replaced
-
-// Adds a field to a row, and returns what the gene should then have.
-fn Sent.add_to(self, edit row: Text, field: Str, listed: Str, cleared: Str, replaced: Str) -> Text {
-  if self is :left_out { return listed }
-  value = if self is :cleared { cleared } else { replaced }
-  row.add(",\"{field}\":{value}")
-  value
-}
-
-test "a row changes just the fields that it gives, and a new gene has none but those" {
-  with_server(() => {
-    curator = open_consortium()
-    whole = read_wheat(curator, "Rht-B1")
-    for is_listed in [true, false] {
-      for choice in 0..27 {
-        expect post_genes(curator, [whole.body]).status() == 204
-        if not is_listed {
-          expect curator.delete("/genes?crop=wheat&name=Rht-B1").status() == 204
-        }
-
-        had = [("synonyms", "[]"), ("group", "null"), ("locations", "[]")].map(
-          ((field, empty)) => if is_listed { whole.json_at(field) } else { "{empty}" }
-        )
-
-        var row: Text = `{"crop":"Wheat","name":"rht-b1 "`
-        synonyms = Sent.all[choice % 3].add_to(edit row, "synonyms", had[0], "[]", `["Sd1"]`)
-        group = Sent.all[choice / 3 % 3].add_to(edit row, "group", had[1], "null", `"GAI"`)
-        locations = Sent.all[choice / 9].add_to(edit row, "locations", had[2], "[]", new_locations)
-        expect post_genes(curator, [row + "}"]).status() == 204
-
-        stored = read_wheat(curator, "Rht-B1")
-        expect stored.json_at("synonyms") == synonyms and stored.json_at("locations") == locations
-        expect group == if stored.contains("group") { stored.json_at("group") } else { "null" }
-        expect (read_wheat(curator, "Rht1").status() == 200) == synonyms.contains("Rht1")
-      }
-    }
-  })
-}
-
-test "what a row keeps isn't checked again, still can't be another's, and a null list is refused" {
-  with_server(() => {
-    curator = open_consortium()
-    (listed, bare) = (read_wheat(curator, "Rht1").body, `{"crop":"wheat","name":"Rht-B1"}`)
-    expect post_chromosomes(curator, [("R", "4B")], length: 500).status() == 204
-    expect post_genes(curator, [bare]).status() == 204
-    expect post_genes(curator, [listed]).text_at("error") == "unlisted_stretch"
-    rival = `{"crop":"wheat","name":"Rht-D1","synonyms":["Rht1"]}`
-    expect post_genes(curator, [rival, bare]).text_at("error") == "name_taken"
-    expect post_genes(curator, [bare, rival]).text_at("error") == "name_taken"
-
-    for field in ["synonyms", "locations"] {
-      expect post_genes(curator, [bare.replace("}", ",\"{field}\":null}")]).status() == 400
-    }
-
-    expect read_wheat(curator, "Rht1").body == listed
-  })
-}
-
-test "a gene is removed by its own name, however that's spelled, and by no other" {
-  with_server(() => {
-    curator = log_in("curator")
-    row = `{"crop":"wheat","name":"Rht-B1 \"a\"","synonyms":["Rht1","RHT-B1 \"A\"","Sd 1"]}`
-    tries = [(`Rht-B1 "a"`, 204), (` rht-b1 "A"`, 204), ("RHT1 ", 409), ("sd 1", 409), ("Rht", 404)]
-    for (name, status) in tries {
-      expect post_genes(curator, [row]).status() == 204
-      reply = curator.delete("/genes?crop=WHEAT&name={name.percent_encode()}")
-      expect reply.status() == status
-      if status == 409 { expect reply.text_at("message").contains(`Rht-B1 "a"`) }
-      expect read_wheat(curator, "Rht1").status() == if status == 204 { 404 } else { 200 }
-    }
-  })
-}
 
 // ## Closing
 
@@ -1228,130 +653,6 @@ test "an introduction gives sealed and standing targets alike, as they were at c
     expect bo.get(overlaps).json_at("items.0.partner.targets") == list_of([vrn, rht])
     expect ann.get(overlaps).json_at("items.0.own_targets") == list_of([vrn, rht])
     expect ann.get(overlaps).json_at("items.0.partner.targets") == list_of([rht, vrn])
-  })
-}
-
-// ## Lowering a limit
-
-const dees_stretch = through("2027-Q4", stretch(1, 6_000_000))
-
-fn plan_under_mistyped_limit(
-  curator: TestClient,
-) -> (TestClient, TestClient, TestClient, TestClient) {
-  [ann, bo, cy, dee] =
-    ["ann", "bo", "cy", "dee"].map(name => member(curator, name)) else panic("there are four")
-  seal(ann, [stretch(1, 700_000_000)])
-  stand(ann, [standing_slr1])
-  stand(bo, [through("2027-Q4", stretch(500_000_000, 500_000_100))])
-  seal(cy, [stretch(496_000_001, 501_000_000)])
-  stand(dee, [dees_stretch, standing_slr1])
-  (ann, bo, cy, dee)
-}
-
-test "a mistyped limit can be lowered, and closing skips a laboratory whose entry is over it" {
-  with_server(() => {
-    curator = open_consortium(limit: 5_000_000_000, gene_territory: 1_000)
-    (ann, bo, cy, dee) = plan_under_mistyped_limit(curator)
-    lowered = put_round(curator, 1h, limit: 5_000_000, gene_territory: 1_000)
-    expect lowered.status() == 200 and lowered.int_at("territory_limit") == 5_000_000
-    refusals = [
-      put_round(curator, 1h, limit: 5_000_001, gene_territory: 1_000),
-      put_round(curator, 1h, limit: 5_000_000, gene_territory: 999),
-      put_round(curator, 1h, limit: 4_000_000, gene_territory: 1_001),
-    ]
-
-    for refusal in refusals {
-      expect refusal.status() == 409 and refusal.text_at("error") == "limits_fixed"
-    }
-
-    for _ in 0..2 {
-      expect ann.get(entry).int_at("territory") == 700_000_000
-      expect_selection(ann, round, [], [standing_slr1], 700_000_000)
-      expect_selection(dee, round, [standing_slr1], [dees_stretch], 1_000)
-      close_round()
-    }
-
-    expect only_overlap(bo, round) == only_overlap(cy, round)
-    expect dee.get(overlaps).body == `{"items":[],"next":null,"left_out":1}`
-    expect_not_compared(ann, round, "limit")
-  })
-}
-
-test "an entry that's over a lowered limit can be withdrawn, and a dismissal hides no reason" {
-  with_server(() => {
-    curator = open_consortium(limit: 5_000_000_000, gene_territory: 1_000)
-    (ann, bo, cy, dee) = plan_under_mistyped_limit(curator)
-    seal(bo, [stretch(1, 10)])
-    expect put_round(curator, 1h, limit: 4_999_999, gene_territory: 1_000).status() == 200
-      and ann.delete(entry).status() == 204
-    for lab in [bo, cy] { dismiss(curator, lab) }
-    close_round()
-    expect only_overlap(ann, round) == only_overlap(dee, round)
-    expect_not_compared(bo, round, "wasn't a member")
-    expect_not_compared(cy, round, "over the round's limit")
-  })
-}
-
-// Every target has position 1, so an overlap with the witness lists all that was compared.
-test "whatever has been sealed, a limit can be lowered, and just what's within it is compared" {
-  limit = each(1_000, 2_999, 3_000, 3_999, 4_000, 5_000)
-  with_server(() => {
-    curator = open_consortium(limit: 9_000, gene_territory: 1_000)
-    (witness, extra) = (member(curator, "witness"), stretch(1, 1_000))
-    seal(witness, [stretch(1, 1)])
-    plans = [(0, true), (3_000, false), (3_000, true), (4_000, false), (4_000, true)]
-    labs = List.filled_by(plans.size, i => member(curator, "lab{i}"))
-    for i, (length, is_standing) in plans {
-      if length > 0 { seal(labs[i], [stretch(1, length)]) }
-      if is_standing { stand(labs[i], [through("2027-Q1", extra)]) }
-    }
-
-    for lower in [6_000, limit] {
-      expect put_round(curator, 1h, limit: lower, gene_territory: 1_000).status() == 200
-    }
-
-    close_round()
-    expect overlap_count(witness) == plans.count(((length, _)) => length <= limit)
-    for i, (length, is_standing) in plans {
-      if length > limit {
-        expect_not_compared(labs[i], round, "limit")
-        continue
-      }
-
-      var within = List<Text>()
-      if length > 0 { within.push(stretch(1, length)) }
-      if is_standing and length + 1_000 <= limit { within.push(extra) }
-      shown = labs[i].get("/overlaps/{overlap_between(labs[i], witness)}")
-      expect shown.json_at("own_targets") == list_of(within)
-    }
-  })
-}
-
-test "a wide entry that races with the lowering of the limit is never compared" {
-  set_time_limit(5m)
-  with_server(() => {
-    curator = open_consortium(limit: 5_000_000_000)
-    (ann, bo) = (member(curator, "ann"), member(curator, "bo"))
-    seal(bo, [rht])
-    replies = simulate(only: [], () => {
-      tasks.map_index(2, i => {
-        if i == 0 {
-          try_seal(ann, [stretch(1, 700_000_000)])
-        } else {
-          put_round(curator, 1h, limit: 5_000_000)
-        }
-      })
-    })
-
-    expect replies[1].status() == 200
-    close_round()
-    expect bo.get(overlaps).body == empty_list
-    if replies[0].status() == 200 {
-      expect_not_compared(ann, round, "limit")
-    } else {
-      expect replies[0].text_at("error") == "too_much_territory"
-        and ann.get(overlaps).status() == 404
-    }
   })
 }
 

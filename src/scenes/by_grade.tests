@@ -2,9 +2,9 @@
 import server/scenarios { Reply, TestClient, anonymous }
 import /src/main { with_server }
 import ./helpers {
-  agreement_between, by_grade, close_round, column, dismiss, empty_list, expect_cereal_order, gene,
-  introduce, member, next_round, open_consortium, overlap_between, overlaps, paged, rht, seal,
-  stand, stretch, through,
+  agreement_between, by_grade, close_round, column, dismiss, empty_list, expect_cereal_order,
+  expect_refusal, gene, introduce, member, next_round, open_consortium, overlap_between, overlaps,
+  paged, rht, seal, stand, stretch, through,
 }
 
 with scenarios
@@ -166,7 +166,7 @@ test "any order but grade is refused, and the list's other refusals are as they 
     for lab in [ann, bo] { seal(lab, [rht]) }
     dismiss(curator, bo)
     early = ann.get(by_grade)
-    expect early.status() == 409 and early.text_at("error") == "not_closed"
+    expect_refusal(early, 409, "not_closed")
 
     close_round()
     for bad in ["name", "GRADE", "", "grade+", "grade&order=name", "name&order=grade"] {
@@ -178,7 +178,7 @@ test "any order but grade is refused, and the list's other refusals are as they 
     }
 
     skipped = bo.get(by_grade)
-    expect skipped.status() == 409 and skipped.text_at("error") == "not_compared"
+    expect_refusal(skipped, 409, "not_compared")
     expect cy.get(by_grade).status() == 404 and anonymous().get(by_grade).status() == 401
     expect ann.get(by_grade).body == empty_list
   })

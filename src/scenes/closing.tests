@@ -2,9 +2,10 @@
 import server/scenarios { becomes_true, kill, set_disk_fault, start, wait }
 import /src/main { with_server }
 import ./helpers {
-  admit, agreement_between, chromosomes, close_round, dismiss, entry, gene, genes, list_of, member,
-  membership_path, next_round, open_consortium, overlap_count, overlaps, post_chromosomes,
-  post_genes, put_round, rht, round, seal, stand, stretch, through,
+  admit, agreement_between, chromosomes, close_round, dismiss, empty_list, entry, expect_refusal,
+  gene, genes, list_of, member, membership_path, next_round, open_consortium, overlap_count,
+  overlaps, post_chromosomes, post_genes, put_round, rht, round, seal, stand, stretch, through,
+  try_seal,
 }
 
 with scenarios
@@ -101,6 +102,38 @@ test "no route changes the tables while a round is closing, whatever other round
     ]
 
     for refusal in refusals { expect refusal.text_at("error") == "round_closing" }
+  })
+}
+
+test "before any agreement, each overlap shows which of Ann's targets one laboratory shares" {
+  with_server(() => {
+    curator = open_consortium(gene_territory: 1_000)
+    (ann, bo, cy) = (member(curator, "ann"), member(curator, "bo"), member(curator, "cy"))
+    (x, y, z) = (gene("wheat", "X"), gene("wheat", "Y"), gene("wheat", "Z"))
+    seal(ann, [x, y, z, gene("wheat", "Q")])
+    seal(bo, [x, y])
+    seal(cy, [z])
+    close_round()
+
+    listed = ann.get(overlaps)
+    expect listed.int_at("items.size") == 2 and not listed.contains("partner")
+    shown = List.filled_by(2, i => listed.json_at("items.{i}.own_targets"))
+    expect shown.sorted() == [list_of([x, y]), list_of([z])]
+  })
+}
+
+test "an outage over the deadline closes the round at the next start" {
+  with_server(() => {
+    curator = open_consortium(gene_territory: 1_000)
+    (ann, bo, x) = (member(curator, "ann"), member(curator, "bo"), gene("wheat", "X"))
+    seal(ann, [x])
+    kill()
+    wait(2h)
+    start([])
+    expect_refusal(put_round(curator, 1h, gene_territory: 1_000), 409, "round_closed")
+    expect_refusal(try_seal(bo, [x]), 409, "round_closed")
+    expect becomes_true(1m, () => curator.get(round).text_at("status") == "closed")
+    expect ann.get(overlaps).body == empty_list
   })
 }
 
@@ -208,5 +241,30 @@ test "Bo is told that he wasn't compared just if he wasn't a member at his turn"
     } else {
       expect counts == [2, 2, 2]
     }
+  })
+}
+
+test "each laboratory that wasn't compared is given just its own reason" {
+  with_server(() => {
+    curator = open_consortium(gene_territory: 1_000)
+    [ann, bo, cy, dee] =
+      ["ann", "bo", "cy", "dee"].map(name => member(curator, name)) else panic("there are four")
+    (wide, x) = (stretch(1, 5_000_000), gene("wheat", "X"))
+    seal(ann, [wide])
+    seal(bo, [x])
+    stand(cy, [through("2027-Q4", x)])
+    stand(dee, [through("2027-Q4", wide)])
+    for lab in [bo, cy] { dismiss(curator, lab) }
+    expect put_round(curator, 1h, limit: 4_000_000, gene_territory: 1_000).status() == 200
+    close_round()
+
+    refusals = [ann, bo, cy, dee].map(lab => lab.get(overlaps))
+    for refusal in refusals { expect_refusal(refusal, 409, "not_compared") }
+    expect refusals.map(refusal => refusal.text_at("message")) == [
+      "your entry wasn't compared, since it's over the round's limit on territory, which was lowered",
+      "your entry wasn't compared, since your laboratory wasn't a member when the round was closed",
+      "your plan wasn't compared, since your laboratory wasn't a member when the round was closed",
+      "your plan wasn't compared, since each current target is over the round's limit on territory",
+    ]
   })
 }

@@ -2,12 +2,16 @@
 import json
 import server/scenarios { Reply, TestClient, anonymous, as_user, kill, start, wait }
 
-// ## Bodies and lists
+// ## Bodies and replies
 
 pub fn list_of(items: [Text]) -> Text { "[{items.join(",")}]" }
 
 // A batch, an entry and a standing plan are each sent as an object that has one list.
 pub fn list_body(field: Str, items: [Text]) -> Text { "\{{json.quote(field)}:{list_of(items)}}" }
+
+pub fn expect_refusal(reply: Reply, status: Int, code: Str) {
+  expect reply.status() == status and reply.text_at("error") == code
+}
 
 pub const empty_list = `{"items":[],"next":null,"left_out":0}`
 
@@ -90,10 +94,12 @@ pub fn expect_only_carol_curates(former: TestClient, bo: TestClient) {
 
 // ## The curator's tables
 
-pub fn chromosomes_body(rows: [(Str, Str)], length: Int = 700_000_000) -> Text {
-  list_body("chromosomes", rows.map(((reference, name)) => {
-    json.object().put("reference", reference).put("name", name).put("length", length).finish()
-  }))
+pub fn chromosome_row(reference: Str, name: Str, length: Int) -> Text {
+  json.object().put("reference", reference).put("name", name).put("length", length).finish()
+}
+
+fn chromosomes_body(rows: [(Str, Str)], length: Int = 700_000_000) -> Text {
+  list_body("chromosomes", rows.map(((reference, name)) => chromosome_row(reference, name, length)))
 }
 
 pub fn post_chromosomes(
@@ -105,7 +111,7 @@ pub fn post_chromosomes(
 }
 
 pub fn expect_second_spelling(refusal: Reply, at: Int, first: Str) {
-  expect refusal.status() == 409 and refusal.text_at("error") == "name_taken"
+  expect_refusal(refusal, 409, "name_taken")
   message = refusal.text_at("message")
   expect message.contains("chromosomes[{at}]") and message.contains("\"{first}\"")
 }
@@ -195,7 +201,7 @@ pub fn put_round(
 
 pub fn expect_quarter_passed(curator: TestClient, path: Str) {
   refusal = put_round(curator, 1h, path: path)
-  expect refusal.status() == 409 and refusal.text_at("error") == "quarter_passed"
+  expect_refusal(refusal, 409, "quarter_passed")
   expect curator.get(path).status() == 404
 }
 
@@ -300,7 +306,7 @@ pub fn overlap_count(lab: TestClient, path: Str = round) -> Int? {
 
 pub fn expect_not_compared(lab: TestClient, path: Str, reason: Str) {
   refusal = lab.get("{path}/overlaps")
-  expect refusal.status() == 409 and refusal.text_at("error") == "not_compared"
+  expect_refusal(refusal, 409, "not_compared")
   expect refusal.text_at("message").contains(reason)
 }
 

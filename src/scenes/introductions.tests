@@ -3,8 +3,9 @@ import tasks
 import server/scenarios { TestClient }
 import /src/main { with_server }
 import ./helpers {
-  admit, agreement_between, ann_and_bo, close_round, dismiss, gene, introduce, list_of, member,
-  membership_path, next_round, open_consortium, overlaps, put_round, round, seal,
+  admit, agreement_between, ann_and_bo, close_round, column, dismiss, gene, introduce, list_of,
+  member, membership_path, next_round, open_consortium, overlaps, put_round, round, seal,
+  set_contact,
 }
 
 with scenarios
@@ -162,5 +163,26 @@ test "if both agree as Ann is dismissed, no agreement of hers is left pending" {
     } else {
       expect statuses == ("undecided", "agreed")
     }
+  })
+}
+
+test "an agreement never lapses, and a dismissed partner goes on seeing later contacts" {
+  with_server(() => {
+    curator = open_consortium(round_count: 2, gene_territory: 1_000)
+    (ann, bo, x) = (member(curator, "ann"), member(curator, "bo"), gene("wheat", "X"))
+    for lab in [ann, bo] { seal(lab, [x]) }
+    close_round()
+    agreement = agreement_between(ann, bo)
+    expect ann.put(agreement, "").text_at("status") == "agreed"
+    seal(ann, [gene("wheat", "Y")], next_round)
+    close_round()
+    expect curator.get(next_round).text_at("status") == "closed"
+
+    told = bo.put(agreement, "")
+    expect told.text_at("status") == "introduced"
+      and told.json_at("partner.targets") == list_of([x])
+    dismiss(curator, bo)
+    expect set_contact(ann, "the front office").status() == 204
+    expect column(bo.get(overlaps), "partner.contact") == ["the front office"]
   })
 }

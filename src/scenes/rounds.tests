@@ -4,9 +4,9 @@ import server/scenarios { TestClient, checkpoint, kill, start, wait }
 import /src/main { with_server }
 import ./helpers {
   close_round, dismiss, empty_list, entry, expect_not_compared, expect_quarter_passed,
-  expect_selection, gene, join, list_of, location, log_in, member, next_round, only_overlap,
-  open_consortium, overlap_between, overlap_count, overlaps, post_genes, put_round, rht, round,
-  seal, stand, standing_slr1, stretch, through, try_seal, usual_limit, wheat_at,
+  expect_refusal, expect_selection, gene, join, list_of, location, log_in, member, next_round,
+  only_overlap, open_consortium, overlap_between, overlap_count, overlaps, post_genes, put_round,
+  rht, round, seal, stand, standing_slr1, stretch, through, try_seal, usual_limit, wheat_at,
 }
 
 with scenarios
@@ -139,7 +139,7 @@ test "a gene that's wider than the limit is refused, under any of its names" {
     earlier = ann.get(entry).body
     for name in ["Yr9", " 1rs"] {
       refusal = try_seal(ann, [gene("wheat", name)])
-      expect refusal.status() == 422 and refusal.text_at("error") == "too_much_territory"
+      expect_refusal(refusal, 422, "too_much_territory")
       expect refusal.text_at("message").contains("240000000")
     }
 
@@ -219,9 +219,7 @@ test "a mistyped limit can be lowered, and closing skips a laboratory whose entr
       put_round(curator, 1h, limit: 4_000_000, gene_territory: 1_001),
     ]
 
-    for refusal in refusals {
-      expect refusal.status() == 409 and refusal.text_at("error") == "limits_fixed"
-    }
+    for refusal in refusals { expect_refusal(refusal, 409, "limits_fixed") }
 
     for _ in 0..2 {
       expect ann.get(entry).int_at("territory") == 700_000_000
@@ -311,5 +309,19 @@ test "a wide entry that races with the lowering of the limit is never compared" 
       expect replies[0].text_at("error") == "too_much_territory"
         and ann.get(overlaps).status() == 404
     }
+  })
+}
+
+test "a lowered limit can be raised again once the last entry has been withdrawn" {
+  with_server(() => {
+    curator = open_consortium(gene_territory: 1_000)
+    (ann, x) = (member(curator, "ann"), gene("wheat", "X"))
+    seal(ann, [x])
+    stand(member(curator, "bo"), [through("2027-Q4", x)])
+    expect put_round(curator, 1h, limit: 2_000, gene_territory: 1_000).status() == 200
+    refusal = put_round(curator, 1h, limit: 5_000_000, gene_territory: 1_000)
+    expect_refusal(refusal, 409, "limits_fixed")
+    expect ann.delete(entry).status() == 204
+    expect put_round(curator, 1h, limit: 5_000_000, gene_territory: 1_000).status() == 200
   })
 }

@@ -3,9 +3,9 @@ import server/scenarios { kill, set_disk_fault, start, wait }
 import /src/main { with_server }
 import ./helpers {
   admit, close_round, dismiss, empty_list, entry, expect_not_compared, expect_quarter_passed,
-  expect_selection, gene, introduce, join, list_of, location, log_in, member, next_round,
-  open_consortium, overlap_count, overlaps, post_genes, put_round, rht, round, seal, stand,
-  standing, stretch, third_round, through, try_stand, wheat_at,
+  expect_refusal, expect_selection, gene, introduce, join, list_of, location, log_in, member,
+  next_round, open_consortium, overlap_count, overlaps, post_genes, put_round, rht, round, seal,
+  stand, standing, stretch, third_round, through, try_stand, wheat_at,
 }
 
 with scenarios
@@ -39,7 +39,7 @@ test "only a member can set a standing plan, and one that's dismissed can read a
     dismiss(curator, di)
     for outsider in [di, curator, join("bo")] {
       refusal = try_stand(outsider, [through("2027-Q4", rht)])
-      expect refusal.status() == 403 and refusal.text_at("error") == "not_a_member"
+      expect_refusal(refusal, 403, "not_a_member")
     }
 
     expect di.get(standing).json_at("targets") == list_of(plan)
@@ -58,7 +58,7 @@ test "a refused standing plan leaves the earlier one in place" {
 
     expect try_stand(ann, List.filled(201, good)).status() == 400
     refusal = try_stand(ann, [good, through("2027-Q3", stretch(1, 700_000_001))])
-    expect refusal.status() == 422 and refusal.text_at("error") == "unlisted_stretch"
+    expect_refusal(refusal, 422, "unlisted_stretch")
     expect ann.get(standing).body == earlier
   })
 }
@@ -74,7 +74,7 @@ test "from a round's deadline until it has closed, no standing plan can change" 
     set_disk_fault(:slow(1s))
     wait(1s)
     for refusal in [try_stand(ann, [through("2027-Q4", rht)]), ann.delete(standing)] {
-      expect refusal.status() == 409 and refusal.text_at("error") == "round_closing"
+      expect_refusal(refusal, 409, "round_closing")
     }
 
     set_disk_fault(:ok)

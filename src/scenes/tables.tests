@@ -3,9 +3,10 @@ import json
 import server/scenarios { Reply, TestClient, stored_rows }
 import /src/main { with_server }
 import ./helpers {
-  chromosomes, close_round, column, expect_second_spelling, gene, join, list_of, location, log_in,
-  member, only_overlap, open_consortium, post_chromosomes, post_genes, rht, round, seal, slr1,
-  stand, standing_slr1, stretch, through, try_seal, try_stand, wheat_at,
+  chromosome_row, chromosomes, close_round, column, dismiss, expect_refusal, expect_second_spelling,
+  gene, join, list_body, list_of, location, log_in, member, only_overlap, open_consortium,
+  post_chromosomes, post_genes, rht, round, seal, slr1, stand, standing_slr1, stretch, through,
+  try_seal, try_stand, wheat_at,
 }
 
 with scenarios
@@ -50,6 +51,22 @@ test "a batch of genes with a bad one in it changes nothing" {
   })
 }
 
+test "a stored stretch is still compared once its chromosome has been shortened" {
+  with_server(() => {
+    curator = open_consortium(gene_territory: 1_000)
+    (ann, bo) = (member(curator, "ann"), member(curator, "bo"))
+    plan = [through("2027-Q4", stretch(690_000_000, 690_000_100))]
+    for lab in [ann, bo] { stand(lab, plan) }
+    rows = [695_000_000, 673_810_255].map(length => chromosome_row("R", "4B", length))
+    expect curator.post("/chromosomes", list_body("chromosomes", rows)).status() == 204
+    expect ann.get("/chromosomes").json_at("items.1") == rows[1]
+
+    close_round()
+    expect only_overlap(ann, round) == only_overlap(bo, round)
+    expect_refusal(try_stand(ann, plan), 422, "unlisted_stretch")
+  })
+}
+
 // ## Correcting a gene
 
 fn read_wheat(client: TestClient, name: Str) -> Reply {
@@ -87,7 +104,7 @@ test "removing a synonym is refused, and names the gene" {
     curator = open_consortium()
     listed = read_wheat(curator, "Rht1").body
     refusal = curator.delete("/genes?crop=wheat&name=Rht1")
-    expect refusal.status() == 409 and refusal.text_at("error") == "is_synonym"
+    expect_refusal(refusal, 409, "is_synonym")
     expect refusal.text_at("message").contains("Rht-B1")
     expect read_wheat(curator, "Rht1").body == listed
 
@@ -205,7 +222,7 @@ test "another reference may spell a name its own way, and a listed chromosome ca
 // ## Invisible characters
 
 fn expect_invisible(refusal: Reply, position: Str, code_point: Str) {
-  expect refusal.status() == 422 and refusal.text_at("error") == "invisible_character"
+  expect_refusal(refusal, 422, "invisible_character")
   message = refusal.text_at("message")
   expect message.contains(position) and message.contains(code_point)
 }
@@ -284,5 +301,28 @@ test "each kind of invisible character is refused, in each name that's matched" 
     }
 
     expect stored_rows() == rows
+  })
+}
+
+// Sends the targets as an entry, and as a standing plan.
+fn try_both_ways(lab: TestClient, targets: [Text]) -> List<Reply> {
+  [try_seal(lab, targets), try_stand(lab, targets.map(one => through("2027-Q4", one)))]
+}
+
+test "an entry and a standing plan are refused for the same things, in the same order" {
+  with_server(() => {
+    curator = open_consortium(gene_territory: 1_000)
+    (ann, bo) = (member(curator, "ann"), member(curator, "bo"))
+    dismiss(curator, bo)
+    targets = [stretch(1, 700_000_001), gene("wheat", "X\u{200b}")]
+    for refusal in try_both_ways(ann, targets) { expect_invisible(refusal, "targets[1]", "U+200B") }
+    for refusal in try_both_ways(ann, targets[..1]) {
+      expect_refusal(refusal, 422, "unlisted_stretch")
+      expect refusal.text_at("message").contains("targets[0]")
+    }
+
+    for refusal in try_both_ways(bo, targets) { expect_refusal(refusal, 403, "not_a_member") }
+    close_round()
+    expect_refusal(try_seal(ann, targets), 409, "round_closed")
   })
 }

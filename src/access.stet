@@ -24,8 +24,7 @@ pub fn permit_member_or_curator(state: State, caller: SignedIn<Text>) {
 pub fn own_lab(state: State, caller: SignedIn<Text>) -> Lab {
   claim before private_rows.read_as(owner) { owner == caller.id }
 
-  stored = error.found(state.labs.get(caller.id))
-  stored.read(private_rows.read_as(caller.id)) else panic("a laboratory owns its details")
+  read_own(caller, error.found(state.labs.get(caller.id)))
 }
 
 // The curator has to know who a laboratory is in order to admit it.
@@ -40,8 +39,7 @@ pub fn own_entry(state: State, caller: SignedIn<Text>, quarter: Str) -> Entry? {
       and sealed.targets == entry.targets
   }
 
-  stored = try state.entries.get((quarter, caller.id))
-  stored.read(private_rows.read_as(caller.id)) else panic("a laboratory owns its entry")
+  read_own(caller, try state.entries.get((quarter, caller.id)))
 }
 
 pub fn own_compared_entry(state: State, caller: SignedIn<Text>, quarter: Str) -> Entry {
@@ -70,7 +68,7 @@ pub fn own_selection(state: State, caller: SignedIn<Text>, quarter: Str) -> Sele
   round = try state.rounds.get(quarter)
   if round.stage is :closed { return none }
   plan = try own_standing_plan(state, caller)
-  sealed = state.entries.get((quarter, caller.id)).map(stored => read_own(caller, stored))
+  sealed = own_entry(state, caller, quarter)
   is_member = state.members.has(caller.id)
   standing.choose(plan, quarter, is_member, sealed, round.terms, state.catalog)?.selection
 }

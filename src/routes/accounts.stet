@@ -9,6 +9,7 @@ import server/verbs { Verbs }
 import /src/access
 import /src/names { Name }
 import /src/state { Contact, Lab, database }
+import ./labs { LabReply }
 
 pub fn add_routes(edit router: http.Router<Text>) {
   router.read("GET /me", show_own_lab)
@@ -23,8 +24,6 @@ pub fn add_routes(edit router: http.Router<Text>) {
   })
 }
 
-data LabReply is Json { id: Text, lab: Text, contact: Text, is_member: Bool }
-
 // `name` is only for logging in, and `lab` is the name that an introduction gives.
 data Application is Json { name: Text, password: account.Password, lab: Name, contact: Contact }
 
@@ -32,9 +31,9 @@ data Application is Json { name: Text, password: account.Password, lab: Name, co
 fn join(_: Anyone<NoLimit>, request: Request, form: Application) -> Response {
   login = members.Login(form.name, form.password)
   members.sign_up_and_log_in(request, login, database, (Draft { state, tx }, _) => {
-    state.labs.put(tx.user_id, Private(tx.user_id, Lab { name: form.lab, contact: form.contact }))
-    reply = LabReply { id: tx.user_id, lab: form.lab, contact: form.contact, is_member: false }
-    http.json_of(201, reply)
+    lab = Lab { name: form.lab, contact: form.contact }
+    state.labs.put(tx.user_id, Private(tx.user_id, lab))
+    http.json_of(201, LabReply(tx.user_id, lab, is_member: false))
   })
 }
 
@@ -48,13 +47,7 @@ fn log_out(caller: SignedIn<Text>, request: Request) -> Response {
 
 fn show_own_lab(caller: SignedIn<Text>) -> LabReply {
   state = database.state()
-  lab = access.own_lab(state, caller)
-  LabReply {
-    id: caller.id,
-    lab: lab.name,
-    contact: lab.contact,
-    is_member: state.members.has(caller.id),
-  }
+  LabReply(caller.id, access.own_lab(state, caller), state.members.has(caller.id))
 }
 
 data NewContact is Json { contact: Contact }

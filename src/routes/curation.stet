@@ -6,7 +6,7 @@ import server/verbs { Verbs }
 import /src/access
 import /src/catalog { BadGene, Chromosome, Gene, GeneName, GeneRow, SecondSpelling }
 import /src/names { Name }
-import /src/state { State, database }
+import /src/state { database }
 import ./paging { Listing, Wanted }
 import ./refusals
 
@@ -22,12 +22,6 @@ pub fn add_routes(edit router: http.Router<Text>) {
   })
 }
 
-fn refuse_while_closing(state: State, now: Moment) {
-  if state.is_closing_any(now) {
-    fail error.conflict("the tables can't change while a round is closing", code: "round_closing")
-  }
-}
-
 // Other writers wait for a change, so a large table is sent in batches.
 const max_batch = 1_000
 
@@ -36,7 +30,7 @@ data ChromosomeBatch is Json { chromosomes: ChromosomeList }
 
 fn put_chromosomes(curator: Staff<Text>, request: Request, batch: ChromosomeBatch) -> Response {
   database.write(request, curator, (state, tx) => {
-    refuse_while_closing(state, tx.now)
+    refusals.while_closing(state, tx.now, :tables)
     invisible = refusals.for_invisible(
       "chromosomes",
       batch.chromosomes,
@@ -76,7 +70,7 @@ data GeneBatch is Json { genes: GeneList }
 
 fn put_genes(curator: Staff<Text>, request: Request, batch: GeneBatch) -> Response {
   database.write(request, curator, (state, tx) => {
-    refuse_while_closing(state, tx.now)
+    refusals.while_closing(state, tx.now, :tables)
     invisible = refusals.for_invisible("genes", batch.genes, row => row.invisible())
     if invisible is some(refusal) { return refusal }
     state.catalog.put_genes(batch.genes) catch problem { fail refusal_of(problem) }
@@ -110,7 +104,7 @@ fn show_gene(caller: SignedIn<Text>, wanted: WantedGene) -> Gene {
 
 fn remove_gene(curator: Staff<Text>, request: Request, wanted: WantedGene) -> Response {
   database.write(request, curator, (state, tx) => {
-    refuse_while_closing(state, tx.now)
+    refusals.while_closing(state, tx.now, :tables)
     gene = error.found(state.catalog.find_gene(wanted.gene_name()))
     if gene.key() != wanted.gene_name().key() {
       return refusals.quoting(

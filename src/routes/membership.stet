@@ -1,12 +1,12 @@
 // The routes by which the curator decides which laboratories are members of the consortium.
 import error
-import json { Json }
 import server/http { Request, Response, Staff }
 import server/verbs { Verbs }
 import /src/access
 import /src/closing_rules { keeps_counts }
 import /src/overlaps { Overlap }
 import /src/state { State, database }
+import ./labs { LabReply }
 import ./paging { Listing, Wanted }
 
 pub fn add_routes(edit router: http.Router<Text>) {
@@ -15,13 +15,10 @@ pub fn add_routes(edit router: http.Router<Text>) {
   router.write("DELETE /labs/:id/membership", dismiss)
 }
 
-data RosterLine is Json { id: Text, lab: Text, contact: Text, is_member: Bool }
-
-fn list(curator: Staff<Text>, request: Request, wanted: Wanted) -> Listing<RosterLine> {
+fn list(curator: Staff<Text>, request: Request, wanted: Wanted) -> Listing<LabReply> {
   database.read(request, state => {
     page = state.labs.all().page(wanted.from, wanted.limit, (id, stored) => {
-      lab = access.lab_for_curator(curator, stored)
-      RosterLine { id, lab: lab.name, contact: lab.contact, is_member: state.members.has(id) }
+      LabReply(id, access.lab_for_curator(curator, stored), state.members.has(id))
     })
 
     Listing { items: page.items, next: page.next }

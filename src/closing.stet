@@ -18,7 +18,8 @@ import ./closing_rules {
 import ./entries { Entry, Target }
 import ./matching { Finding, ResolvedPlan }
 import ./overlaps { Overlap }
-import ./rounds { Progress, Stage, Terms }
+import ./rounds { Progress, Stage }
+import ./skipping
 import ./standing
 import ./state { State, database }
 
@@ -168,17 +169,15 @@ fn resolve_next(edit state: State, quarter: Str, last_lab: Str) -> Stage {
 
   take_standing_targets(edit state, quarter, lab_id)
   nothing_to_compare = Progress { lab_id, compared_through: lab_id }
-  if not state.members.has(lab_id) { return :comparing(nothing_to_compare) }
   stored = state.compared_entry(quarter, lab_id) else return :comparing(nothing_to_compare)
   entry = access.unseal_for_closing(stored)
-  if not entry.is_within(terms_of(state, quarter)) { return :comparing(nothing_to_compare) }
+  if skipping.is_skipped(state.members.has(lab_id), entry, state.terms_of(quarter)) {
+    return :comparing(nothing_to_compare)
+  }
+
   plan = matching.resolve(entry, state.catalog)
   state.resolved.put((quarter, lab_id), Private(lab_id, plan))
   :comparing(Progress { lab_id, compared_through: "" })
-}
-
-fn terms_of(state: State, quarter: Str) -> Terms {
-  state.rounds.get(quarter)?.terms else panic("a round that's closing is there")
 }
 
 // Records what becomes of a laboratory's current targets, if it has any.
@@ -188,7 +187,7 @@ fn take_standing_targets(edit state: State, quarter: Str, lab_id: Str) {
 
   stored_plan = state.standing.get(lab_id) else return
   plan = access.unseal_for_closing(stored_plan)
-  terms = terms_of(state, quarter)
+  terms = state.terms_of(quarter)
   sealed = state.entries.get((quarter, lab_id)).map(stored => access.unseal_for_closing(stored))
   is_member = state.members.has(lab_id)
   choice = standing.choose(plan, quarter, is_member, sealed, terms, state.catalog) else return

@@ -7,6 +7,7 @@ import ./entries {
 }
 import ./names { Name }
 import ./rounds { Quarter, Terms }
+import ./skipping
 
 // `through` is the last quarter that it stands for.
 pub data StandingTarget { locus: Locus, trait_name: Name, method: Name, through: Quarter }
@@ -59,13 +60,13 @@ pub fn choose(
 
   current = plan.filter(one => one.is_current(quarter))
   if current.is_empty() { return none }
-  if is_member and sealed?.is_within(terms) != false {
-    return take_what_fits(current, sealed.map(entry => entry.under(terms)), terms, tables)
+  if skipping.is_skipped(is_member, sealed, terms) {
+    territory = sealed?.territory else 0
+    selection = Selection { taken: [], left_out: current, territory, is_skipped: true }
+    return Choice { selection, compared: none }
   }
 
-  territory = sealed?.territory else 0
-  selection = Selection { taken: [], left_out: current, territory, is_skipped: true }
-  Choice { selection, compared: none }
+  take_what_fits(current, sealed.map(entry => entry.under(terms)), terms, tables)
 }
 
 fn take_what_fits(

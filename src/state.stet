@@ -8,7 +8,7 @@ import ./entries { Entry, Locus }
 import ./matching { ResolvedPlan }
 import ./names { Name }
 import ./overlaps { Overlap, OverlapIndexes }
-import ./rounds { Round, RoundIndexes }
+import ./rounds { Round, RoundIndexes, Terms }
 import ./standing { Selection, StandingPlan }
 
 pub type Contact = Text
@@ -38,6 +38,10 @@ pub State is store.Tables
 
 pub fn State.is_closed(self, quarter: Str) -> Bool {
   @rounds.get(quarter) is some(round) and round.stage is :closed
+}
+
+pub fn State.terms_of(self, quarter: Str) -> Terms {
+  @rounds.get(quarter)?.terms else panic("the caller has found this round, and none is removed")
 }
 
 // The targets that closing compares for a laboratory, which are those that its overlaps refer to.

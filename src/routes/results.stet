@@ -12,6 +12,7 @@ import /src/matching { Grade }
 import /src/ordering { Place }
 import /src/overlaps { Overlap, Status }
 import /src/rounds { Quarter }
+import /src/skipping { NotCompared }
 import /src/standing { Selection }
 import /src/state { State, database }
 import ./paging { PageSize, Wanted }
@@ -85,32 +86,16 @@ pub fn check_has_results(state: State, lab_id: Str, quarter: Str, sealed: Entry?
   }
 
   // An empty list would say that nobody else plans the same.
-  if state.skipped.has((quarter, lab_id)) {
-    if state.rounds.get(quarter) is some(round) and sealed?.is_within(round.terms) == false {
-      fail error.conflict(
-        "your entry wasn't compared, since it's over the round's limit on territory, which was lowered",
-        code: "not_compared",
-      )
-    }
-
-    fail error.conflict(
-      "your entry wasn't compared, since your laboratory wasn't a member when the round was closed",
-      code: "not_compared",
-    )
+  if skipping.why_not_compared(state, quarter, lab_id, sealed, own) is some(reason) {
+    fail error.conflict(message_for(reason), code: "not_compared")
   }
+}
 
-  if state.entries.has((quarter, lab_id)) or state.extended.has((quarter, lab_id)) { return }
-  if own?.is_skipped == true {
-    fail error.conflict(
-      "your plan wasn't compared, since your laboratory wasn't a member when the round was closed",
-      code: "not_compared",
-    )
-  }
-
-  fail error.conflict(
-    "your plan wasn't compared, since each current target is over the round's limit on territory",
-    code: "not_compared",
-  )
+table message_for(reason: NotCompared) -> error.Sentence {
+  :entry_over_limit    => "your entry wasn't compared, since it's over the round's limit on territory, which was lowered"
+  :entry_of_non_member => "your entry wasn't compared, since your laboratory wasn't a member when the round was closed"
+  :plan_of_non_member  => "your plan wasn't compared, since your laboratory wasn't a member when the round was closed"
+  :no_target_fits      => "your plan wasn't compared, since each current target is over the round's limit on territory"
 }
 
 // `left_out` counts the caller's standing targets that weren't compared.

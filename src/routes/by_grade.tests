@@ -1,5 +1,5 @@
 fn compare(one: Str, other: Str) -> Str {
-  (first, second) = (Place(:high, one, "id"), Place(:high, other, "id"))
+  (first, second) = (SortKey(:high, one, "id"), SortKey(:high, other, "id"))
   if first < second { "before" } else if first == second { "tie" } else { "after" }
 }
 
@@ -18,5 +18,5 @@ test compare {
   "WEISS", "Weiß"               => "tie"
 }
 
-expect Place(:high, "Zea", "z") < Place(:medium, none, "a")
-expect Place(:medium, none, "z") < Place(:medium, "!", "a")
+expect SortKey(:high, "Zea", "z") < SortKey(:medium, none, "a")
+expect SortKey(:medium, none, "z") < SortKey(:medium, "!", "a")

@@ -5,7 +5,7 @@ import ./catalog { Catalog }
 import ./entries { Entry, Target }
 import ./matching { Finding, ResolvedPlan }
 import ./overlaps { Overlap }
-import ./rounds { Stage, Terms }
+import ./rounds { Progress, Stage, Terms }
 import ./standing { Selection, StandingPlan }
 import ./state { State }
 
@@ -173,7 +173,7 @@ spec fn keeps_plans_until_closed(before: State, after: State) -> Bool {
 
 // ## Which standing targets are taken
 
-pub spec fn stands_in(stored: Private<StandingPlan>, quarter: Text) -> Bool {
+spec fn stands_in(stored: Private<StandingPlan>, quarter: Text) -> Bool {
   opaque
   stored.read(private_rows.read_as(stored.owner)) is some(plan)
     and any one in plan { quarter <= one.through }
@@ -334,7 +334,7 @@ spec fn continues_only_the_same(before: State, after: State) -> Bool {
 
 // ## Both are told, once
 
-pub spec fn do_meet(first: Private<ResolvedPlan>, second: Private<ResolvedPlan>) -> Bool {
+spec fn do_meet(first: Private<ResolvedPlan>, second: Private<ResolvedPlan>) -> Bool {
   opaque
   first.read(private_rows.read_as(first.owner)) is some(one)
     and second.read(private_rows.read_as(second.owner)) is some(other)
@@ -439,4 +439,143 @@ pub spec fn has_no_early_marks(state: State) -> Bool {
   every quarter: Text, lab_id: Text {
     if is_marked(state, quarter, lab_id) { stage_of(state, quarter) is :closed }
   }
+}
+
+// ## What one step of closing does
+
+// What the rules in state.stet need to know of a step, which only touches rounds that are closing.
+pub spec fn is_step_of_closing(before: State, after: State, now: Moment) -> Bool {
+  (every of: Text {
+    after.rounds.row(of) == before.rounds.row(of)
+      or (before.rounds.row(of) is some(earlier)
+        and earlier.is_closing(now)
+        and after.rounds.row(of) is some(round)
+        and round.terms == earlier.terms
+        and round.closes_at == earlier.closes_at
+        and (round.stage is not :sealing or earlier.stage is :sealing))
+  })
+    and (every of: Text, lab: Text {
+      is_marked(after, of, lab) == is_marked(before, of, lab)
+        or (is_marked(after, of, lab)
+          and stage_of(before, of) is not :closed
+          and stage_of(after, of) is :closed)
+    })
+    and (identical(after, before) or any quarter: Text {
+      before.rounds.row(quarter)?.is_closing(now) == true
+        and lists_only_in(before, after, quarter)
+        and adds_records_only_in(before, after, quarter)
+    })
+}
+
+// Only this round's stage and steps change, and its entries are only marked as it closes.
+pub spec fn moves_only(before: State, after: State, quarter: Text) -> Bool {
+  after.rounds.differs_only_at(before.rounds, quarter)
+    and before.rounds.row(quarter) is some(earlier)
+    and after.rounds.row(quarter) is some(round)
+    and round.terms == earlier.terms
+    and round.closes_at == earlier.closes_at
+    and every of: Text, lab: Text {
+      is_marked(after, of, lab) == is_marked(before, of, lab)
+        or (is_marked(after, of, lab) and of == quarter and round.stage is :closed)
+    }
+}
+
+// Any record that changes is new, is this round's, and belongs to its laboratory.
+pub spec fn adds_records_only_in(before: State, after: State, quarter: Text) -> Bool {
+  (every key: (Text, Text) {
+    identical(after.selections.row(key), before.selections.row(key))
+      or (key.0 == quarter
+        and before.selections.row(key) is none
+        and after.selections.row(key)?.owner == key.1)
+  })
+    and every key: (Text, Text) {
+      identical(after.extended.row(key), before.extended.row(key))
+        or (key.0 == quarter
+          and before.extended.row(key) is none
+          and after.extended.row(key)?.read(private_rows.read_as(key.1)) is some(entry)
+          and before.rounds.row(quarter)?.terms == entry.terms)
+    }
+}
+
+pub spec fn has_turn(state: State, quarter: Text, lab_id: Text) -> Bool {
+  takes_part(state, quarter, lab_id) or has_current_target(state, quarter, lab_id)
+}
+
+pub spec fn chooses_only_for(before: State, after: State, quarter: Text, lab_id: Text) -> Bool {
+  key = (quarter, lab_id)
+  after.selections.differs_only_at(before.selections, key)
+    and after.extended.differs_only_at(before.extended, key)
+    and if not has_current_target(before, quarter, lab_id) {
+      keeps_records(before, after, quarter, lab_id)
+    } else if before.extended.row(key) is none {
+      records_choice(before, after, quarter, lab_id)
+        and (after.extended.row(key) is none or before.members.row(lab_id) is not none)
+    } else {
+      identical(after.extended.row(key), before.extended.row(key))
+    }
+}
+
+pub spec fn marks_unresolved(before: State, after: State, quarter: Text) -> Bool {
+  every of: Text, lab: Text {
+    is_marked(after, of, lab)
+      == (is_marked(before, of, lab) or (of == quarter and is_unresolved(before, of, lab)))
+  }
+}
+
+// There's one more overlap for each plan that meets the current one, from `progress` up to
+// `through`.
+pub spec fn adds_overlaps(
+  before: State,
+  after: State,
+  quarter: Text,
+  progress: Progress,
+  through: Text,
+) -> Bool {
+  every of: Text, first: Text, second: Text {
+    overlap_count(after, of, first, second)
+      == overlap_count(before, of, first, second) + Int(
+        of == quarter
+          and first == progress.lab_id
+          and progress.compared_through < second <= through
+          and should_overlap(before, of, first, second)
+      )
+  }
+}
+
+// Each overlap is as it was, or is new in this round, or was found again in it.
+pub spec fn lists_only_in(before: State, after: State, quarter: Text) -> Bool {
+  every id: Text {
+    match (before.overlaps.row(id), after.overlaps.row(id)) {
+      (some(earlier), some(overlap)) => overlap == earlier
+        or (overlap.continues(earlier, quarter) and is_found_again(before, earlier, quarter))
+      (none, some(overlap)) => overlap.quarter == quarter
+        and overlap.continued_in.is_empty()
+        and overlap.has_no_agreement()
+      (some(_), none) => false
+      (none, none) => true
+    }
+  }
+}
+
+pub proof fn listings_add_up(start: State, middle: State, end: State, quarter: Text) {
+  require identical(middle, State { ..start, overlaps: middle.overlaps })
+  require lists_only_in(start, middle, quarter) and lists_only_in(middle, end, quarter)
+  claim lists_only_in(start, end, quarter)
+  claim if adds_only_exact_overlaps(start, middle) and adds_only_exact_overlaps(middle, end) {
+    adds_only_exact_overlaps(start, end)
+  }
+}
+
+pub spec fn can_continue(
+  state: State,
+  id: Text,
+  quarter: Text,
+  first_lab: Text,
+  second_lab: Text,
+  found: Finding,
+) -> Bool {
+  state.overlaps.row(id) is some(overlap)
+    and overlap.first_lab() == first_lab
+    and overlap.second_lab() == second_lab
+    and says_the_same(state, overlap, quarter, found)
 }

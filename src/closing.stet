@@ -14,7 +14,7 @@ import server/jobs
 import server/private_rows { Private }
 import ./access
 import ./closing_rules {
-  adds_only_exact_overlaps, adds_only_sealed_plans, adds_overlaps, adds_records_only_in,
+  adds_only_exact_overlaps, resolves_only_own_targets, adds_overlaps, adds_records_only_in,
   can_continue, chooses_only_for, compared_row, has_current_target, has_same_targets, has_turn,
   is_among, is_choice_of, is_fair_change, is_finding_of, is_found_again, is_marked, is_past,
   is_step_of_closing, is_within_limit, keeps_records, lists_only_in, marks_unresolved, moves_only,
@@ -86,10 +86,10 @@ pub fn take_step(edit state: State, quarter: Str, now: Moment, max_pairs: Int) {
   if round.is_open(now) { return }
 
   round.stage = match round.stage {
-    :sealing => resolve_next(edit state, quarter, "")
+    :sealing => move_to_next_turn(edit state, quarter, "")
     :comparing(progress) => match compare_next(edit state, quarter, progress, max_pairs) {
       some(next) => :comparing(next)
-      none => resolve_next(edit state, quarter, progress.lab_id)
+      none => move_to_next_turn(edit state, quarter, progress.lab_id)
     }
     :closed => return
   }
@@ -98,7 +98,7 @@ pub fn take_step(edit state: State, quarter: Str, now: Moment, max_pairs: Int) {
   state.rounds.put(quarter, round)
 
   // The whole claim is too much for one search, so these take its harder parts in turn.
-  prove adds_only_sealed_plans(old state, state)
+  prove resolves_only_own_targets(old state, state)
   prove closing_rules.skips_no_member(old state, state)
   spec on_track = closing_rules.is_on_track(old state)
   prove if on_track { closing_rules.has_plans_so_far(state) }

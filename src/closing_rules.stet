@@ -10,7 +10,7 @@ import ./standing { Selection, StandingPlan }
 import ./state { State }
 
 pub spec fn is_fair_change(before: State, after: State) -> Bool {
-  adds_only_sealed_plans(before, after)
+  resolves_only_own_targets(before, after)
     and adds_only_exact_overlaps(before, after)
     and continues_only_the_same(before, after)
     and skips_no_member(before, after)
@@ -136,7 +136,7 @@ spec fn is_plan_of(plan: Private<ResolvedPlan>, entry: Private<Entry>, tables: C
 
 // A plan that's new is that of a member's own entry in the same round, with any taken targets, and
 // is within the limit.
-pub spec fn adds_only_sealed_plans(before: State, after: State) -> Bool {
+pub spec fn resolves_only_own_targets(before: State, after: State) -> Bool {
   every quarter: Text, lab_id: Text {
     if after.resolved.row((quarter, lab_id)) is some(plan)
         and not identical(before.resolved.row((quarter, lab_id)), some(plan)) {
@@ -199,8 +199,7 @@ pub spec fn is_choice_of(
   tables: Catalog,
 ) -> Bool {
   opaque
-  quarter.size <= Size.max_items()
-    and recorded.read(private_rows.read_as(recorded.owner)) is some(selection)
+  recorded.read(private_rows.read_as(recorded.owner)) is some(selection)
     and stored.read(private_rows.read_as(stored.owner)) is some(plan)
     and (opened(sealed) is none or opened(sealed)?.terms.gene_territory == terms.gene_territory)
     and if standing.choose(plan, quarter, is_member, opened(sealed), terms, tables) returns chosen {

@@ -113,6 +113,9 @@ fn list_overlap(edit state: State, quarter: Str, first_lab: Str, second_lab: Str
     var overlap = state.overlaps.get(id) else panic("it was just found")
     prove says_the_same(state, overlap, quarter, found)
     prove is_found_again(state, overlap, quarter)
+
+    // allow(slow-guard): it reads one quarter for each round that lists the overlap, as the `put`
+    // does. It stays a guard since the proofs don't cover data that an earlier build wrote.
     overlap.continue_in(quarter)
     state.overlaps.put(id, overlap)
     return

@@ -51,7 +51,7 @@ fn earlier_overlap(
     }
 
     if latest is some((_, of)) and overlap.quarter <= of { continue }
-    if fits(state, overlap, quarter, first_lab, second_lab, found) {
+    if is_same_as_found(state, overlap, quarter, first_lab, second_lab, found) {
       latest = (id, overlap.quarter)
     }
   }
@@ -60,7 +60,9 @@ fn earlier_overlap(
   id
 }
 
-fn fits(
+// Whether the overlap is from a closed round, and has the grade and the targets that this one
+// found.
+fn is_same_as_found(
   state: State,
   overlap: Overlap,
   quarter: Str,

@@ -2,8 +2,8 @@
 part of closing
 
 // Moves on to the laboratory that follows `last_lab`, or ends the closing if there's none.
-fn resolve_next(edit state: State, quarter: Str, last_lab: Str) -> Stage {
-  claim adds_only_sealed_plans(old state, state)
+fn move_to_next_turn(edit state: State, quarter: Str, last_lab: Str) -> Stage {
+  claim resolves_only_own_targets(old state, state)
   claim adds_records_only_in(old state, state, quarter)
   claim every lab: Text {
     if last_lab < lab and has_turn(state, quarter, lab) {
@@ -46,23 +46,18 @@ fn resolve_next(edit state: State, quarter: Str, last_lab: Str) -> Stage {
   }
 
   lab_id = next_turn(state, quarter, last_lab) else {
-    mark_skipped(edit state, quarter)
-    _ = state.resolved.remove_range(:under(quarter))
+    end_closing(edit state, quarter)
     return :closed
   }
 
   take_standing_targets(edit state, quarter, lab_id)
-  nothing_to_compare = Progress { lab_id, compared_through: lab_id }
-  stored = state.compared_entry(quarter, lab_id) else return :comparing(nothing_to_compare)
-  entry = access.unseal_for_closing(stored)
-  if skipping.is_skipped(state.members.has(lab_id), entry, state.terms_of(quarter)) {
-    return :comparing(nothing_to_compare)
-  }
+  is_resolved = resolve_unless_skipped(edit state, quarter, lab_id)
 
-  plan = matching.resolve(entry, state.catalog)
-  state.resolved.put((quarter, lab_id), Private(lab_id, plan))
-  :comparing(Progress { lab_id, compared_through: "" })
+  // With nothing to compare, the turn is over at once.
+  :comparing(Progress { lab_id, compared_through: if is_resolved { "" } else { lab_id } })
 }
+
+// ## Whose turn is next
 
 // Returns the first laboratory after `last_lab` that has a current target, or is a member with an
 // entry. One with current targets gets a turn even if it's skipped, since recording all of those
@@ -108,6 +103,8 @@ fn is_standing(state: State, quarter: Str, lab_id: Str) -> Bool {
     and access.unseal_for_closing(stored).any(one => one.is_current(quarter))
 }
 
+// ## A turn
+
 // Records what becomes of a laboratory's current targets, if it has any.
 fn take_standing_targets(edit state: State, quarter: Str, lab_id: Str) {
   claim chooses_only_for(old state, state, quarter, lab_id)
@@ -135,6 +132,24 @@ fn take_standing_targets(edit state: State, quarter: Str, lab_id: Str) {
   if choice.compared is some(entry) {
     state.extended.insert((quarter, lab_id), Private(lab_id, entry))
   }
+}
+
+// Saves the laboratory's targets in the form that's compared. Returns false if it has none to
+// compare, or is skipped.
+fn resolve_unless_skipped(edit state: State, quarter: Str, lab_id: Str) -> Bool {
+  stored = state.compared_entry(quarter, lab_id) else return false
+  entry = access.unseal_for_closing(stored)
+  if skipping.is_skipped(state.members.has(lab_id), entry, state.terms_of(quarter)) { return false }
+  plan = matching.resolve(entry, state.catalog)
+  state.resolved.put((quarter, lab_id), Private(lab_id, plan))
+  true
+}
+
+// ## After the last turn
+
+fn end_closing(edit state: State, quarter: Str) {
+  mark_skipped(edit state, quarter)
+  _ = state.resolved.remove_range(:under(quarter))
 }
 
 // An entry that has no plan by the end wasn't compared, whatever its membership is by then.

@@ -274,7 +274,7 @@ pub type BadGene = unlisted_location(at: Int) | listed_twice(at: Int) | name_tak
 // Adds each row's gene, or corrects the one that has its crop and name. One batch may move a
 // synonym from one gene to another. If this fails, the change that it's in has to be given up.
 pub fn Catalog.put_genes(edit self, rows: [GeneRow]) {
-  // The rules in state.stet need this form, which doesn't depend on working out a row's key.
+  // The rules in state_rules.stet need this form, which doesn't depend on working out a row's key.
   claim if succeeds {
     every key: GeneKey {
       @genes.row(key) == (old @genes).row(key)

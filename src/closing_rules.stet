@@ -442,7 +442,8 @@ pub spec fn has_no_early_marks(state: State) -> Bool {
 
 // ## What one step of closing does
 
-// What the rules in state.stet need to know of a step, which only touches rounds that are closing.
+// What the rules in state_rules.stet need to know of a step, which only touches rounds that are
+// closing.
 pub spec fn is_step_of_closing(before: State, after: State, now: Moment) -> Bool {
   (every of: Text {
     after.rounds.row(of) == before.rounds.row(of)

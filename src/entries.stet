@@ -20,9 +20,9 @@ pub Target is Json { trait_name as "trait" }
 pub const max_targets = 200
 pub type Targets = List<Target> where 1 <= it.size <= max_targets
 
-// Only this module makes one. The rules in state.stet see that it's stored on its round's terms,
-// though their limit may be lowered later. `territory` is as it was counted then, whatever has
-// become of the tables.
+// Only this module makes one. The rules in state_rules.stet see that it's stored on its round's
+// terms, though their limit may be lowered later. `territory` is as it was counted then, whatever
+// has become of the tables.
 pub type Entry {
   pub readonly targets: Targets,
   pub readonly terms: Terms,

@@ -233,7 +233,7 @@ pub spec fn Overlap.has_no_agreement(self) -> Bool {
   not @first.has_agreed and not @second.has_agreed
 }
 
-// The next three are for the rules in state.stet.
+// The next three are for the rules in state_rules.stet.
 
 pub fn Overlap.nobody_has_agreed(self) -> Bool { not @first.has_agreed and not @second.has_agreed }
 

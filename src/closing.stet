@@ -1,5 +1,5 @@
 // Closes a round once its deadline has passed. Each laboratory in turn has its standing targets
-// added to its entry, which is resolved, and is then compared with those resolved before it.
+// added to its entry. That's resolved into a plan, which is compared with the plans before it.
 //
 // That's done in short steps, each of which saves its place along with what it found. So other
 // writers get their turns, and a crash neither loses an overlap nor finds one twice.

@@ -1,5 +1,8 @@
-// What every change has to do about closing. `State.rules` has this proved for each route and job.
-// None of it runs, since checking a comparison would take as long as making it.
+// What every change has to do about closing, which `State.rules` has proved for each route and job.
+// The last section has the terms for the claims on closing's own steps. None of this runs, since
+// checking a comparison would take as long as making it.
+//
+// A plan here is a laboratory's row in `State.resolved`, unless it's called a standing plan.
 import server/private_rows { Private }
 import ./catalog { Catalog }
 import ./entries { Entry, Target }

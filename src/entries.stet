@@ -1,4 +1,4 @@
-// A laboratory's plan for one round, and the limit on how much it may cover.
+// A laboratory's entry for one round, and the limit on how much it may cover.
 import json { Json }
 import server/store
 import ./catalog { Catalog, Extent, GeneName }
@@ -9,7 +9,8 @@ import ./stretches { Stretch }
 pub type Locus = gene(GeneName) | stretch(Stretch)
 pub Locus is Json { tag = :member("type") }
 
-// A stretch has to be on a listed chromosome, and is spelled as that is.
+// Returns an invisible character in a gene's crop or name. A stretch needs no such check, since it
+// has to be spelled as a listed chromosome is.
 pub fn Locus.invisible(self) -> Char? {
   if self is :gene(name) { name.invisible() } else { none }
 }
@@ -20,9 +21,12 @@ pub Target is Json { trait_name as "trait" }
 pub const max_targets = 200
 pub type Targets = List<Target> where 1 <= it.size <= max_targets
 
-// Only this module makes one. The rules in state_rules.stet see that it's stored on its round's
-// terms, though their limit may be lowered later. `territory` is as it was counted then, whatever
-// has become of the tables.
+// A laboratory's targets for a round: those that it sealed or, in `State.extended`, those with the
+// standing targets that closing added. Only this module makes one. The rules in state_rules.stet
+// see that it's stored on its round's terms, though their limit may be lowered later.
+//
+// `territory` counts each target from the tables as they were when it came in, which is at sealing
+// or at closing. No target is counted again, whatever becomes of the tables.
 pub type Entry {
   pub readonly targets: Targets,
   pub readonly terms: Terms,
@@ -45,7 +49,8 @@ type EntryV1 { targets: Targets, terms: Terms }
 
 pub EntryV1 is store.Row
 
-// Nothing counts for less than a gene, or single positions could probe the genome almost for free.
+// Nothing counts for less than `gene_territory`, or single positions could probe the genome almost
+// for free.
 fn least_territory_of(target: Target, terms: Terms) -> rounds.Territory {
   claim result >= terms.gene_territory
   claim match target.locus {

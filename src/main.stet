@@ -1,7 +1,8 @@
 // Who Else Studies This Gene: compares laboratories' sealed plans, and introduces those that
 // overlap once both agree. state.stet has the data, and access.stet says who may see it.
 //
-// NOTES.md lists what must never happen, and README.md says what stops each of those things.
+// NOTES.md lists the rules that must always hold, and README.md says what's proved and what's
+// tested.
 
 import cores
 import settings

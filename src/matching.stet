@@ -195,7 +195,7 @@ fn grade_of(a: Resolved, b: Resolved) -> Grade {
 
 // ## Two plans
 
-// The positions, in each entry, of the targets that overlap, and the best grade of any two.
+// The positions, in each plan, of the targets that overlap, and the best grade of any two.
 pub data Finding { grade: Grade, first: List<u8>, second: List<u8> }
 
 pub fn compare(first: ResolvedPlan, second: ResolvedPlan) -> Finding? {

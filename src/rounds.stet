@@ -20,7 +20,8 @@ pub fn quarter_at(now: Moment) -> Text {
 // A number of positions.
 pub type Territory = Int where 1 <= it <= 1_000_000_000_000
 
-// An entry may cover `territory_limit` in all, and a gene counts as `gene_territory`.
+// What's compared for a laboratory may cover `territory_limit` in all. `gene_territory` is the
+// least that any target counts as, and a longer stretch or a wider gene counts as more.
 pub data Terms { territory_limit: Territory, gene_territory: Territory }
 
 // Once a round has entries, all that can change is for its limit to be lowered.
@@ -28,7 +29,8 @@ pub fn Terms.may_become(self, new: Terms) -> Bool {
   new.gene_territory == @gene_territory and new.territory_limit <= @territory_limit
 }
 
-// `lab_id`'s entry has been compared with those of the ids up to `compared_through`.
+// It's `lab_id`'s turn, and its targets have been compared with those of the ids up to
+// `compared_through`.
 pub data Progress { lab_id: Text, compared_through: Text }
 
 pub type Stage = sealing | comparing(Progress) | closed

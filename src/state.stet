@@ -19,7 +19,8 @@ pub type Contact = Text
 // What an introduction says of a laboratory.
 pub data Lab { name: Name, contact: Contact }
 
-// A laboratory's id is that of its account. A `Private` row can only be read through access.stet.
+// A laboratory's id is that of its account. Apart from the rules, only access.stet can read a
+// `Private` row.
 pub type State {
   pub labs: store.Table<Text, Private<Lab>> = store.Table(),
   pub members: store.Table<Text, Moment> = store.Table(),  // when each member was admitted
@@ -32,7 +33,8 @@ pub type State {
   pub selections: store.Table<(Text, Text), Private<Selection>> = store.Table(),
   pub extended: store.Table<(Text, Text), Private<Entry>> = store.Table(),
   pub resolved: store.Table<(Text, Text), Private<ResolvedPlan>> = store.Table(),  // while closing
-  pub skipped: store.Table<(Text, Text), ()> = store.Table(),  // entries that weren't compared
+  // The entries that weren't compared. skipping.stet works out why.
+  pub skipped: store.Table<(Text, Text), ()> = store.Table(),
   pub overlaps: store.Table<Text, Overlap, store.InMemory, OverlapIndexes> = store.Table(),
 }
 
@@ -53,9 +55,9 @@ pub fn State.compared_entry(self, quarter: Str, lab_id: Str) -> Private<Entry>? 
   @extended.get((quarter, lab_id)) else @entries.get((quarter, lab_id))
 }
 
-// The tables hold still meanwhile, so that every entry is resolved from the same ones.
+// The tables and the standing plans hold still meanwhile, so that every turn sees the same ones.
 pub fn State.is_closing_any(self, now: Moment) -> Bool {
-  // The routes and the rule on the tables both ask this, so a slip here would get past the rule.
+  // The routes and the rules both ask this, so a slip here would get past the rules.
   claim result == any quarter: Text {
     @rounds.row(quarter) is some(round) and round.is_closing(now)
   }

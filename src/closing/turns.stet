@@ -152,7 +152,8 @@ fn end_closing(edit state: State, quarter: Str) {
   _ = state.resolved.remove_range(:under(quarter))
 }
 
-// An entry that has no plan by the end wasn't compared, whatever its membership is by then.
+// An entry that hasn't been resolved by the end wasn't compared, whatever its membership is by
+// then.
 fn mark_skipped(edit state: State, quarter: Str) {
   claim marks_unresolved(old state, state, quarter)
 

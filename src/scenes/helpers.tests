@@ -297,7 +297,7 @@ pub fn expect_selection(
 pub const overlaps = "{round}/overlaps"
 pub const by_grade = "{overlaps}?order=grade"
 
-// Returns none for a laboratory that's told that its entry wasn't compared.
+// Returns none for a laboratory that's told that it wasn't compared.
 pub fn overlap_count(lab: TestClient, path: Str = round) -> Int? {
   reply = lab.get("{path}/overlaps")
   if reply.status() == 409 and reply.text_at("error") == "not_compared" { return none }

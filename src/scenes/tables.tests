@@ -272,7 +272,7 @@ fn send_in_each_field(curator: TestClient, lab: TestClient, text: Str) -> List<R
   replies
 }
 
-// These are from the ends of Unicode's ranges. Marks of direction already got 400.
+// These are from the ends of Unicode's ranges. Marks of direction get 400, as in any name.
 test "each kind of invisible character is refused, in each name that's matched" {
   (text, code_point) = each(
     ("\u{ad}x", "U+00AD"),

@@ -4,6 +4,6 @@ import /src/state { Lab }
 
 pub data LabReply is Json { id: Text, lab: Text, contact: Text, is_member: Bool }
 
-pub fn LabReply.new(id: Str, lab: Lab, is_member: Bool) -> LabReply {
+pub fn LabReply.new(id: Str, take lab: Lab, is_member: Bool) -> LabReply {
   LabReply { id, lab: lab.name, contact: lab.contact, is_member }
 }
